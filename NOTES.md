@@ -1,0 +1,14 @@
+# Notes
+
+## Open questions
+- **Is a copy between sections "combining" rows?** Taken as yes. Sections share no wires, so a copy or an inversion across two of them is refused, as a majority is.
+- **Are numbers signed?** Taken as no, since they're weights. They have 1 to 64 bits, and a sum or a difference is reduced modulo 2 to the power of its width.
+- **What is one activation?** Taken as the opening of one row: two for a copy or an inversion, and three for a majority. The commands of each kind are reported too, for anyone who counts another way.
+
+## Rules that must always hold
+1. Every column's answer is the one that ordinary integer arithmetic gives at its width.
+2. A row that's still needed is copied before a majority destroys it, so computing never changes a number that I stored.
+3. A command that combines rows from different sections is refused, and so is a majority outside the compute rows.
+4. A call that's refused changes nothing.
+5. The numbers that I read back are the ones that I stored. One that doesn't fit is refused, and never cut short.
+6. The activation counts are those of the commands that really ran.
