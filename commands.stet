@@ -1,0 +1,83 @@
+// The memory's three instructions, and their binary form.
+//
+// A command is one 64-bit word. From its highest bit down, it has:
+//
+//    4 bits   1 for a copy, 2 for an inversion or 3 for a majority
+//   20 bits   the row that's read, or the first row of a majority
+//   20 bits   the row that's written, or the second row of a majority
+//   20 bits   zero, or the third row of a majority
+//
+// A row's 20 bits are ten for its section, and then ten for its index in that section.
+
+pub module
+
+pub const max_sections = 1024
+pub const max_rows = 1024
+
+pub type Section = Int where 0 <= it < max_sections
+pub type RowIndex = Int where 0 <= it < max_rows
+
+pub data Row { section: Section, index: RowIndex }
+
+pub type Command =
+  | copy_row(Row, Row)  // Overwrites the second row with the first.
+  // Overwrites the second row with the opposite of the first. They may be the same.
+  | invert(Row, Row)
+  | majority(Row, Row, Row)  // Overwrites all three rows with the majority of each column.
+
+Row is Shown {
+  fn text(self) -> Text { "{@section}:{@index}" }
+}
+
+Command is Shown {
+  fn text(self) -> Text {
+    match self {
+      :copy_row(from, to) => "copy {from} to {to}"
+      :invert(from, to) => "invert {from} to {to}"
+      :majority(a, b, c) => "majority {a} {b} {c}"
+    }
+  }
+}
+
+pub fn Command.encode(self) -> u64 {
+  claim decode(result) == self
+
+  match self {
+    :copy_row(from, to) => pack(1, from.address(), to.address(), 0)
+    :invert(from, to) => pack(2, from.address(), to.address(), 0)
+    :majority(a, b, c) => pack(3, a.address(), b.address(), c.address())
+  }
+}
+
+// Returns none if the word isn't the encoding of any command.
+pub fn decode(word: u64) -> Command? {
+  first = row_at(word >> 40)
+  second = row_at(word >> 20)
+  third = row_at(word)
+  match word >> 60 {
+    1 if third.address() == 0 => :copy_row(first, second)
+    2 if third.address() == 0 => :invert(first, second)
+    3 => :majority(first, second, third)
+    else => none
+  }
+}
+
+// No bit of a word is ignored, so two different words never mean the same command.
+pub proof fn only_encodings_decode(word: u64) {
+  claim if decode(word) is some(command) { command.encode() == word }
+}
+
+type Address = u64 where it < 1 << 20
+
+fn Row.address(self) -> Address { u64(@section * max_rows + @index) }
+
+// Reads the row in the lowest 20 bits.
+fn row_at(bits: u64) -> Row {
+  Row { section: Int(bits / max_rows % max_sections), index: Int(bits % max_rows) }
+}
+
+fn pack(opcode: u64, first: Address, second: Address, third: Address) -> u64 {
+  require opcode < 16
+
+  (opcode << 60) + (first << 40) + (second << 20) + third
+}
