@@ -39,6 +39,13 @@ Command is Shown {
   }
 }
 
+// The section of the command's first row.
+pub fn Command.section(self) -> Section {
+  match self {
+    :copy_row(first, _) | :invert(first, _) | :majority(first, _, _) => first.section
+  }
+}
+
 pub fn Command.encode(self) -> u64 {
   claim decode(result) == self
 
