@@ -2,8 +2,10 @@
 
 pub module
 
-import ./commands { Command, Row, max_sections }
+import parallel
+import ./commands { Command, Row, RowIndex, max_sections }
 import ./host/execute
+import ./host/vertical
 import ./layout { Layout, Refusal, crosses_sections, zero_row }
 
 pub type SectionCount = Size where it <= max_sections
@@ -92,4 +94,44 @@ pub fn Machine.run(edit self, words: [u64]) -> Activations fails Refused {
     (i, edit section) => execute.run(edit section, words_per_row, programs[i])
   )
   activations
+}
+
+// The methods below hold one number in each column, filling one section before the next. In every
+// section, `rows` names the row for each of its bits, lowest first.
+
+// Returns false if a value is too wide, and the rows then hold nothing of use.
+internal fn Machine.write_numbers(edit self, rows: [RowIndex], values: [u64]) -> Bool {
+  layout = @layout
+  var fits = List.filled(values.size.ceil_div(layout.columns), false)
+  edit sections = @sections
+  parallel.each_index(fits.size, i => {
+    share = values.chunk_up_to(i, layout.columns)
+    fits[i] = vertical.write(edit sections[i], layout.words_per_row(), rows, share)
+  })
+
+  not fits.has(false)
+}
+
+internal fn Machine.read_numbers(self, rows: [RowIndex], count: Size) -> List<u64> {
+  var values = List.filled(count, u64(0))
+  values.parallel_chunks(@layout.columns, (start, edit share) => {
+    vertical.read(@sections[start / @layout.columns], @layout.words_per_row(), rows, edit share)
+  })
+
+  values
+}
+
+internal fn Machine.count_nonzero(self, rows: [RowIndex], count: Size) -> Int {
+  var total = 0
+  for start in 0..count by @layout.columns {
+    share = min(@layout.columns, count - start)
+    total += vertical.count_nonzero(
+      @sections[start / @layout.columns],
+      @layout.words_per_row(),
+      rows,
+      share,
+    )
+  }
+
+  total
 }

@@ -35,6 +35,26 @@ pub fn read(section: [u64], words_per_row: Size, rows: [RowIndex], edit values: 
   }
 }
 
+// Counts the numbers that aren't zero among the first `count` columns, without transposing them.
+pub simd fn count_nonzero(
+  section: [u64],
+  words_per_row: Size,
+  rows: [RowIndex],
+  count: Size,
+) -> Int {
+  require count <= 64 * words_per_row
+
+  var nonzero = List.filled(count.ceil_div(64), u64(0))
+  for row in rows {
+    words = section.chunk(row, words_per_row)[..nonzero.size]
+    for i, word in words { nonzero[i] |= word }
+  }
+
+  // Commands also work on the columns past the last number, so those may hold anything.
+  if count % 64 != 0 { nonzero[count / 64] &= (u64(1) << (count % 64)) - 1 }
+  nonzero.sum(word => word.count_ones())
+}
+
 // Numbers of at most n bits are first packed 64 / n to a word, so that the work of transposing them
 // shrinks with their width. Returns every bit that's set in any of the values.
 simd fn write_groups<n>(

@@ -38,3 +38,9 @@ test "a value with one bit too many is noticed, wherever it is" {
   values[each(0, 511, 599)] = u64(1) << width
   expect not write(edit section, words_per_row, rows_for(width), values)
 }
+
+test "columns past the last number aren't counted" {
+  section = List.filled(64 * words_per_row, u64.max_value())
+  count = each(0, 1, 63, 64, 65, 64 * words_per_row)
+  expect count_nonzero(section, words_per_row, rows_for(2), count) == count
+}
