@@ -46,6 +46,16 @@ pub fn Command.section(self) -> Section {
   }
 }
 
+// The same command, on the rows of another section.
+pub fn Command.in_section(self, section: Section) -> Command {
+  match self {
+    :copy_row(from, to) => :copy_row(Row { ..from, section }, Row { ..to, section })
+    :invert(from, to) => :invert(Row { ..from, section }, Row { ..to, section })
+    :majority(a, b, c) =>
+      :majority(Row { ..a, section }, Row { ..b, section }, Row { ..c, section })
+  }
+}
+
 pub fn Command.encode(self) -> u64 {
   claim decode(result) == self
 

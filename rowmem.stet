@@ -6,10 +6,15 @@
 pub module
 
 import ./commands { RowIndex, max_sections }
+import ./compile/arithmetic
+import ./compile/circuit { Circuit, Signal, one, zero }
+import ./compile/schedule { Output }
 import ./layout
 import ./machine { Machine }
 
 pub type Layout = layout.Layout
+pub type Activations = machine.Activations
+pub type Comparison = arithmetic.Comparison
 
 // The number of bits in each number.
 pub type Width = Int where 1 <= it <= 64
@@ -19,6 +24,10 @@ pub type Width = Int where 1 <= it <= 64
 pub type Numbers { source: Source, pub readonly width: Width }
 
 type Source = stored(Size) | constant(u64)
+
+// The numbers stay in the memory until they're freed. The commands are all those that were run to
+// work them out, in every section.
+pub data Answer { numbers: Numbers, activations: Activations, commands: List<u64> }
 
 pub type Problem =
   | too_many_items(Size)  // Holds the most that the layout has room for.
@@ -91,12 +100,60 @@ pub fn Memory.count(self, numbers: Numbers) -> Int fails Problem {
   }
 }
 
+// Works out a + b for each item, modulo 2 to the power of `width`. One bit more than the wider of
+// the two is enough for any sum.
+pub fn Memory.add(edit self, a: Numbers, b: Numbers, width: Width) -> Answer fails Problem {
+  var gates = Circuit.new()
+  sum = arithmetic.add(edit gates, @signals(a), @signals(b), width)
+  @compute(gates, sum)
+}
+
+// Works out a - b for each item, modulo 2 to the power of `width`, so it wraps where b is greater.
+pub fn Memory.subtract(edit self, a: Numbers, b: Numbers, width: Width) -> Answer fails Problem {
+  var gates = Circuit.new()
+  difference = arithmetic.subtract(edit gates, @signals(a), @signals(b), width)
+  @compute(gates, difference)
+}
+
+// Gives each item one bit, which is 1 if the comparison holds. The widths of a and b may differ.
+pub fn Memory.compare(edit self, a: Numbers, comparison: Comparison, b: Numbers) -> Answer
+    fails Problem {
+  var gates = Circuit.new()
+  verdict = arithmetic.compare(edit gates, @signals(a), comparison, @signals(b))
+  @compute(gates, [verdict])
+}
+
 // Gives the numbers' rows back, for later calls to use. A constant has none, and stays usable.
 pub fn Memory.free(edit self, numbers: Numbers) fails Problem {
   if numbers.source is :stored(id) and @stored.swap_remove(id) is none { fail :freed }
 }
 
 pub fn Memory.free_row_count(self) -> Size { @free_rows().size }
+
+// Runs the circuit in every section, and keeps its outputs as new numbers.
+fn Memory.compute(edit self, gates: Circuit, bits: [Signal]) -> Answer fails Problem {
+  free = @free_rows()
+  rows = free.slice(0, bits.size) else fail :out_of_rows
+  outputs = List.filled_by(bits.size, i => Output { signal: bits[i], row: rows[i] })
+  program =
+    schedule.schedule(@machine.layout, gates, outputs, free[bits.size..]) else fail :out_of_rows
+
+  var words = List<u64>()
+  for section in 0..@machine.section_count() {
+    for command in program { words.push(command.in_section(section).encode()) }
+  }
+
+  activations = @machine.run(words) catch refused { panic("the scheduler's {refused}") }
+  Answer { numbers: @keep(rows), activations, commands: words }
+}
+
+fn Memory.signals(self, numbers: Numbers) -> List<Signal> fails Problem {
+  match numbers.source {
+    :stored(id) => @rows_of(id).map(row => Signal { node: :row(row) })
+    :constant(value) =>
+      List.filled_by(numbers.width, bit => if (value >> bit) & 1 == 1 { one } else { zero })
+  }
+}
 
 // Lists the data rows that hold no numbers.
 fn Memory.free_rows(self) -> List<RowIndex> {

@@ -45,3 +45,65 @@ test "there can't be more sections than a command can name" {
   expect Memory.new(64 * 1024, small).machine.section_count() == 1024
   expect Memory.new(64 * 1024 + 1, small) fails :too_many_items(65_536)
 }
+
+test "a sum wraps at its width, and not before" {
+  var memory = Memory.new(3)
+  a = memory.store([255, 200, 0], 8)
+  b = memory.store([1, 100, 0], 7)
+  wrapped = memory.add(a, b, 8)
+  whole = memory.add(a, b, 9)
+  expect memory.load(wrapped.numbers) == [0, 44, 0]
+  expect memory.load(whole.numbers) == [256, 300, 0]
+}
+
+test "a constant that's wider than the numbers isn't cut short" {
+  var memory = Memory.new(2, small)
+  weights = memory.store([0, 15], 4)
+  lighter = memory.compare(weights, :less, constant(16))
+  expect memory.load(lighter.numbers) == [1, 1]
+  expect memory.count(lighter.numbers) == 2
+}
+
+test "an answer has the commands that ran in each section, and their activations" {
+  var memory = Memory.new(65, small)
+  a = memory.store(List.filled(65, 1), 1)
+  b = memory.store(List.filled(65, 0), 1)
+  answer = memory.compare(a, :greater, b)
+  listing = answer.commands.filter_map(word => commands.decode(word)).map(command => "{command}")
+  expect listing == [0, 1].flat_map(s => [
+    "copy {s}:4 to {s}:1",
+    "invert {s}:5 to {s}:2",
+    "copy {s}:0 to {s}:3",
+    "majority {s}:1 {s}:2 {s}:3",
+    "copy {s}:1 to {s}:6",
+  ])
+
+  expect answer.activations == Activations { copies: 6, inversions: 2, majorities: 2 }
+  expect answer.activations.rows() == 22
+}
+
+test "with the default layout, each bit takes ten commands to add and three to compare" {
+  var memory = Memory.new(1)
+  a = memory.store([1], 64)
+  b = memory.store([2], 64)
+  expect memory.add(a, b, 64).commands.size == 10 * 64 + 2
+  expect memory.compare(a, :less, b).commands.size == 3 * 64 + 2
+}
+
+test "a computation that has no room for its answer, or for what it must save, changes nothing" {
+  var memory = Memory.new(2, small)
+  a = memory.store([3, 15], 4)
+  b = memory.store([9, 1], 4)
+  expect memory.add(a, b, each(4, 5)) fails :out_of_rows
+  expect memory.free_row_count() == 4
+  expect memory.load(a) == [3, 15] and memory.load(b) == [9, 1]
+}
+
+test "freed numbers can't be computed with" {
+  var memory = Memory.new(1, small)
+  gone = memory.store([1], 1)
+  memory.free(gone)
+  expect memory.add(gone, constant(1), 2) fails :freed
+  expect memory.subtract(constant(1), gone, 2) fails :freed
+  expect memory.compare(gone, :equal, gone) fails :freed
+}

@@ -1,0 +1,102 @@
+// Compares the package, as a user sees it, with ordinary arithmetic on lists.
+import random
+import rowmem { Answer, Comparison, Layout, Memory, Numbers, Width }
+
+type Operation = add(Width) | subtract(Width) | compare(Comparison)
+
+fn Operation.plainly(self, a: u64, b: u64) -> u64 {
+  match self {
+    :add(width) => (a +% b) & largest(width)
+    :subtract(width) => (a -% b) & largest(width)
+    :compare(:less) => u64(a < b)
+    :compare(:at_most) => u64(a <= b)
+    :compare(:equal) => u64(a == b)
+    :compare(:not_equal) => u64(a != b)
+    :compare(:at_least) => u64(a >= b)
+    :compare(:greater) => u64(a > b)
+  }
+}
+
+fn largest(width: Width) -> u64 { u64.max_value() >> (64 - width) }
+
+// Numbers in the memory, and the values that they should have.
+data Tracked { numbers: Numbers, values: List<u64> }
+
+fn store(edit memory: Memory, values: [u64], width: Width) -> Tracked {
+  Tracked { numbers: memory.store(values, width), values: copy values }
+}
+
+fn apply(edit memory: Memory, operation: Operation, a: Tracked, b: Tracked) -> Tracked {
+  answer = match operation {
+    :add(width) => memory.add(a.numbers, b.numbers, width)
+    :subtract(width) => memory.subtract(a.numbers, b.numbers, width)
+    :compare(comparison) => memory.compare(a.numbers, comparison, b.numbers)
+  }
+
+  values = List.filled_by(a.values.size, i => operation.plainly(a.values[i], b.values[i]))
+  Tracked { numbers: answer.numbers, values }
+}
+
+fn expect_intact(memory: Memory, tracked: Tracked) {
+  expect memory.load(tracked.numbers) == tracked.values
+  expect memory.count(tracked.numbers) == tracked.values.count(value => value != 0)
+}
+
+// Most of these are at the edges of the range, which gives ties and long carries.
+fn awkward_values(count: Size, width: Width, edit rng: random.Rng) -> List<u64> {
+  top = largest(width)
+  edges = [0, 1, top / 2, top / 2 + 1, top - 1, top]
+  List.filled_by(count, _ => edges.get(rng.below(9)) else (rng.next() & top))
+}
+
+test "every operation is exact at every width, with few compute rows or many" {
+  set_time_limit(120s)
+  layout = Layout { columns: 64, rows: 208, compute_rows: each(3, 4, 5, 8) }
+  var rng = random.new(1)
+  for width in 1..=64 {
+    var memory = Memory.new(100, layout)
+    a = store(edit memory, awkward_values(100, width, edit rng), width)
+    b = store(edit memory, awkward_values(100, width, edit rng), width)
+    sums: List<Operation> = [:add(width), :add(min(64, width + 1)), :subtract(width)]
+    for operation in sums + Comparison.all.map(comparison => Operation.compare(comparison)) {
+      answer = apply(edit memory, operation, a, b)
+      expect_intact(memory, answer)
+      memory.free(answer.numbers)
+    }
+
+    expect_intact(memory, a)
+    expect_intact(memory, b)
+  }
+}
+
+// A u8 picks one of the numbers that are still in the memory.
+type Step = store(Width) | constant(u64) | apply(Operation, u8, u8) | free(u8)
+type ComputeRows = Int where 3 <= it <= 7
+
+test "no series of calls changes numbers that haven't been freed" (
+  steps: List<Step>,
+  compute_rows: ComputeRows,
+  count: u8,
+) {
+  var memory = Memory.new(count, Layout { columns: 128, rows: 300, compute_rows })
+  var rng = random.new(count)
+  var live: List<Tracked> = [store(edit memory, awkward_values(count, 9, edit rng), 9)]
+  for step in steps {
+    // This keeps room for the widest answer, and for the few values that are saved on the way.
+    while memory.free_row_count() < 64 + 4 { memory.free(live.remove(0).numbers) }
+
+    match step {
+      :store(width) => live.push(store(edit memory, awkward_values(count, width, edit rng), width))
+      :constant(value) =>
+        live.push(Tracked { numbers: rowmem.constant(value), values: List.filled(count, value) })
+      :apply(operation, a, b) =>
+        live.push(apply(edit memory, operation, live[Int(a) % live.size], live[Int(b) % live.size]))
+      :free(pick) => if live.size > 1 { memory.free(live.remove(Int(pick) % live.size).numbers) }
+    }
+
+    for tracked in live { expect_intact(memory, tracked) }
+  }
+
+  for tracked in live { memory.free(tracked.numbers) }
+  expect memory.free_row_count() == 300 - 1 - compute_rows
+}
