@@ -1,0 +1,68 @@
+// Times each call, and checks every column of every answer against plain arithmetic.
+// Its arguments are the number of items and their width in bits.
+import random
+import rowmem { Memory, Width }
+
+// The first round pays for the host's page faults, so the best of several is shown too.
+const rounds = 5
+
+fn main() -> u8 {
+  [first, second] = Env.args() else return usage()
+  count = Size.of(first.to_int() else -1) else return usage()
+  width = Width.of(second.to_int() else -1) else return usage()
+
+  var rng = random.new(1), times = Map<Text, List<Duration>>(), memory = Memory.new(count)
+  xs = List.filled_by(count, _ => rng.next() >> (64 - width))
+  ys = List.filled_by(count, _ => rng.next() >> (64 - width))
+  mask = u64.max_value() >> (64 - width)
+  for _ in 0..rounds {
+    a = timed(edit times, "store", () => memory.store(xs, width))
+    b = memory.store(ys, width)
+    sum = timed(edit times, "add", () => memory.add(a, b, width)).numbers
+    less = timed(edit times, "compare", () => memory.compare(a, :less, b)).numbers
+    found = timed(edit times, "count", () => memory.count(less))
+    sums = timed(edit times, "load", () => memory.load(sum))
+
+    verdicts = memory.load(less)
+    for i in 0..count {
+      if sums[i] != (xs[i] +% ys[i]) & mask or verdicts[i] != u64(xs[i] < ys[i]) {
+        Log.line("column {i} is wrong")
+        return 1
+      }
+    }
+
+    if u64(found) != verdicts.sum() {
+      Log.line("the count is wrong")
+      return 1
+    }
+
+    for numbers in [a, b, sum, less] { memory.free(numbers) }
+  }
+
+  Console.print("{count.with_commas()} items of {width} bits, all correct")
+  for name, taken in times {
+    Console.print("{name.pad_end(8)} first {in_ms(taken[0])}   best {in_ms(taken.sorted()[0])}")
+  }
+
+  0
+}
+
+fn usage() -> u8 {
+  Log.line("give the number of items, and then a width from 1 to 64")
+  2
+}
+
+fn timed<T: Owned, E>(
+  edit times: Map<Text, List<Duration>>,
+  name: Str,
+  work: fn() -> T fails E,
+) -> T fails E {
+  start = Clock.monotonic()
+  result = work()
+  times.get_or_insert(name, []).push(Clock.monotonic() - start)
+  result
+}
+
+fn in_ms(duration: Duration) -> Text {
+  "{(duration.float_seconds() * 1000.0).to_fixed(2).pad_start(8)} ms"
+}
