@@ -23,6 +23,12 @@ pub fn Circuit.new() -> Circuit { Circuit { gates: [] } }
 
 // Returns a signal for the majority of the three, and only adds a gate if it has to.
 pub fn Circuit.majority(edit self, a: Signal, b: Signal, c: Signal) -> Signal {
+  claim every wires: Wires {
+    if wires.obey(@gates) {
+      wires.obey(old @gates) and wires.is_high(result) == wires.vote([a, b, c])
+    }
+  }
+
   // Two inputs that always agree decide the vote, and two that never do leave it to the third.
   if a.node == b.node {
     return if a == b { a } else { c }
@@ -39,4 +45,33 @@ pub fn Circuit.majority(edit self, a: Signal, b: Signal, c: Signal) -> Signal {
   if @gates.find([a, b, c]) is some(index) { return Signal { node: :gate(index) } }
   @gates.push([a, b, c])
   Signal { node: :gate(@gates.size - 1) }
+}
+
+// The rest is only for claims.
+
+// What each row and each gate holds, in one column.
+pub spec data Wires { rows: List<Bool>, gates: List<Bool> }
+
+pub spec fn Wires.is_high(self, signal: Signal) -> Bool {
+  signal.inverted != match signal.node {
+    :row(row) => @rows.get(row) == true
+    :gate(gate) => @gates.get(gate) == true
+  }
+}
+
+pub spec fn Wires.vote(self, gate: Gate) -> Bool {
+  Int(@is_high(gate[0])) + Int(@is_high(gate[1])) + Int(@is_high(gate[2])) >= 2
+}
+
+// Whether the row of zeros holds a zero, and each gate the majority of its inputs.
+pub spec fn Wires.obey(self, gates: [Gate]) -> Bool {
+  not @is_high(zero) and every index, gate in gates { (@gates.get(index) == true) == @vote(gate) }
+}
+
+// The unsigned number that the signals spell, lowest bit first.
+pub spec fn Wires.number(self, bits: [Signal]) -> Int {
+  claim 0 <= result < 1 << bits.size
+
+  top = bits.last() else return 0
+  @number(bits[..bits.size - 1]) + if @is_high(top) { 1 << (bits.size - 1) } else { 0 }
 }
