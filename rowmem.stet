@@ -7,6 +7,7 @@ pub module
 
 import ./commands { RowIndex, max_sections }
 import ./compile/arithmetic
+import ./compile/check
 import ./compile/circuit { Circuit, Signal, one, zero }
 import ./compile/schedule { Output }
 import ./layout
@@ -137,6 +138,11 @@ fn Memory.compute(edit self, gates: Circuit, bits: [Signal]) -> Answer fails Pro
   outputs = List.filled_by(bits.size, i => Output { signal: bits[i], row: rows[i] })
   program =
     schedule.schedule(@machine.layout, gates, outputs, free[bits.size..]) else fail :out_of_rows
+
+  writable = List<RowIndex>.filled_by(@machine.layout.compute_rows, i => 1 + i) + free
+  if not (check.computes(program, gates.gates, outputs) and check.only_writes(program, writable)) {
+    panic("the scheduler's commands don't match the circuit")
+  }
 
   var words = List<u64>()
   for section in 0..@machine.section_count() {

@@ -1,0 +1,21 @@
+// What commands do to one column of one section. This is only for claims.
+//
+// A column is a list of cells, with one for each row.
+
+import ../commands { Command, RowIndex }
+
+pub spec fn cell_after(program: [Command], column: [Bool], row: RowIndex) -> Bool {
+  last = program.last() else return column.get(row) == true
+  earlier = program[..program.size - 1]
+  match last {
+    :copy_row(from, to) if row == to.index => cell_after(earlier, column, from.index)
+    :invert(from, to) if row == to.index => not cell_after(earlier, column, from.index)
+    :majority(a, b, c) if row == a.index or row == b.index or row == c.index => Int(
+      cell_after(earlier, column, a.index)
+    )
+        + Int(cell_after(earlier, column, b.index))
+        + Int(cell_after(earlier, column, c.index))
+      >= 2
+    else => cell_after(earlier, column, row)
+  }
+}
