@@ -33,6 +33,10 @@ pub fn Layout.first_data_row(self) -> Size { 1 + @compute_rows }
 
 pub fn Layout.is_compute_row(self, index: RowIndex) -> Bool { zero_row < index < @first_data_row() }
 
+pub fn Layout.compute_row_indexes(self) -> List<RowIndex> {
+  List.filled_by(@compute_rows, i => 1 + i)
+}
+
 pub fn Layout.has_row(self, sections: Size, row: Row) -> Bool {
   row.section < sections and row.index < @rows
 }

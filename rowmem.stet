@@ -7,9 +7,7 @@ pub module
 
 import ./commands { RowIndex, max_sections }
 import ./compile/arithmetic
-import ./compile/check
-import ./compile/circuit { Circuit, Signal, one, zero }
-import ./compile/schedule { Output }
+import ./compile/plan { Operand, Operation }
 import ./layout
 import ./machine { Machine }
 
@@ -104,24 +102,18 @@ pub fn Memory.count(self, numbers: Numbers) -> Int fails Problem {
 // Works out a + b for each item, modulo 2 to the power of `width`. One bit more than the wider of
 // the two is enough for any sum.
 pub fn Memory.add(edit self, a: Numbers, b: Numbers, width: Width) -> Answer fails Problem {
-  var gates = Circuit.new()
-  sum = arithmetic.add(edit gates, @signals(a), @signals(b), width)
-  @compute(gates, sum)
+  @compute(:add(width), a, b)
 }
 
 // Works out a - b for each item, modulo 2 to the power of `width`, so it wraps where b is greater.
 pub fn Memory.subtract(edit self, a: Numbers, b: Numbers, width: Width) -> Answer fails Problem {
-  var gates = Circuit.new()
-  difference = arithmetic.subtract(edit gates, @signals(a), @signals(b), width)
-  @compute(gates, difference)
+  @compute(:subtract(width), a, b)
 }
 
 // Gives each item one bit, which is 1 if the comparison holds. The widths of a and b may differ.
 pub fn Memory.compare(edit self, a: Numbers, comparison: Comparison, b: Numbers) -> Answer
     fails Problem {
-  var gates = Circuit.new()
-  verdict = arithmetic.compare(edit gates, @signals(a), comparison, @signals(b))
-  @compute(gates, [verdict])
+  @compute(:compare(comparison), a, b)
 }
 
 // Gives the numbers' rows back, for later calls to use. A constant has none, and stays usable.
@@ -131,33 +123,24 @@ pub fn Memory.free(edit self, numbers: Numbers) fails Problem {
 
 pub fn Memory.free_row_count(self) -> Size { @free_rows().size }
 
-// Runs the circuit in every section, and keeps its outputs as new numbers.
-fn Memory.compute(edit self, gates: Circuit, bits: [Signal]) -> Answer fails Problem {
-  free = @free_rows()
-  rows = free.slice(0, bits.size) else fail :out_of_rows
-  outputs = List.filled_by(bits.size, i => Output { signal: bits[i], row: rows[i] })
-  program =
-    schedule.schedule(@machine.layout, gates, outputs, free[bits.size..]) else fail :out_of_rows
-
-  writable = List<RowIndex>.filled_by(@machine.layout.compute_rows, i => 1 + i) + free
-  if not (check.computes(program, gates.gates, outputs) and check.only_writes(program, writable)) {
-    panic("the scheduler's commands don't match the circuit")
-  }
+// Runs the operation's commands in every section, and keeps its answer as new numbers.
+fn Memory.compute(edit self, operation: Operation, a: Numbers, b: Numbers) -> Answer fails Problem {
+  made = plan.plan(@machine.layout, operation, @operand(a), @operand(b), @free_rows())
+    else fail :out_of_rows
 
   var words = List<u64>()
   for section in 0..@machine.section_count() {
-    for command in program { words.push(command.in_section(section).encode()) }
+    for command in made.program { words.push(command.in_section(section).encode()) }
   }
 
   activations = @machine.run(words) catch refused { panic("the scheduler's {refused}") }
-  Answer { numbers: @keep(rows), activations, commands: words }
+  Answer { numbers: @keep(made.answer_rows), activations, commands: words }
 }
 
-fn Memory.signals(self, numbers: Numbers) -> List<Signal> fails Problem {
+fn Memory.operand(self, numbers: Numbers) -> Operand fails Problem {
   match numbers.source {
-    :stored(id) => @rows_of(id).map(row => Signal { node: :row(row) })
-    :constant(value) =>
-      List.filled_by(numbers.width, bit => if (value >> bit) & 1 == 1 { one } else { zero })
+    :stored(id) => :rows(copy @rows_of(id))
+    :constant(value) => :constant(value)
   }
 }
 

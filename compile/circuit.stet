@@ -49,6 +49,14 @@ pub fn Circuit.majority(edit self, a: Signal, b: Signal, c: Signal) -> Signal {
 
 // The rest is only for claims.
 
+pub spec fn reads_only_earlier(gates: [Gate]) -> Bool {
+  every index, gate in gates {
+    every i in 0..3 {
+      if gate[i].node is :gate(source) { source < index }
+    }
+  }
+}
+
 // What each row and each gate holds, in one column.
 pub spec data Wires { rows: List<Bool>, gates: List<Bool> }
 

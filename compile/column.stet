@@ -19,3 +19,10 @@ pub spec fn cell_after(program: [Command], column: [Bool], row: RowIndex) -> Boo
     else => cell_after(earlier, column, row)
   }
 }
+
+// The unsigned number that the rows then hold, lowest bit first.
+pub spec fn number_after(program: [Command], column: [Bool], rows: [RowIndex]) -> Int {
+  top = rows.last() else return 0
+  lower = number_after(program, column, rows[..rows.size - 1])
+  lower + if cell_after(program, column, top) { 1 << (rows.size - 1) } else { 0 }
+}

@@ -20,7 +20,7 @@ pub fn schedule(
   spare_rows: [RowIndex],
 ) -> List<Command>? {
   var scheduler = Scheduler {
-    compute_rows: List.filled_by(layout.compute_rows, i => 1 + i),
+    compute_rows: layout.compute_row_indexes(),
     held: List.filled(layout.first_data_row(), none),
     reads_left: count_reads(circuit, outputs),
     spare_rows: spare_rows.reversed(),

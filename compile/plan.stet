@@ -1,0 +1,146 @@
+// Turns an operation into commands for section 0: it builds a circuit, schedules it, and checks the
+// schedule.
+
+import ../commands { Command, RowIndex }
+import ../layout { Layout, zero_row }
+import ./arithmetic { Comparison }
+import ./check
+import ./circuit { Circuit, Gate, Signal, Wires, one, zero }
+import ./column { cell_after, number_after }
+import ./schedule { Output }
+
+part proofs/plan
+
+// A sum or a difference has the width of its answer.
+pub type Operation = add(Size) | subtract(Size) | compare(Comparison)
+
+// The rows hold a number's bits, lowest first.
+pub type Operand = rows(List<RowIndex>) | constant(u64)
+
+pub data Plan { program: List<Command>, answer_rows: List<RowIndex> }
+
+// Returns none if there are too few free rows.
+pub fn plan(
+  layout: Layout,
+  operation: Operation,
+  a: Operand,
+  b: Operand,
+  free_rows: [RowIndex],
+) -> Plan? {
+  // Whatever a column holds, it ends up with the answer of ordinary arithmetic.
+  claim if result is some(made) {
+    every cells: List<Bool> {
+      if not cell_after([], cells, zero_row) {
+        number_after(made.program, cells, made.answer_rows)
+          == operation.answer(a.value(cells), b.value(cells))
+      }
+    }
+  }
+
+  // No row changes, apart from the compute rows and the free ones.
+  claim if result is some(made) {
+    every cells: List<Bool> {
+      every row: RowIndex {
+        1 <= row <= layout.compute_rows
+          or free_rows.has(row)
+          or cell_after(made.program, cells, row) == cell_after([], cells, row)
+      }
+    }
+  }
+
+  claim if result is some(made) { made.answer_rows.is_prefix_of(free_rows) }
+
+  var built = Circuit.new()
+  bits = operation.build(edit built, a.signals(), b.signals())
+  answer_rows = try free_rows.slice(0, bits.size)
+  outputs = List.filled_by(bits.size, i => Output { signal: bits[i], row: answer_rows[i] })
+  program = try schedule.schedule(layout, built, outputs, free_rows[bits.size..])
+
+  if not (check.is_ordered(built.gates)
+      and check.computes(program, built.gates, outputs)
+      and check.only_writes(program, layout.compute_row_indexes() + free_rows)) {
+    panic("the scheduler's commands don't match the circuit")
+  }
+
+  prove every cells: List<Bool> {
+    if not cell_after([], cells, zero_row) {
+      number_after(program, cells, answer_rows) == operation.answer(a.value(cells), b.value(cells))
+    }
+  } by {
+    spec wires = settled(built.gates, cells)
+    settled_wires_obey(built.gates, cells)
+    prove wires.obey(built.gates)
+    prove every i in 0..bits.size {
+      cell_after(program, cells, outputs[i].row) == wires.is_high(outputs[i].signal)
+    }
+
+    same_bits_same_number(wires, bits, program, answer_rows)
+  }
+
+  Plan { program, answer_rows: copy answer_rows }
+}
+
+fn Operation.build(self, edit built: Circuit, a: [Signal], b: [Signal]) -> List<Signal> {
+  claim every wires: Wires {
+    if wires.obey(built.gates) {
+      wires.number(result) == @answer(wires.number(a), wires.number(b))
+    }
+  }
+
+  match self {
+    :add(width) => arithmetic.add(edit built, a, b, width)
+    :subtract(width) => arithmetic.subtract(edit built, a, b, width)
+    :compare(comparison) => [arithmetic.compare(edit built, a, comparison, b)]
+  }
+}
+
+fn Operand.signals(self) -> List<Signal> {
+  claim every wires: Wires {
+    if not wires.is_high(zero) { wires.number(result) == @value(wires.rows) }
+  }
+
+  match self {
+    :rows(rows) => {
+      bits = rows.map(row => Signal { node: :row(row) })
+      prove every wires: Wires { wires.number(bits) == number_after([], wires.rows, rows) } by {
+        same_bits_same_number(wires, bits, [], rows)
+      }
+
+      bits
+    }
+    :constant(value) => constant_bits(value)
+  }
+}
+
+fn constant_bits(value: u64) -> List<Signal> {
+  claim every wires: Wires {
+    if not wires.is_high(zero) { wires.number(result) == value }
+  }
+
+  var bits = List<Signal>(), rest = value
+  while rest != 0 {
+    invariant every wires: Wires {
+      if not wires.is_high(zero) { wires.number(bits) + rest * (1 << bits.size) == value }
+    }
+
+    bits.push(if rest % 2 == 1 { one } else { zero })
+    rest /= 2
+  }
+
+  bits
+}
+
+pub spec fn Operation.answer(self, a: Int, b: Int) -> Int {
+  match self {
+    :add(width) => (a + b).floor_mod(1 << width)
+    :subtract(width) => (a - b).floor_mod(1 << width)
+    :compare(comparison) => Int(comparison.holds(a, b))
+  }
+}
+
+pub spec fn Operand.value(self, cells: [Bool]) -> Int {
+  match self {
+    :rows(rows) => number_after([], cells, rows)
+    :constant(value) => Int(value)
+  }
+}
