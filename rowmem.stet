@@ -56,6 +56,16 @@ pub type Memory {
   stored: Map<Size, List<RowIndex>> = Map(),
   next_id: Size = 0,
 }
+  claim every id, rows in @stored {
+    id < @next_id and every row in rows { row > @machine.layout.compute_rows }
+  }
+
+  // No row is given to two Numbers at once.
+  claim every id, rows in @stored {
+    every other_id, other_rows in @stored {
+      id == other_id or every row in rows { not other_rows.has(row) }
+    }
+  }
 
 // The same number for every item. It takes no rows, and can be used with any Memory.
 pub fn constant(value: u64) -> Numbers {
@@ -125,6 +135,8 @@ pub fn Memory.free_row_count(self) -> Size { @free_rows().size }
 
 // Runs the operation's commands in every section, and keeps its answer as new numbers.
 fn Memory.compute(edit self, operation: Operation, a: Numbers, b: Numbers) -> Answer fails Problem {
+  claim if fails { identical(self, old self) }
+
   made = plan.plan(@machine.layout, operation, @operand(a), @operand(b), @free_rows())
     else fail :out_of_rows
 
@@ -146,21 +158,35 @@ fn Memory.operand(self, numbers: Numbers) -> Operand fails Problem {
 
 // Lists the data rows that hold no numbers.
 fn Memory.free_rows(self) -> List<RowIndex> {
+  claim every row in result { @is_free(row) }
+
   var is_used = [false; commands.max_rows], free = List<RowIndex>()
   for _, rows in @stored {
+    invariant every id, done in @stored {
+      _rest.has(id) or every row in done { is_used[row] }
+    }
+
     for row in rows { is_used[row] = true }
   }
 
   for row in @machine.layout.first_data_row()..@machine.layout.rows {
+    invariant every found in free { @is_free(found) }
+
     if not is_used[row] { free.push(row) }
   }
 
   free
 }
 
+spec fn Memory.is_free(self, row: RowIndex) -> Bool {
+  row > @machine.layout.compute_rows and every _, rows in @stored { not rows.has(row) }
+}
+
 fn Memory.rows_of(self, id: Size) -> [RowIndex] fails Problem { @stored.get(id) else fail :freed }
 
 fn Memory.keep(edit self, rows: [RowIndex]) -> Numbers {
+  proved require every row in rows { @is_free(row) }
+
   id = @next_id
   @stored[id] = copy rows
   @next_id += 1
