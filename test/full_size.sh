@@ -1,0 +1,12 @@
+#!/bin/sh
+# Checks every column of an optimized build, whose vector code and threads the other tests don't run.
+set -e
+stet build bench/main.stet -o tmp/full_size
+
+# This fills every section that a command can name.
+tmp/full_size 67108864 16
+
+# Each of the other sizes of transposition, with a last section that's partly full.
+for width in 7 32 64; do
+  tmp/full_size 3000001 "$width"
+done
