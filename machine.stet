@@ -18,7 +18,13 @@ pub fn Activations.rows(self) -> Int { 2 * @copies + 2 * @inversions + 3 * @majo
 
 Activations is Shown {
   fn text(self) -> Text {
-    "{@rows()} row activations ({@copies} copies, {@inversions} inversions, {@majorities} majorities)"
+    kinds = [
+      @copies.with_noun("copy", "copies"),
+      @inversions.with_noun("inversion", "inversions"),
+      @majorities.with_noun("majority", "majorities"),
+    ]
+
+    "{@rows().with_noun("row activation", "row activations")} ({kinds.join(", ")})"
   }
 }
 

@@ -25,7 +25,7 @@ test "a copy and an inversion open two rows, and a majority three" {
     :majority(at(0, 1), at(0, 2), at(0, 3)),
   ]))
 
-  expect "{activations}" == "9 row activations (1 copies, 2 inversions, 1 majorities)"
+  expect "{activations}" == "9 row activations (1 copy, 2 inversions, 1 majority)"
 }
 
 test "one refused command stops the whole batch" {
