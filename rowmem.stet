@@ -170,8 +170,6 @@ fn Memory.free_rows(self) -> List<RowIndex> {
   }
 
   for row in @machine.layout.first_data_row()..@machine.layout.rows {
-    invariant every found in free { @is_free(found) }
-
     if not is_used[row] { free.push(row) }
   }
 

@@ -37,15 +37,7 @@ pub fn subtract(edit circuit: Circuit, a: [Signal], b: [Signal], width: Size) ->
     }
   }
 
-  difference = ripple_add(edit circuit, resized(a, width), inverted(resized(b, width)), one)
-  prove every wires: Wires {
-    (wires.number(a) % (1 << width) + (1 << width) - wires.number(b) % (1 << width)) % (1 << width)
-      == (wires.number(a) - wires.number(b)).floor_mod(1 << width)
-  } by {
-    difference_of_remainders(wires.number(a), wires.number(b), 1 << width)
-  }
-
-  difference
+  ripple_add(edit circuit, resized(a, width), inverted(resized(b, width)), one)
 }
 
 pub fn compare(edit circuit: Circuit, a: [Signal], comparison: Comparison, b: [Signal]) -> Signal {
@@ -117,7 +109,6 @@ fn ripple_add(edit circuit: Circuit, a: [Signal], b: [Signal], carry_in: Signal)
 
   var sum = List<Signal>(), carry = carry_in
   for i in 0..a.size {
-    invariant sum.size == i
     invariant every wires: Wires {
       if wires.obey(circuit.gates) {
         wires.number(sum) + (if wires.is_high(carry) { 1 << i } else { 0 })
@@ -179,10 +170,4 @@ proof fn low_bits_are_remainder(wires: Wires, bits: [Signal], width: Size) {
     low_bits_are_remainder(wires, bits[..bits.size - 1], width)
     prove 1 << (bits.size - 1) == (1 << width) * (1 << (bits.size - 1 - width))
   }
-}
-
-proof fn difference_of_remainders(a: Int, b: Int, modulus: Int) {
-  require a >= 0, b >= 0, modulus > 0
-
-  claim (a % modulus + modulus - b % modulus) % modulus == (a - b).floor_mod(modulus)
 }

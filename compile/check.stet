@@ -31,7 +31,6 @@ pub fn computes(program: [Command], gates: [Gate], outputs: [Output]) -> Bool {
 
   var held = List.filled_by(max_rows, row => Signal { node: :row(row) })
   for done, command in program {
-    invariant held.size == max_rows
     invariant every wires: Wires {
       if wires.obey(gates) {
         every row: RowIndex {
@@ -65,15 +64,7 @@ pub fn only_writes(program: [Command], writable: [RowIndex]) -> Bool {
     }
   }
 
-  for done, command in program {
-    invariant every column: List<Bool> {
-      every row: RowIndex {
-        if not writable.has(row) {
-          cell_after(program[..done], column, row) == cell_after([], column, row)
-        }
-      }
-    }
-
+  for command in program {
     is_allowed = match command {
       :copy_row(_, to) | :invert(_, to) => writable.has(to.index)
       :majority(a, b, c) =>

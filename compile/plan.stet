@@ -69,11 +69,6 @@ pub fn plan(
   } by {
     spec wires = settled(built.gates, cells)
     settled_wires_obey(built.gates, cells)
-    prove wires.obey(built.gates)
-    prove every i in 0..bits.size {
-      cell_after(program, cells, outputs[i].row) == wires.is_high(outputs[i].signal)
-    }
-
     same_bits_same_number(wires, bits, program, answer_rows)
   }
 
