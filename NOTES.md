@@ -12,3 +12,11 @@
 4. A call that's refused changes nothing.
 5. The numbers that I read back are the ones that I stored. One that doesn't fit is refused, and never cut short.
 6. The activation counts are those of the commands that really ran.
+
+## Other rules
+- A row's length is a multiple of 64 columns, and a section has at least three compute rows.
+- The host's own reads and writes (`store`, `load` and `count`) aren't commands, and count no activations.
+- Commands run on whole rows, so a section that's partly full costs as many activations as a full one.
+- With fewer than five compute rows, an operation may need a few free rows beyond its answer's while it runs.
+- Numbers that were freed are refused with `:freed`, even by `free`. Freeing a constant does nothing.
+- `Machine.read_row` and `write_row` panic on a row that doesn't exist, and `write_row` on the row of zeros or words of the wrong length.

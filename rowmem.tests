@@ -88,6 +88,22 @@ test "with the default layout, each bit takes ten commands to add and three to c
   b = memory.store([2], 64)
   expect memory.add(a, b, 64).commands.size == 10 * 64 + 2
   expect memory.compare(a, :less, b).commands.size == 3 * 64 + 2
+  expect memory.compare(a, :equal, b).commands.size == 6 * 64 + 6
+}
+
+test "with five compute rows, an operation needs no rows but its answer's" (
+  value: u16,
+  width: Width,
+) {
+  var memory = Memory.new(1, Layout { columns: 64, rows: 6 + 9 + 12 + width, compute_rows: 5 })
+  operands = [memory.store([1], 9), memory.store([2], 12), constant(value)]
+  for a in operands {
+    for b in operands {
+      memory.free(memory.add(a, b, width).numbers)
+      memory.free(memory.subtract(a, b, width).numbers)
+      for comparison in Comparison.all { memory.free(memory.compare(a, comparison, b).numbers) }
+    }
+  }
 }
 
 test "a computation that has no room for its answer, or for what it must save, changes nothing" {
