@@ -2,6 +2,7 @@
 // Its arguments are the number of items and their width in bits.
 import random
 import rowmem { Memory, Width }
+import ./stopwatch { Stopwatch, in_ms }
 
 // The first round pays for the host's page faults, so the best of several is shown too.
 const rounds = 5
@@ -11,17 +12,17 @@ fn main() -> u8 {
   count = Size.of(first.to_int() else -1) else return usage()
   width = Width.of(second.to_int() else -1) else return usage()
 
-  var rng = random.new(1), times = Map<Text, List<Duration>>(), memory = Memory.new(count)
+  var rng = random.new(1), watch = Stopwatch {}, memory = Memory.new(count)
   xs = List.filled_by(count, _ => rng.next() >> (64 - width))
   ys = List.filled_by(count, _ => rng.next() >> (64 - width))
   mask = u64.max_value() >> (64 - width)
   for _ in 0..rounds {
-    a = timed(edit times, "store", () => memory.store(xs, width))
+    a = watch.time("store", () => memory.store(xs, width))
     b = memory.store(ys, width)
-    sum = timed(edit times, "add", () => memory.add(a, b, width)).numbers
-    less = timed(edit times, "compare", () => memory.compare(a, :less, b)).numbers
-    found = timed(edit times, "count", () => memory.count(less))
-    sums = timed(edit times, "load", () => memory.load(sum))
+    sum = watch.time("add", () => memory.add(a, b, width)).numbers
+    less = watch.time("compare", () => memory.compare(a, :less, b)).numbers
+    found = watch.time("count", () => memory.count(less))
+    sums = watch.time("load", () => memory.load(sum))
 
     verdicts = memory.load(less)
     for i in 0..count {
@@ -40,7 +41,7 @@ fn main() -> u8 {
   }
 
   Console.print("{count.with_commas()} items of {width} bits, all correct")
-  for name, taken in times {
+  for name, taken in watch.times {
     Console.print("{name.pad_end(8)} first {in_ms(taken[0])}   best {in_ms(taken.sorted()[0])}")
   }
 
@@ -50,19 +51,4 @@ fn main() -> u8 {
 fn usage() -> u8 {
   Log.line("give the number of items, and then a width from 1 to 64")
   2
-}
-
-fn timed<T: Owned, E>(
-  edit times: Map<Text, List<Duration>>,
-  name: Str,
-  work: fn() -> T fails E,
-) -> T fails E {
-  start = Clock.monotonic()
-  result = work()
-  times.get_or_insert(name, []).push(Clock.monotonic() - start)
-  result
-}
-
-fn in_ms(duration: Duration) -> Text {
-  "{(duration.float_seconds() * 1000.0).to_fixed(2).pad_start(8)} ms"
 }

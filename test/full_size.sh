@@ -10,3 +10,7 @@ tmp/full_size 67108864 16
 for width in 7 32 64; do
   tmp/full_size 3000001 "$width"
 done
+
+# Several batches in one memory, so that later ones use the rows that earlier ones freed.
+stet build bench/parcels.stet -o tmp/full_size_parcels
+tmp/full_size_parcels 3 20000000
