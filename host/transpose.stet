@@ -1,0 +1,149 @@
+// Moves numbers between the host's layout, with one in each word, and a block's, with one in each
+// column.
+
+import parallel
+import ./block {
+  Block, Line, Width, lanes, line_columns, piece_columns, piece_tiles, strip_columns, strip_lines,
+  tile_lines,
+}
+
+// Writes one value into each column. Returns false if a value is too wide for the block, which then
+// holds nothing of use.
+pub fn write(edit block: Block, values: [u64]) -> Bool {
+  width = block.width
+  piece_lines = piece_tiles * tile_lines(width)
+  edit lines = block.lines
+  var bits_seen = List.filled(values.size.ceil_div(piece_columns), u64(0))
+  parallel.each_index(bits_seen.size, piece => {
+    edit tiles = lines.chunk_up_to(piece, piece_lines)
+    share = values.chunk_up_to(piece, piece_columns)
+    bits_seen[piece] = match width {
+      1..=8 => write_tiles<8>(edit tiles, width, share)
+      9..=16 => write_tiles<16>(edit tiles, width, share)
+      17..=32 => write_tiles<32>(edit tiles, width, share)
+      else => write_tiles<64>(edit tiles, width, share)
+    }
+  })
+
+  bits_seen.all(bits => bits.bit_width() <= width)
+}
+
+// Returns the numbers in the first `count` columns.
+pub fn read(block: Block, count: Size) -> List<u64> {
+  var values = List.filled(count, u64(0))
+  values.parallel_chunks(piece_columns, (start, edit share) => {
+    tiles = block.lines[start / strip_columns * tile_lines(block.width)..]
+    match block.width {
+      1..=8 => read_tiles<8>(tiles, block.width, edit share)
+      9..=16 => read_tiles<16>(tiles, block.width, edit share)
+      17..=32 => read_tiles<32>(tiles, block.width, edit share)
+      else => read_tiles<64>(tiles, block.width, edit share)
+    }
+  })
+
+  values
+}
+
+// Numbers of at most n bits are first packed 64 / n to a word, so that the work of transposing them
+// shrinks with their width. Returns every bit that's set in any of the values.
+simd fn write_tiles<n>(edit tiles: [Line], width: Width, values: [u64]) -> u64 {
+  var padded = [u64(0); line_columns], seen = [u64(0); lanes]
+  for group in 0..values.size.ceil_div(line_columns) {
+    share = values.chunk_up_to(group, line_columns)
+    if share.size < line_columns { padded[..share.size].copy_from(share) }
+    var square = pack<n>(if share.size < line_columns { padded[..] } else { share }, edit seen)
+    transpose<n>(edit square)
+    edit tile = tiles.chunk(group / strip_lines, tile_lines(width))
+    for bit in 0..n {
+      if bit < width { tile[bit * strip_lines + group % strip_lines] = square[bit] }
+    }
+  }
+
+  var bits_seen = u64(0)
+  for bits in seen { bits_seen |= bits }
+  bits_seen
+}
+
+simd fn read_tiles<n>(tiles: [Line], width: Width, edit values: [u64]) {
+  var padded = [u64(0); line_columns]
+  for group in 0..values.size.ceil_div(line_columns) {
+    tile = tiles.chunk(group / strip_lines, tile_lines(width))
+    var square = [[u64(0); lanes]; n]
+    for bit in 0..n {
+      if bit < width { square[bit] = tile[bit * strip_lines + group % strip_lines] }
+    }
+
+    transpose<n>(edit square)
+    edit share = values.chunk_up_to(group, line_columns)
+    if share.size == line_columns {
+      unpack<n>(square, edit share)
+    } else {
+      unpack<n>(square, edit padded)
+      share.copy_from(padded[..share.size])
+    }
+  }
+}
+
+// Each lane gets 64 values. Its word k holds values k, k + n, k + 2n and so on, in n bits each.
+inline fn pack<n>(group: [u64], edit seen: Line) -> [Line; n] {
+  require group.size == line_columns
+
+  var square = [[u64(0); lanes]; n]
+  for field in 0..64 / n {
+    for k in 0..n {
+      var line = square[k]
+      for lane in 0..lanes {
+        value = group[(n * field + k) * lanes + lane]
+        seen[lane] |= value
+        line[lane] |= value <<% (n * field)
+      }
+
+      square[k] = line
+    }
+  }
+
+  square
+}
+
+inline fn unpack<n>(square: [Line; n], edit group: [u64]) {
+  require group.size == line_columns
+
+  mask = u64.max_value() >> (64 - n)
+  for field in 0..64 / n {
+    for k in 0..n {
+      line = square[k]
+      for lane in 0..lanes {
+        group[(n * field + k) * lanes + lane] = (line[lane] >> (n * field)) & mask
+      }
+    }
+  }
+}
+
+// Transposes each square of n by n bits, by swapping ever smaller corners. It's its own inverse.
+inline fn transpose<n>(edit square: [Line; n]) {
+  swap_corners<n>(edit square, 32, 0x0000_0000_ffff_ffff)
+  swap_corners<n>(edit square, 16, 0x0000_ffff_0000_ffff)
+  swap_corners<n>(edit square, 8, 0x00ff_00ff_00ff_00ff)
+  swap_corners<n>(edit square, 4, 0x0f0f_0f0f_0f0f_0f0f)
+  swap_corners<n>(edit square, 2, 0x3333_3333_3333_3333)
+  swap_corners<n>(edit square, 1, 0x5555_5555_5555_5555)
+}
+
+// It does nothing if the corners are too large for the square.
+inline fn swap_corners<n>(edit square: [Line; n], side: Size, mask: u64) {
+  require 1 <= side <= 32
+
+  if side >= n { return }
+  for pair in 0..n / 2 {
+    upper = pair / side * 2 * side + pair % side
+    var top = square[upper], bottom = square[upper + side]
+    for lane in 0..lanes {
+      difference = ((top[lane] >> side) ^ bottom[lane]) & mask
+      top[lane] ^= difference <<% side
+      bottom[lane] ^= difference
+    }
+
+    square[upper] = top
+    square[upper + side] = bottom
+  }
+}
