@@ -38,7 +38,7 @@ pub simd fn run(edit section: [u64], words_per_row: Size, program: [Command]) {
   }
 }
 
-fn majority(a: u64, b: u64, c: u64) -> u64 {
+pub fn majority(a: u64, b: u64, c: u64) -> u64 {
   claim every k in 0..64 {
     ((result >> k) & 1 == 1) == (((a >> k) & 1) + ((b >> k) & 1) + ((c >> k) & 1) >= 2)
   } by bits

@@ -1,0 +1,161 @@
+// Translates a section's commands into steps for the host.
+//
+// Most commands only carry a value from one row to another, and doing that to the host's memory
+// would take far longer than the majorities do. So this follows each copy and inversion once, for
+// all columns, and has every majority read its inputs from where they started. The latest majority
+// stays in the host's registers, as the accumulator.
+
+import ../commands { Command, RowIndex, max_rows }
+import ../compile/circuit { Gate, Signal }
+import ../layout { zero_row }
+
+// The strips of the two operands' tiles, or of scratch space. Strip 0 of that always holds zeros.
+pub type Area = first | second | scratch
+
+// Each word of the strip is XORed with `flip` as it's read.
+pub data Input { area: Area, strip: Size, flip: u64 }
+
+pub type Step =
+  | load(Input)         // Sets the accumulator.
+  | vote(Input, Input)  // Sets the accumulator to the majority of itself and the two inputs.
+  | save(Size)          // Copies the accumulator to a strip of scratch space.
+  | emit(Size, u64)     // XORs the accumulator with a word, to make a strip of the answer.
+
+pub data Routine { steps: List<Step>, scratch_strips: Size }
+
+// The steps give what the commands would leave in the answer's rows. That must depend on no rows
+// but the operands' and the row of zeros. Each list of rows has the lowest bit first.
+pub fn translate(
+  program: [Command],
+  first_rows: [RowIndex],
+  second_rows: [RowIndex],
+  answer_rows: [RowIndex],
+) -> Routine {
+  (gates, answer) = follow_copies(program, answer_rows)
+  var translator = Translator { first_rows, second_rows, last_reads: find_last_reads(gates) }
+  var bits_of = List.filled(gates.size, List<Size>())
+  for bit, signal in answer {
+    match signal.node {
+      :gate(index) => bits_of[index].push(bit)
+      :row(_) => translator.steps.extend([:load(translator.input(signal)), :emit(bit, 0)])
+    }
+  }
+
+  for index, gate in gates {
+    translator.add_majority(index, gate)
+    for bit in bits_of[index] {
+      translator.steps.push(:emit(bit, flip(answer[bit].inverted != translator.is_inverted[index])))
+    }
+  }
+
+  Routine { steps: translator.steps, scratch_strips: translator.scratch_strips }
+}
+
+// Returns the inputs of each majority command, and what the answer's rows hold at the end.
+fn follow_copies(program: [Command], answer_rows: [RowIndex]) -> (List<Gate>, List<Signal>) {
+  var held = List.filled_by(max_rows, row => Signal { node: :row(row) }), gates = List<Gate>()
+  for command in program {
+    match command {
+      :copy_row(from, to) => held[to.index] = held[from.index]
+      :invert(from, to) => held[to.index] = held[from.index].opposite()
+      :majority(a, b, c) => {
+        gates.push([held[a.index], held[b.index], held[c.index]])
+        for row in [a, b, c] { held[row.index] = Signal { node: :gate(gates.size - 1) } }
+      }
+    }
+  }
+
+  (gates, answer_rows.map(row => held[row]))
+}
+
+// The position of an input that's the result of the gate before, and so is in the accumulator.
+fn accumulated_input(index: Size, gate: Gate) -> Int? {
+  gate.find_where(input => input.node is :gate(source) and source + 1 == index)
+}
+
+// For each gate, the last one that has to read it from scratch space, if any does.
+fn find_last_reads(gates: [Gate]) -> List<Size?> {
+  var last_reads = List<Size?>.filled(gates.size, none)
+  for index, gate in gates {
+    accumulated = accumulated_input(index, gate)
+    for position, input in gate {
+      if input.node is :gate(source) and accumulated != position { last_reads[source] = index }
+    }
+  }
+
+  last_reads
+}
+
+type Translator {
+  first_rows: [RowIndex],
+  second_rows: [RowIndex],
+  last_reads: List<Size?>,
+
+  // For each gate so far, whether the host holds the opposite of its value, and the scratch strip
+  // that it was saved in, if it's still needed.
+  is_inverted: List<Bool> = [],
+  saved_in: List<Size?> = [],
+  scratch_strips: Size = 1,
+  idle_strips: List<Size> = [],
+  steps: List<Step> = [],
+}
+
+fn Translator.add_majority(edit self, index: Size, gate: Gate) {
+  accumulated = accumulated_input(index, gate)
+  position = accumulated else 0
+  if accumulated is none { @steps.push(:load(@input(gate[0]))) }
+
+  // If the accumulator holds the opposite of its input, inverting the other two as well gives the
+  // opposite of the majority, at no cost.
+  is_inverted = accumulated is not none and gate[position].inverted != @is_inverted[index - 1]
+  @steps.push(
+    :vote(
+      @input(gate[(position + 1) % 3], is_inverted),
+      @input(gate[(position + 2) % 3], is_inverted),
+    )
+  )
+
+  @is_inverted.push(is_inverted)
+  for input in gate {
+    if input.node is :gate(source) and @last_reads[source] == index {
+      if @saved_in[source].take() is some(strip) { @idle_strips.push(strip) }
+    }
+  }
+
+  @saved_in.push(if @last_reads[index] is none { none } else { @save() })
+}
+
+// Returns the scratch strip that the accumulator is saved in.
+fn Translator.save(edit self) -> Size {
+  strip = @idle_strips.pop() else {
+    @scratch_strips += 1
+    @scratch_strips - 1
+  }
+
+  @steps.push(:save(strip))
+  strip
+}
+
+fn Translator.input(self, signal: Signal, wants_opposite: Bool = false) -> Input {
+  inverted = signal.inverted != wants_opposite
+  match signal.node {
+    :gate(index) => Input {
+      area: :scratch,
+      strip: @saved_in[index] else panic("a value is saved until its last read"),
+      flip: flip(inverted != @is_inverted[index]),
+    }
+    :row(row) if row == zero_row => Input { area: :scratch, strip: 0, flip: flip(inverted) }
+    :row(row) => {
+      if @first_rows.find(row) is some(bit) {
+        return Input { area: :first, strip: bit, flip: flip(inverted) }
+      }
+
+      bit = @second_rows.find(row) else panic("the commands read only their operands")
+      Input { area: :second, strip: bit, flip: flip(inverted) }
+    }
+  }
+}
+
+fn flip(inverted: Bool) -> u64 {
+  if inverted { u64.max_value() } else { 0 }
+}
