@@ -2,10 +2,8 @@
 
 pub module
 
-import parallel
-import ./commands { Command, Row, RowIndex, max_sections }
+import ./commands { Command, Row, max_sections }
 import ./host/execute
-import ./host/vertical
 import ./layout { Layout, Refusal, crosses_sections, zero_row }
 
 pub type SectionCount = Size where it <= max_sections
@@ -15,6 +13,21 @@ pub data Activations { copies: Size = 0, inversions: Size = 0, majorities: Size 
 
 // The number of times that a row was opened.
 pub fn Activations.rows(self) -> Int { 2 * @copies + 2 * @inversions + 3 * @majorities }
+
+// The counts for the same commands in each of several sections.
+internal fn Activations.times(self, sections: SectionCount) -> Activations {
+  Activations {
+    copies: sections * @copies,
+    inversions: sections * @inversions,
+    majorities: sections * @majorities,
+  }
+}
+
+pub spec fn Activations.are_those_of(self, words: [u64]) -> Bool {
+  @copies == words.count(word => commands.decode(word) is some(:copy_row(_, _)))
+    and @inversions == words.count(word => commands.decode(word) is some(:invert(_, _)))
+    and @majorities == words.count(word => commands.decode(word) is some(:majority(_, _, _)))
+}
 
 Activations is Shown {
   fn text(self) -> Text {
@@ -72,27 +85,9 @@ pub fn Machine.run(edit self, words: [u64]) -> Activations fails Refused {
   }
 
   claim if fails { identical(self, old self) }
-  claim if succeeds {
-    result.copies == words.count(word => commands.decode(word) is some(:copy_row(_, _)))
-      and result.inversions == words.count(word => commands.decode(word) is some(:invert(_, _)))
-      and result.majorities
-        == words.count(word => commands.decode(word) is some(:majority(_, _, _)))
-  }
+  claim if succeeds { result.are_those_of(words) }
 
-  var programs = List.filled(@sections.size, List<Command>()), activations = Activations {}
-  for position, word in words {
-    command = commands.decode(word) else fail Refused { position, reason: :not_a_command }
-    if @layout.refusal(@sections.size, command) is some(reason) {
-      fail Refused { position, reason }
-    }
-
-    programs[command.section()].push(command)
-    match command {
-      :copy_row(_, _) => activations.copies += 1
-      :invert(_, _) => activations.inversions += 1
-      :majority(_, _, _) => activations.majorities += 1
-    }
-  }
+  Batch { programs, activations } = admit(@layout, @sections.size, words)
 
   // No command reaches from one section into another, so they can run side by side.
   words_per_row = @layout.words_per_row()
@@ -102,42 +97,29 @@ pub fn Machine.run(edit self, words: [u64]) -> Activations fails Refused {
   activations
 }
 
-// The methods below hold one number in each column, filling one section before the next. In every
-// section, `rows` names the row for each of its bits, lowest first.
+// Commands that may be run, sorted by their sections.
+internal data Batch { programs: List<List<Command>>, activations: Activations }
 
-// Returns false if a value is too wide, and the rows then hold nothing of use.
-internal fn Machine.write_numbers(edit self, rows: [RowIndex], values: [u64]) -> Bool {
-  layout = @layout
-  var fits = List.filled(values.size.ceil_div(layout.columns), false)
-  edit sections = @sections
-  parallel.each_index(fits.size, i => {
-    share = values.chunk_up_to(i, layout.columns)
-    fits[i] = vertical.write(edit sections[i], layout.words_per_row(), rows, share)
-  })
-
-  not fits.has(false)
-}
-
-internal fn Machine.read_numbers(self, rows: [RowIndex], count: Size) -> List<u64> {
-  var values = List.filled(count, u64(0))
-  values.parallel_chunks(@layout.columns, (start, edit share) => {
-    vertical.read(@sections[start / @layout.columns], @layout.words_per_row(), rows, edit share)
-  })
-
-  values
-}
-
-internal fn Machine.count_nonzero(self, rows: [RowIndex], count: Size) -> Int {
-  var total = 0
-  for start in 0..count by @layout.columns {
-    share = min(@layout.columns, count - start)
-    total += vertical.count_nonzero(
-      @sections[start / @layout.columns],
-      @layout.words_per_row(),
-      rows,
-      share,
-    )
+// Decodes and counts the commands, if a memory with this many sections can run them all.
+internal fn admit(layout: Layout, sections: Size, words: [u64]) -> Batch fails Refused {
+  claim succeeds == every word in words {
+    commands.decode(word) is some(command) and layout.allows(sections, command)
   }
 
-  total
+  claim if succeeds { result.activations.are_those_of(words) }
+
+  var programs = List.filled(sections, List<Command>()), activations = Activations {}
+  for position, word in words {
+    command = commands.decode(word) else fail Refused { position, reason: :not_a_command }
+    if layout.refusal(sections, command) is some(reason) { fail Refused { position, reason } }
+
+    programs[command.section()].push(command)
+    match command {
+      :copy_row(_, _) => activations.copies += 1
+      :invert(_, _) => activations.inversions += 1
+      :majority(_, _, _) => activations.majorities += 1
+    }
+  }
+
+  Batch { programs, activations }
 }

@@ -8,8 +8,12 @@ pub module
 import ./commands { RowIndex, max_sections }
 import ./compile/arithmetic
 import ./compile/plan { Operand, Operation }
+import ./host/block { Block }
+import ./host/routine { Tiles }
+import ./host/steps
+import ./host/transpose
 import ./layout
-import ./machine { Machine }
+import ./machine { SectionCount }
 
 pub type Layout = layout.Layout
 pub type Activations = machine.Activations
@@ -48,24 +52,28 @@ Problem is Shown {
 }
 
 pub type Memory {
-  machine: Machine,
+  layout: Layout,
+  sections: SectionCount,
   pub readonly item_count: Size,
 
-  // The rows of each Numbers, lowest bit first, which are the same in every section. An id is never
-  // used again, so a Numbers that was freed can't lead to whatever took its rows.
-  stored: Map<Size, List<RowIndex>> = Map(),
+  // An id is never used again, so a Numbers that was freed can't lead to whatever took its rows.
+  stored: Map<Size, Stored> = Map(),
   next_id: Size = 0,
 }
-  claim every id, rows in @stored {
-    id < @next_id and every row in rows { row > @machine.layout.compute_rows }
+  claim every id, held in @stored {
+    id < @next_id and every row in held.rows { row > @layout.compute_rows }
   }
 
   // No row is given to two Numbers at once.
-  claim every id, rows in @stored {
-    every other_id, other_rows in @stored {
-      id == other_id or every row in rows { not other_rows.has(row) }
+  claim every id, held in @stored {
+    every other_id, other in @stored {
+      id == other_id or every row in held.rows { not other.rows.has(row) }
     }
   }
+
+// The rows have the lowest bit first, and are the same in every section. The block is what they
+// hold.
+type Stored { rows: List<RowIndex>, cells: Block }
 
 // The same number for every item. It takes no rows, and can be used with any Memory.
 pub fn constant(value: u64) -> Numbers {
@@ -76,7 +84,7 @@ pub fn constant(value: u64) -> Numbers {
 pub fn Memory.new(item_count: Size, layout: Layout = Layout {}) -> Memory fails Problem {
   sections = item_count.ceil_div(layout.columns)
   if sections > max_sections { fail :too_many_items(max_sections * layout.columns) }
-  Memory { machine: Machine.new(layout, sections), item_count }
+  Memory { layout, sections, item_count }
 }
 
 // Stores one value for each item, in `width` rows.
@@ -84,19 +92,20 @@ pub fn Memory.store(edit self, values: [u64], width: Width) -> Numbers fails Pro
   if values.size != @item_count { fail :wrong_count(@item_count) }
   free = @free_rows()
   rows = free.slice(0, width) else fail :out_of_rows
-  if not @machine.write_numbers(rows, values) {
+  var cells = Block.new(width, @item_count)
+  if not transpose.write(edit cells, values) {
     fail :too_wide(
       values.find_where(value => value.bit_width() > width) else panic("one is too wide")
     )
   }
 
-  @keep(rows)
+  @keep(rows, cells)
 }
 
 // Reads every item's number out of the memory.
 pub fn Memory.load(self, numbers: Numbers) -> List<u64> fails Problem {
   match numbers.source {
-    :stored(id) => @machine.read_numbers(@rows_of(id), @item_count)
+    :stored(id) => transpose.read(@find(id).cells, @item_count)
     :constant(value) => List.filled(@item_count, value)
   }
 }
@@ -104,7 +113,7 @@ pub fn Memory.load(self, numbers: Numbers) -> List<u64> fails Problem {
 // Counts the items whose number isn't zero, such as those for which a comparison held.
 pub fn Memory.count(self, numbers: Numbers) -> Int fails Problem {
   match numbers.source {
-    :stored(id) => @machine.count_nonzero(@rows_of(id), @item_count)
+    :stored(id) => @find(id).cells.count_nonzero(@item_count)
     :constant(value) => if value == 0 { 0 } else { @item_count }
   }
 }
@@ -137,23 +146,42 @@ pub fn Memory.free_row_count(self) -> Size { @free_rows().size }
 fn Memory.compute(edit self, operation: Operation, a: Numbers, b: Numbers) -> Answer fails Problem {
   claim if fails { identical(self, old self) }
 
-  made = plan.plan(@machine.layout, operation, @operand(a), @operand(b), @free_rows())
-    else fail :out_of_rows
+  first = @operand(a)
+  second = @operand(b)
+  made = plan.plan(@layout, operation, first, second, @free_rows()) else fail :out_of_rows
+
+  // Every section gets the same commands, so those of the first are decoded for them all.
+  batch = machine.admit(@layout, 1, made.program.map(command => command.encode())) catch refused {
+    panic("the scheduler's {refused}")
+  }
+
+  work = steps.translate(batch.programs[0], first.row_list(), second.row_list(), made.answer_rows)
+  var cells = Block.new(made.answer_rows.size, @item_count)
+  routine.run(work, @tiles(a), @tiles(b), edit cells)
 
   var words = List<u64>()
-  for section in 0..@machine.section_count() {
+  for section in 0..@sections {
     for command in made.program { words.push(command.in_section(section).encode()) }
   }
 
-  activations = @machine.run(words) catch refused { panic("the scheduler's {refused}") }
-  Answer { numbers: @keep(made.answer_rows), activations, commands: words }
+  Answer {
+    numbers: @keep(made.answer_rows, cells),
+    activations: batch.activations.times(@sections),
+    commands: words,
+  }
 }
 
 fn Memory.operand(self, numbers: Numbers) -> Operand fails Problem {
   match numbers.source {
-    :stored(id) => :rows(copy @rows_of(id))
+    :stored(id) => :rows(copy @find(id).rows)
     :constant(value) => :constant(value)
   }
+}
+
+// The numbers mustn't have been freed.
+fn Memory.tiles(self, numbers: Numbers) -> Tiles {
+  :stored(id) = numbers.source else return Tiles {}
+  Tiles { width: @stored[id].cells.width, lines: @stored[id].cells.lines }
 }
 
 // Lists the data rows that hold no numbers.
@@ -161,15 +189,15 @@ fn Memory.free_rows(self) -> List<RowIndex> {
   claim every row in result { @is_free(row) }
 
   var is_used = [false; commands.max_rows], free = List<RowIndex>()
-  for _, rows in @stored {
+  for _, held in @stored {
     invariant every id, done in @stored {
-      _rest.has(id) or every row in done { is_used[row] }
+      _rest.has(id) or every row in done.rows { is_used[row] }
     }
 
-    for row in rows { is_used[row] = true }
+    for row in held.rows { is_used[row] = true }
   }
 
-  for row in @machine.layout.first_data_row()..@machine.layout.rows {
+  for row in @layout.first_data_row()..@layout.rows {
     if not is_used[row] { free.push(row) }
   }
 
@@ -177,16 +205,16 @@ fn Memory.free_rows(self) -> List<RowIndex> {
 }
 
 spec fn Memory.is_free(self, row: RowIndex) -> Bool {
-  row > @machine.layout.compute_rows and every _, rows in @stored { not rows.has(row) }
+  row > @layout.compute_rows and every _, held in @stored { not held.rows.has(row) }
 }
 
-fn Memory.rows_of(self, id: Size) -> [RowIndex] fails Problem { @stored.get(id) else fail :freed }
+fn Memory.find(self, id: Size) -> read Stored fails Problem { @stored.get(id) else fail :freed }
 
-fn Memory.keep(edit self, rows: [RowIndex]) -> Numbers {
+fn Memory.keep(edit self, rows: [RowIndex], take cells: Block) -> Numbers {
   proved require every row in rows { @is_free(row) }
 
   id = @next_id
-  @stored[id] = copy rows
+  @stored[id] = Stored { rows: copy rows, cells }
   @next_id += 1
   Numbers { source: :stored(id), width: rows.size }
 }

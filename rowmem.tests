@@ -42,7 +42,7 @@ test "freed numbers aren't mistaken for those that take their rows" {
 }
 
 test "there can't be more sections than a command can name" {
-  expect Memory.new(64 * 1024, small).machine.section_count() == 1024
+  expect Memory.new(64 * 1024, small).sections == 1024
   expect Memory.new(64 * 1024 + 1, small) fails :too_many_items(65_536)
 }
 

@@ -17,6 +17,13 @@ pub type Operation = add(Size) | subtract(Size) | compare(Comparison)
 // The rows hold a number's bits, lowest first.
 pub type Operand = rows(List<RowIndex>) | constant(u64)
 
+pub fn Operand.row_list(self) -> [RowIndex] {
+  match self {
+    :rows(rows) => rows
+    :constant(_) => []
+  }
+}
+
 pub data Plan { program: List<Command>, answer_rows: List<RowIndex> }
 
 // Returns none if there are too few free rows.

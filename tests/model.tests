@@ -1,6 +1,8 @@
 // Compares the package, as a user sees it, with ordinary arithmetic on lists.
 import random
 import rowmem { Answer, Comparison, Layout, Memory, Numbers, Width }
+import rowmem/commands { Row }
+import rowmem/machine { Machine }
 
 type Operation = add(Width) | subtract(Width) | compare(Comparison)
 
@@ -26,13 +28,16 @@ fn store(edit memory: Memory, values: [u64], width: Width) -> Tracked {
   Tracked { numbers: memory.store(values, width), values: copy values }
 }
 
-fn apply(edit memory: Memory, operation: Operation, a: Tracked, b: Tracked) -> Tracked {
-  answer = match operation {
-    :add(width) => memory.add(a.numbers, b.numbers, width)
-    :subtract(width) => memory.subtract(a.numbers, b.numbers, width)
-    :compare(comparison) => memory.compare(a.numbers, comparison, b.numbers)
+fn compute(edit memory: Memory, operation: Operation, a: Numbers, b: Numbers) -> Answer {
+  match operation {
+    :add(width) => memory.add(a, b, width)
+    :subtract(width) => memory.subtract(a, b, width)
+    :compare(comparison) => memory.compare(a, comparison, b)
   }
+}
 
+fn apply(edit memory: Memory, operation: Operation, a: Tracked, b: Tracked) -> Tracked {
+  answer = compute(edit memory, operation, a.numbers, b.numbers)
   values = List.filled_by(a.values.size, i => operation.plainly(a.values[i], b.values[i]))
   Tracked { numbers: answer.numbers, values }
 }
@@ -99,4 +104,42 @@ test "no series of calls changes numbers that haven't been freed" (
 
   for tracked in live { memory.free(tracked.numbers) }
   expect memory.free_row_count() == 300 - 1 - compute_rows
+}
+
+// Runs the commands of an answer on a bare machine, whose first data rows hold the two operands and
+// then the answer. That carries out every copy on real rows, in every section.
+test "an answer's commands give the same numbers and activations on a bare machine" (
+  operation: Operation,
+  compute_rows: ComputeRows,
+  count: u8,
+) {
+  layout = Layout { columns: 64, rows: 100, compute_rows }
+  var memory = Memory.new(count, layout), rng = random.new(count)
+  var bare = Machine.new(layout, Int(count).ceil_div(64))
+  a = store(edit memory, awkward_values(count, 9, edit rng), 9)
+  b = store(edit memory, awkward_values(count, 7, edit rng), 7)
+  write_plainly(edit bare, layout.first_data_row(), a)
+  write_plainly(edit bare, layout.first_data_row() + 9, b)
+
+  answer = compute(edit memory, operation, a.numbers, b.numbers)
+  expect bare.run(answer.commands) == answer.activations
+  for column, value in memory.load(answer.numbers) {
+    for bit in 0..answer.numbers.width {
+      row = Row { section: column / 64, index: layout.first_data_row() + 9 + 7 + bit }
+      expect (bare.read_row(row)[0] >> (column % 64)) & 1 == (value >> bit) & 1
+    }
+  }
+}
+
+fn write_plainly(edit bare: Machine, first_row: Size, tracked: Tracked) {
+  for section in 0..bare.section_count() {
+    for bit in 0..tracked.numbers.width {
+      var word = u64(0)
+      for column, value in tracked.values.chunk_up_to(section, 64) {
+        word |= ((value >> bit) & 1) << column
+      }
+
+      bare.write_row(Row { section, index: first_row + bit }, [word])
+    }
+  }
 }
