@@ -9,6 +9,7 @@ import ./commands { RowIndex, max_sections }
 import ./compile/arithmetic
 import ./compile/plan { Operand, Operation }
 import ./host/block { Block }
+import ./host/pool { Pool }
 import ./host/routine { Tiles }
 import ./host/steps
 import ./host/transpose
@@ -59,6 +60,7 @@ pub type Memory {
   // An id is never used again, so a Numbers that was freed can't lead to whatever took its rows.
   stored: Map<Size, Stored> = Map(),
   next_id: Size = 0,
+  pool: Pool,
 }
   claim every id, held in @stored {
     id < @next_id and every row in held.rows { row > @layout.compute_rows }
@@ -84,7 +86,7 @@ pub fn constant(value: u64) -> Numbers {
 pub fn Memory.new(item_count: Size, layout: Layout = Layout {}) -> Memory fails Problem {
   sections = item_count.ceil_div(layout.columns)
   if sections > max_sections { fail :too_many_items(max_sections * layout.columns) }
-  Memory { layout, sections, item_count }
+  Memory { layout, sections, item_count, pool: Pool.new(item_count) }
 }
 
 // Stores one value for each item, in `width` rows.
@@ -92,8 +94,9 @@ pub fn Memory.store(edit self, values: [u64], width: Width) -> Numbers fails Pro
   if values.size != @item_count { fail :wrong_count(@item_count) }
   free = @free_rows()
   rows = free.slice(0, width) else fail :out_of_rows
-  var cells = Block.new(width, @item_count)
+  var cells = @pool.get(width)
   if not transpose.write(edit cells, values) {
+    @pool.put(cells)
     fail :too_wide(
       values.find_where(value => value.bit_width() > width) else panic("one is too wide")
     )
@@ -137,7 +140,9 @@ pub fn Memory.compare(edit self, a: Numbers, comparison: Comparison, b: Numbers)
 
 // Gives the numbers' rows back, for later calls to use. A constant has none, and stays usable.
 pub fn Memory.free(edit self, numbers: Numbers) fails Problem {
-  if numbers.source is :stored(id) and @stored.swap_remove(id) is none { fail :freed }
+  :stored(id) = numbers.source else return
+  freed = @stored.swap_remove(id) else fail :freed
+  @pool.put(take freed.cells)
 }
 
 pub fn Memory.free_row_count(self) -> Size { @free_rows().size }
@@ -156,7 +161,7 @@ fn Memory.compute(edit self, operation: Operation, a: Numbers, b: Numbers) -> An
   }
 
   work = steps.translate(batch.programs[0], first.row_list(), second.row_list(), made.answer_rows)
-  var cells = Block.new(made.answer_rows.size, @item_count)
+  var cells = @pool.get(made.answer_rows.size)
   routine.run(work, @tiles(a), @tiles(b), edit cells)
 
   var words = List<u64>()

@@ -1,0 +1,34 @@
+// Keeps freed blocks for later numbers, since fresh memory from the host costs a page fault and a
+// pass to clear it.
+
+import ./block { Block, Width }
+
+// All of its blocks are for the same number of items.
+pub type Pool {
+  item_count: Size,
+  idle: List<Block> = [],  // The oldest is first.
+  rows_in_use: Size = 0,
+  most_in_use: Size = 0,
+}
+
+pub fn Pool.new(item_count: Size) -> Pool { Pool { item_count } }
+
+// The block may hold anything.
+pub fn Pool.get(edit self, width: Width) -> Block {
+  @rows_in_use += width
+  @most_in_use = max(@most_in_use, @rows_in_use)
+  if @idle.find_last_where(idle => idle.width == width) is some(position) {
+    return @idle.remove(position)
+  }
+
+  // Blocks of widths that are no longer wanted mustn't pile up. With no slack, though, a caller who
+  // took turns between two widths would get a new block every time.
+  while @rows_in_use + @idle.sum(idle => Int(idle.width)) > 2 * @most_in_use { @idle.remove(0) }
+  Block.new(width, @item_count)
+}
+
+// The block must have come from this pool.
+pub fn Pool.put(edit self, take freed: Block) {
+  @rows_in_use -= freed.width
+  @idle.push(freed)
+}
