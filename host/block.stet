@@ -21,7 +21,7 @@ pub const strip_columns = strip_lines * line_columns
 pub const zeros: Strip = [[0; lanes]; strip_lines]
 
 // The cores share out the work in pieces of this many tiles.
-pub const piece_tiles = 32
+pub const piece_tiles = 16
 pub const piece_columns = piece_tiles * strip_columns
 
 // The number of bits in each number, and so of strips in each tile.
@@ -36,6 +36,14 @@ pub data Block { width: Width, lines: List<Line> }
 pub fn Block.new(width: Width, item_count: Size) -> Block {
   tiles = item_count.ceil_div(strip_columns)
   Block { width, lines: List.filled(tiles * tile_lines(width), [u64(0); lanes]) }
+}
+
+// Asks the host to load the strip that begins at this line into its cache, if there is one.
+pub inline fn prefetch_strip(lines: [Line], start: Size) {
+  strip = lines.slice(start, start + strip_lines) else return
+
+  // Naming a whole line would take two instructions, as the compiler doesn't know it's aligned.
+  for line in 0..strip_lines { strip[line].prefetch(0) }
 }
 
 // Counts the numbers that aren't zero among the first `count` columns, without transposing them.

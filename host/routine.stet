@@ -1,6 +1,8 @@
 // Carries out a routine's steps on every tile of some blocks.
 
-import ./block { Block, Line, Strip, lanes, piece_tiles, strip_lines, tile_lines, zeros }
+import ./block {
+  Block, Line, Strip, lanes, piece_tiles, prefetch_strip, strip_lines, tile_lines, zeros,
+}
 import ./execute { majority }
 import ./steps { Input, Routine }
 
@@ -29,9 +31,9 @@ simd fn run_piece(
   var scratch = List.filled(routine.scratch_strips * strip_lines, [u64(0); lanes])
   var accumulator = zeros
   for tile in 0..answer.size / answer_lines {
-    a = first.from(tile).lines
-    b = second.from(tile).lines
-    edit out = answer.chunk(tile, answer_lines)
+    a = first.from(tile)
+    b = second.from(tile)
+    edit out = answer[tile * answer_lines..]
     for step in routine.steps {
       match step {
         :load(input) => {
@@ -54,20 +56,23 @@ simd fn run_piece(
           }
         }
         :save(strip) => put(accumulator, 0, edit scratch.chunk(strip, strip_lines))
-        :emit(bit, flip) => put(accumulator, flip, edit out.chunk(bit, strip_lines))
+        :emit(bit, flip) => {
+          prefetch_strip(out, answer_lines + bit * strip_lines)
+          put(accumulator, flip, edit out.chunk(bit, strip_lines))
+        }
       }
     }
   }
 }
 
-inline fn strip_of(input: Input, first: [Line], second: [Line], scratch: [Line]) -> [Line] {
-  area = match input.area {
-    :first => first
-    :second => second
-    :scratch => scratch
+inline fn strip_of(input: Input, first: Tiles, second: Tiles, scratch: [Line]) -> [Line] {
+  if input.area is :scratch { return scratch.chunk(input.strip, strip_lines) }
+  operand = if input.area is :first { first } else { second }
+  if input.is_first_read {
+    prefetch_strip(operand.lines, (operand.width + input.strip) * strip_lines)
   }
 
-  area.chunk(input.strip, strip_lines)
+  operand.lines.chunk(input.strip, strip_lines)
 }
 
 inline fn put(from: Strip, flip: u64, edit to: [Line]) {

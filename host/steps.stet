@@ -12,8 +12,9 @@ import ../layout { zero_row }
 // The strips of the two operands' tiles, or of scratch space. Strip 0 of that always holds zeros.
 pub type Area = first | second | scratch
 
-// Each word of the strip is XORed with `flip` as it's read.
-pub data Input { area: Area, strip: Size, flip: u64 }
+// Each word of the strip is XORed with `flip` as it's read. The first read of an operand's strip is
+// the time to prefetch that of the next tile, which spreads the prefetches evenly over the steps.
+pub data Input { area: Area, strip: Size, flip: u64, is_first_read: Bool = false }
 
 pub type Step =
   | load(Input)         // Sets the accumulator.
@@ -97,6 +98,7 @@ type Translator {
   saved_in: List<Size?> = [],
   scratch_strips: Size = 1,
   idle_strips: List<Size> = [],
+  was_read: [Bool; max_rows] = [false; max_rows],
   steps: List<Step> = [],
 }
 
@@ -136,7 +138,7 @@ fn Translator.save(edit self) -> Size {
   strip
 }
 
-fn Translator.input(self, signal: Signal, wants_opposite: Bool = false) -> Input {
+fn Translator.input(edit self, signal: Signal, wants_opposite: Bool = false) -> Input {
   inverted = signal.inverted != wants_opposite
   match signal.node {
     :gate(index) => Input {
@@ -146,12 +148,13 @@ fn Translator.input(self, signal: Signal, wants_opposite: Bool = false) -> Input
     }
     :row(row) if row == zero_row => Input { area: :scratch, strip: 0, flip: flip(inverted) }
     :row(row) => {
+      is_first_read = not replace(edit @was_read[row], true)
       if @first_rows.find(row) is some(bit) {
-        return Input { area: :first, strip: bit, flip: flip(inverted) }
+        return Input { area: :first, strip: bit, flip: flip(inverted), is_first_read }
       }
 
       bit = @second_rows.find(row) else panic("the commands read only their operands")
-      Input { area: :second, strip: bit, flip: flip(inverted) }
+      Input { area: :second, strip: bit, flip: flip(inverted), is_first_read }
     }
   }
 }

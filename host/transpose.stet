@@ -3,9 +3,12 @@
 
 import parallel
 import ./block {
-  Block, Line, Width, lanes, line_columns, piece_columns, piece_tiles, strip_columns, strip_lines,
-  tile_lines,
+  Block, Line, Width, lanes, line_columns, piece_columns, piece_tiles, prefetch_strip,
+  strip_columns, strip_lines, tile_lines,
 }
+
+// The values are prefetched this many ahead of the one that's being read.
+const prefetch_distance = 1024
 
 // Writes one value into each column. Returns false if a value is too wide for the block, which then
 // holds nothing of use.
@@ -51,7 +54,10 @@ simd fn write_tiles<n>(edit tiles: [Line], width: Width, values: [u64]) -> u64 {
   for group in 0..values.size.ceil_div(line_columns) {
     share = values.chunk_up_to(group, line_columns)
     if share.size < line_columns { padded[..share.size].copy_from(share) }
-    var square = pack<n>(if share.size < line_columns { padded[..] } else { share }, edit seen)
+    prefetch_next_tile(tiles, width, group)
+    later = values[min(values.size, group * line_columns + prefetch_distance)..]
+    var square =
+      pack<n>(if share.size < line_columns { padded[..] } else { share }, edit seen, later)
     transpose<n>(edit square)
     edit tile = tiles.chunk(group / strip_lines, tile_lines(width))
     for bit in 0..n {
@@ -68,6 +74,7 @@ simd fn read_tiles<n>(tiles: [Line], width: Width, edit values: [u64]) {
   var padded = [u64(0); line_columns]
   for group in 0..values.size.ceil_div(line_columns) {
     tile = tiles.chunk(group / strip_lines, tile_lines(width))
+    prefetch_next_tile(tiles, width, group)
     var square = [[u64(0); lanes]; n]
     for bit in 0..n {
       if bit < width { square[bit] = tile[bit * strip_lines + group % strip_lines] }
@@ -85,13 +92,15 @@ simd fn read_tiles<n>(tiles: [Line], width: Width, edit values: [u64]) {
 }
 
 // Each lane gets 64 values. Its word k holds values k, k + n, k + 2n and so on, in n bits each.
-inline fn pack<n>(group: [u64], edit seen: Line) -> [Line; n] {
+// It prefetches as many of the later values as it reads.
+inline fn pack<n>(group: [u64], edit seen: Line, later: [u64]) -> [Line; n] {
   require group.size == line_columns
 
   var square = [[u64(0); lanes]; n]
   for field in 0..64 / n {
     for k in 0..n {
       var line = square[k]
+      later.prefetch((n * field + k) * lanes)
       for lane in 0..lanes {
         value = group[(n * field + k) * lanes + lane]
         seen[lane] |= value
@@ -146,4 +155,9 @@ inline fn swap_corners<n>(edit square: [Line; n], side: Size, mask: u64) {
     square[upper] = top
     square[upper + side] = bottom
   }
+}
+
+// Each group of values prefetches its share of the tile after its own.
+inline fn prefetch_next_tile(tiles: [Line], width: Width, group: Size) {
+  for k in 0..width by strip_lines { prefetch_strip(tiles, (group + strip_lines) * width + k) }
 }
