@@ -34,7 +34,11 @@ pub fn write(edit block: Block, values: [u64]) -> Bool {
 // Returns the numbers in the first `count` columns.
 pub fn read(block: Block, count: Size) -> List<u64> {
   var values = List.filled(count, u64(0))
-  values.parallel_chunks(piece_columns, (start, edit share) => {
+
+  // Most of the time goes to the host, which clears the new list in pages of 2 MB. Cores that reach
+  // a page together each clear one, so a long list is shared out in pieces of several pages.
+  pieces = (count / (16 * piece_columns)).clamp(1, 32)
+  values.parallel_chunks(pieces * piece_columns, (start, edit share) => {
     tiles = block.lines[start / strip_columns * tile_lines(block.width)..]
     match block.width {
       1..=8 => read_tiles<8>(tiles, block.width, edit share)

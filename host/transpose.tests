@@ -40,6 +40,13 @@ test "values that fill several pieces come back" {
   expect_round_trip(each(1, 11), each(piece_columns, 2 * piece_columns + 5000))
 }
 
+test "a list that's read in larger pieces comes back" {
+  values = List.filled_by(33 * piece_columns + 77, i => u64(i % 7))
+  var written = Block.new(3, values.size)
+  expect write(edit written, values)
+  expect read(written, values.size) == values
+}
+
 test "a value with one bit too many is noticed, wherever it is" {
   width = each(1, 7, 8, 16, 17, 32, 63)
   var values = List.filled(piece_columns + 600, u64(0)), written = Block.new(width, values.size)
