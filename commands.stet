@@ -66,6 +66,21 @@ pub fn Command.encode(self) -> u64 {
   }
 }
 
+// Encodes a program for section 0 in each of the first sections, one section after another.
+internal fn encode_in_sections(program: [Command], sections: Size) -> List<u64> {
+  require sections <= max_sections
+
+  var words = List.filled(sections * program.size, u64(0))
+  firsts = program.map(command => command.in_section(0).encode())
+  strides = program.map(command => command.in_section(1).encode() - command.in_section(0).encode())
+  for section in 0..sections {
+    edit own = words.chunk(section, program.size)
+    for i in 0..program.size { own[i] = firsts[i] + u64(section) * strides[i] }
+  }
+
+  words
+}
+
 // Returns none if the word isn't the encoding of any command.
 pub fn decode(word: u64) -> Command? {
   first = row_at(word >> 40)

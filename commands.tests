@@ -19,3 +19,13 @@ test "a command prints its rows as section:index" {
   expect "{Command.invert(first, first)}" == "invert 0:9 to 0:9"
   expect "{Command.majority(first, second, last)}" == "majority 0:9 1:2 1023:1023"
 }
+
+test "a program for many sections is each command moved to each section" (program: List<Command>) {
+  sections = each(0, 1, 2, max_sections)
+  var expected = List<u64>()
+  for section in 0..sections {
+    for command in program { expected.push(command.in_section(section).encode()) }
+  }
+
+  expect encode_in_sections(program, sections) == expected
+}

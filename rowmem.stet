@@ -164,15 +164,10 @@ fn Memory.compute(edit self, operation: Operation, a: Numbers, b: Numbers) -> An
   var cells = @pool.get(made.answer_rows.size)
   routine.run(work, @tiles(a), @tiles(b), edit cells)
 
-  var words = List<u64>()
-  for section in 0..@sections {
-    for command in made.program { words.push(command.in_section(section).encode()) }
-  }
-
   Answer {
     numbers: @keep(made.answer_rows, cells),
     activations: batch.activations.times(@sections),
-    commands: words,
+    commands: commands.encode_in_sections(made.program, @sections),
   }
 }
 
