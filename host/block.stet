@@ -24,6 +24,10 @@ pub const zeros: Strip = [[0; lanes]; strip_lines]
 pub const piece_tiles = 16
 pub const piece_columns = piece_tiles * strip_columns
 
+// The host gives out memory in pages of 4 KB, or of 2 MB for most of a long list.
+const page_lines = 4096 / 64
+const huge_page_lines = (2 << 20) / 64
+
 // The number of bits in each number, and so of strips in each tile.
 pub type Width = Int where 1 <= it <= 64
 
@@ -35,7 +39,15 @@ pub data Block { width: Width, lines: List<Line> }
 
 pub fn Block.new(width: Width, item_count: Size) -> Block {
   tiles = item_count.ceil_div(strip_columns)
-  Block { width, lines: List.filled(tiles * tile_lines(width), [u64(0); lanes]) }
+  var lines = List.filled(tiles * tile_lines(width), [u64(0); lanes])
+
+  // The host clears a page when it's first written. Cores that reach neighboring pages together
+  // wait for each other, so each 2 MB is first written here, by one core.
+  lines.parallel_chunks(huge_page_lines, (_, edit pages) => {
+    for line in 0..pages.size by page_lines { pages[line][0] = 0 }
+  })
+
+  Block { width, lines }
 }
 
 // Asks the host to load the strip that begins at this line into its cache, if there is one.
