@@ -8,7 +8,7 @@ import ./block {
 }
 
 // The values are prefetched this many ahead of the one that's being read.
-const prefetch_distance = 1024
+const prefetch_distance = 512
 
 // Writes one value into each column. Returns false if a value is too wide for the block, which then
 // holds nothing of use.
@@ -64,9 +64,9 @@ simd fn write_tiles<n>(edit tiles: [Line], width: Width, values: [u64]) -> u64 {
       pack<n>(if share.size < line_columns { padded[..] } else { share }, edit seen, later)
     transpose<n>(edit square)
     edit tile = tiles.chunk(group / strip_lines, tile_lines(width))
-    for bit in 0..n {
-      if bit < width { tile[bit * strip_lines + group % strip_lines] = square[bit] }
-    }
+
+    // A loop to n, with a test of the width, would be compiled to read each line before writing it.
+    for bit in 0..width { tile[bit * strip_lines + group % strip_lines] = square[bit] }
   }
 
   var bits_seen = u64(0)
