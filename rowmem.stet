@@ -21,7 +21,7 @@ pub type Activations = machine.Activations
 pub type Comparison = arithmetic.Comparison
 
 // The number of bits in each number.
-pub type Width = Int where 1 <= it <= 64
+pub type Width = block.Width
 
 // Refers to one unsigned number for each item. Nothing ties it to the Memory that it came from, so
 // use it with no other.

@@ -79,7 +79,7 @@ fn weigh(edit memory: Memory, batch: Batch, edit watch: Stopwatch) -> Findings {
   }
 
   for numbers in verdicts + [contents, packaging, declared, gross.numbers, excess.numbers] {
-    memory.free(numbers)
+    watch.time("free", () => memory.free(numbers))
   }
 
   findings

@@ -1,4 +1,5 @@
-// Carries out commands on the host's words. A section is one list of words, a row after another.
+// Carries out a bare machine's commands on the host's words, one by one. A section is one list of
+// words, a row after another.
 
 import ../commands { Command }
 

@@ -4,9 +4,9 @@ import ../commands { Command, Row, RowIndex }
 import ../layout { Layout }
 import ../machine { Machine }
 
-const first_rows: List<RowIndex> = [7, 5]
-const second_rows: List<RowIndex> = [6, 8]
-const answer_rows: List<RowIndex> = [11, 9, 10]
+const first_rows: List<RowIndex> = [7]
+const second_rows: List<RowIndex> = [6, 8, 5]
+const answer_rows: List<RowIndex> = [11, 9, 12, 10]
 const writable_rows: List<RowIndex> = [1, 2, 3, 4, 9, 10, 11, 12]
 
 fn at(index: RowIndex) -> Row { Row { section: 0, index } }
@@ -51,15 +51,15 @@ fn expect_plain_result(seed: Int, size: Size, tiles: Size) {
   var rng = random.new(seed)
   var plain = Machine.new(Layout { columns, rows: 13, compute_rows: 4 }, 1)
   program = any_program(size, edit rng)
-  a = random_block(2, columns, edit rng)
-  b = random_block(2, columns, edit rng)
+  a = random_block(1, columns, edit rng)
+  b = random_block(3, columns, edit rng)
   for bit, row in first_rows { plain.write_row(at(row), row_of(a, bit)) }
   for bit, row in second_rows { plain.write_row(at(row), row_of(b, bit)) }
   _ = plain.run(program.map(command => command.encode()))
 
-  var answer = random_block(3, columns, edit rng)
+  var answer = random_block(4, columns, edit rng)
   routine = steps.translate(program, first_rows, second_rows, answer_rows)
-  run(routine, Tiles { width: 2, lines: a.lines }, Tiles { width: 2, lines: b.lines }, edit answer)
+  run(routine, Tiles { width: 1, lines: a.lines }, Tiles { width: 3, lines: b.lines }, edit answer)
   for bit, row in answer_rows { expect row_of(answer, bit) == plain.read_row(at(row)) }
 }
 

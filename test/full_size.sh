@@ -14,3 +14,9 @@ done
 # Several batches in one memory, so that later ones use the rows that earlier ones freed.
 stet build bench/parcels.stet -o tmp/full_size_parcels
 tmp/full_size_parcels 3 20000000
+
+# Most hosts lack AVX-512, and run another version of the vector code.
+stet build bench/main.stet --no-avx512 -o tmp/full_size_avx2
+for width in 7 16 32 64; do
+  tmp/full_size_avx2 3000001 "$width"
+done
