@@ -4,6 +4,7 @@
 - **Is a copy between sections "combining" rows?** Taken as yes. Sections share no wires, so a copy or an inversion across two of them is refused, as a majority is.
 - **Are numbers signed?** Taken as no, since they're weights. They have 1 to 64 bits, and a sum or a difference is reduced modulo 2 to the power of its width.
 - **What is one activation?** Taken as the opening of one row: two for a copy or an inversion, and three for a majority. The commands of each kind are reported too, for anyone who counts another way.
+- **Does a copy have to move the host's words?** Taken as no, for a `Memory`, whose compute rows no caller can read. Every majority is run on every item's column, even if nobody reads the answer, but a copy or an inversion is carried out by having the majority read from the source. A bare `Machine` moves every word.
 
 ## Rules that must always hold
 1. Every column's answer is the one that ordinary integer arithmetic gives at its width.
@@ -16,7 +17,7 @@
 ## Other rules
 - A row's length is a multiple of 64 columns, and a section has at least three compute rows.
 - The host's own reads and writes (`store`, `load` and `count`) aren't commands, and count no activations.
-- Commands run on whole rows, so a section that's partly full costs as many activations as a full one.
+- Commands open whole rows, so a section that's partly full costs as many activations as a full one.
 - With fewer than five compute rows, an operation may need a few free rows beyond its answer's while it runs.
 - Numbers that were freed are refused with `:freed`, even by `free`. Freeing a constant does nothing.
 - `Machine.read_row` and `write_row` panic on a row that doesn't exist, and `write_row` on the row of zeros or words of the wrong length.

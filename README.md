@@ -62,17 +62,23 @@ fn main() {
 ```
 
 ## Speed
-With the default layout, each bit takes 10 commands in each section to add, and 3 to compare (6 for `:equal` and `:not_equal`). Sections run on all of the host's cores. These are the best of five rounds of bench/main.stet for ten million items, on four cores of a Xeon. The first use of a row can take twice as long or more.
+With the default layout, each bit takes 10 commands in each section to add, and 3 to compare (6 for `:equal` and `:not_equal`).
+
+A `Memory` gives every section the same commands, so it decodes them once. It follows each copy and inversion to see where a majority's inputs came from, and then runs every majority on all of the host's cores, reading those inputs where they lie. The compute rows never leave the host's registers and cache. A bare `Machine` carries out each command on its own rows, and gives the same answers and counts.
+
+These are the best of five rounds of bench/main.stet for ten million items, on four cores of an AMD EPYC. The first use of a row can take twice as long or more.
 
 | Width | `store` | `add` | `compare` | `count` | `load` |
 |-|-:|-:|-:|-:|-:|
-| 16 bits | 2 ms | 3 ms | 2 ms | 0.2 ms | 7 ms |
-| 64 bits | 6 ms | 11 ms | 6 ms | 0.2 ms | 11 ms |
+| 16 bits | 1.3 ms | 0.9 ms | 0.3 ms | 0.02 ms | 2 ms |
+| 64 bits | 3.5 ms | 3.5 ms | 2 ms | 0.05 ms | 4 ms |
+
+bench/parcels.stet stores, weighs and reads out 50 batches of 20 million parcels, and spends about 1.1 s in the package. Seven tenths of that is `store` and `load`, which wait for the host's memory. Each row in use takes one bit of that memory for each item. Freed rows are kept for later numbers of the same width, but a `Memory` never holds more than twice the rows that were once in use together.
 
 ## What's proved
 - The circuits for adding, subtracting and comparing give ordinary arithmetic's answer, for all numbers and widths.
 - The machine accepts a batch exactly when the layout allows every command in it, and never one that combines rows from different sections. A refused batch, addition, subtraction or comparison changes nothing.
-- The counts of copies, inversions and majorities are those of the commands in the batch.
+- The counts of copies, inversions and majorities are those of the commands in the batch. For a `Memory`, that's the batch for one section, and multiplying by the sections is only tested.
 - No row is given to two `Numbers` at once, and none is given a compute row or the row of zeros.
 - Decoding a command undoes encoding it, and no other word decodes to that command.
 
@@ -81,6 +87,7 @@ The scheduler, which chooses compute rows and copies a needed value before a maj
 
 ## What's only tested
 - That the scheduler finds commands that pass, and fails only for lack of rows.
-- Repeating those commands in each section, and running them on the host's words, against a version that works a cell at a time.
-- Storing, loading and counting numbers, and that a refused `store` harms none.
+- Running commands on the host's words. A bare `Machine` is compared with a version that works a cell at a time, and a `Memory`'s faster way with a bare `Machine`.
+- That an answer's `commands` and `activations` cover every section, by running those commands on a bare `Machine`.
+- Storing, loading and counting numbers, that a refused `store` harms none, and the limit on the freed rows that are kept.
 - The whole package against plain arithmetic: every operation at every width, generated series of calls, and every column of a sum and a comparison of 67,108,864 items.
