@@ -78,7 +78,8 @@ bench/parcels.stet stores, weighs and reads out 50 batches of 20 million parcels
 ## What's proved
 - The circuits for adding, subtracting and comparing give ordinary arithmetic's answer, for all numbers and widths.
 - The machine accepts a batch exactly when the layout allows every command in it, and never one that combines rows from different sections. A refused batch, addition, subtraction or comparison changes nothing.
-- The counts of copies, inversions and majorities are those of the commands in the batch. For a `Memory`, that's the batch for one section, and multiplying by the sections is only tested.
+- The counts of copies, inversions and majorities are those of the commands in the batch.
+- The layout allows every one of an answer's `commands`, in every section, and its `activations` are the counts of those commands.
 - No row is given to two `Numbers` at once, and none is given a compute row or the row of zeros.
 - Decoding a command undoes encoding it, and no other word decodes to that command.
 

@@ -70,15 +70,41 @@ pub fn Command.encode(self) -> u64 {
 internal fn encode_in_sections(program: [Command], sections: Size) -> List<u64> {
   require sections <= max_sections
 
+  claim result == in_sections(program, sections)
+
   var words = List.filled(sections * program.size, u64(0))
   firsts = program.map(command => command.in_section(0).encode())
   strides = program.map(command => command.in_section(1).encode() - command.in_section(0).encode())
   for section in 0..sections {
+    invariant words[..section * program.size] == in_sections(program, section)
+
+    prove every i in 0..program.size {
+      firsts[i] + section * strides[i] == program[i].in_section(section).encode()
+    } by {
+      sections_are_evenly_spaced(program[i], section)
+    }
+
     edit own = words.chunk(section, program.size)
     for i in 0..program.size { own[i] = firsts[i] + u64(section) * strides[i] }
   }
 
   words
+}
+
+internal spec fn in_sections(program: [Command], sections: Int) -> List<u64> {
+  require 0 <= sections <= max_sections
+
+  claim result.size == sections * program.size
+
+  if sections == 0 { return [] }
+  in_sections(program, sections - 1)
+    + program.map(command => command.in_section(sections - 1).encode())
+}
+
+proof fn sections_are_evenly_spaced(command: Command, section: Section) {
+  spec first = command.in_section(0).encode()
+  claim command.in_section(section).encode()
+    == first + section * (command.in_section(1).encode() - first)
 }
 
 // Returns none if the word isn't the encoding of any command.

@@ -82,3 +82,10 @@ pub spec fn Layout.allows(self, sections: Size, command: Command) -> Bool {
       and a.index != c.index
   }
 }
+
+// Whether each word is the encoding of a command that's allowed.
+pub spec fn Layout.allows_all(self, sections: Size, words: [u64]) -> Bool {
+  every word in words {
+    commands.decode(word) is some(command) and @allows(sections, command)
+  }
+}

@@ -6,6 +6,8 @@ import ./commands { Command, Row, max_sections }
 import ./host/execute
 import ./layout { Layout, Refusal, crosses_sections, zero_row }
 
+part proofs/machine
+
 pub type SectionCount = Size where it <= max_sections
 
 // How many commands of each kind were run.
@@ -76,10 +78,7 @@ pub fn Machine.write_row(edit self, row: Row, words: [u64]) {
 
 // Runs the commands in order. If any of them is refused, none is run.
 pub fn Machine.run(edit self, words: [u64]) -> Activations fails Refused {
-  claim succeeds == every word in words {
-    commands.decode(word) is some(command) and (old @layout).allows(old @sections.size, command)
-  }
-
+  claim succeeds == (old @layout).allows_all(old @sections.size, words)
   claim every word in words {
     if commands.decode(word) is some(command) and crosses_sections(command) { fails }
   }
@@ -102,10 +101,7 @@ internal data Batch { programs: List<List<Command>>, activations: Activations }
 
 // Decodes and counts the commands, if a memory with this many sections can run them all.
 internal fn admit(layout: Layout, sections: Size, words: [u64]) -> Batch fails Refused {
-  claim succeeds == every word in words {
-    commands.decode(word) is some(command) and layout.allows(sections, command)
-  }
-
+  claim succeeds == layout.allows_all(sections, words)
   claim if succeeds { result.activations.are_those_of(words) }
 
   var programs = List.filled(sections, List<Command>()), activations = Activations {}

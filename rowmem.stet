@@ -150,6 +150,8 @@ pub fn Memory.free_row_count(self) -> Size { @free_rows().size }
 // Runs the operation's commands in every section, and keeps its answer as new numbers.
 fn Memory.compute(edit self, operation: Operation, a: Numbers, b: Numbers) -> Answer fails Problem {
   claim if fails { identical(self, old self) }
+  claim if succeeds { @layout.allows_all(@sections, result.commands) }
+  claim if succeeds { result.activations.are_those_of(result.commands) }
 
   first = @operand(a)
   second = @operand(b)
@@ -159,6 +161,8 @@ fn Memory.compute(edit self, operation: Operation, a: Numbers, b: Numbers) -> An
   batch = machine.admit(@layout, 1, made.program.map(command => command.encode())) catch refused {
     panic("the scheduler's {refused}")
   }
+
+  proof machine.repeated_batch(@layout, made.program, batch.activations, @sections)
 
   work = steps.translate(batch.programs[0], first.row_list(), second.row_list(), made.answer_rows)
   var cells = @pool.get(made.answer_rows.size)
