@@ -91,6 +91,10 @@ pub fn Memory.new(item_count: Size, layout: Layout = Layout {}) -> Memory fails 
 
 // Stores one value for each item, in `width` rows.
 pub fn Memory.store(edit self, values: [u64], width: Width) -> Numbers fails Problem {
+  // A store that's refused may only change which idle blocks are kept.
+  claim if fails { identical(self, Memory { ..old self, pool: @pool }) }
+  claim if fails { @free_row_count() == (old self).free_row_count() }
+
   if values.size != @item_count { fail :wrong_count(@item_count) }
   free = @free_rows()
   rows = free.slice(0, width) else fail :out_of_rows
