@@ -78,6 +78,7 @@ bench/parcels.stet stores, weighs and reads out 50 batches of 20 million parcels
 ## What's proved
 - The circuits for adding, subtracting and comparing give ordinary arithmetic's answer, for all numbers and widths.
 - The machine accepts a batch exactly when the layout allows every command in it, and never one that combines rows from different sections. A refused batch, addition, subtraction or comparison changes nothing, and a refused `store` leaves all stored numbers and free rows as they were.
+- After a batch, each cell of a bare `Machine` holds what its section's commands leave there when they're run one by one. A majority leaves all three rows holding the majority of each column, a row that no command overwrites doesn't change, and the row of zeros stays zeros. `read_row` and `write_row` read and write just their own row.
 - The counts of copies, inversions and majorities are those of the commands in the batch.
 - The layout allows every one of an answer's `commands`, in every section, and its `activations` are the counts of those commands.
 - No row is given to two `Numbers` at once, and none is given a compute row or the row of zeros.
@@ -88,7 +89,7 @@ The scheduler, which chooses compute rows and copies a needed value before a maj
 
 ## What's only tested
 - That the scheduler finds commands that pass, and fails only for lack of rows.
-- Running commands on the host's words. A bare `Machine` is compared with a version that works a cell at a time, and a `Memory`'s faster way with a bare `Machine`.
+- A `Memory`'s faster way of running commands, which is compared with a bare `Machine`.
 - That an answer's `commands` and `activations` cover every section, by running those commands on a bare `Machine`.
 - Storing, loading and counting numbers, and the limit on the freed rows that are kept.
 - The whole package against plain arithmetic: every operation at every width, generated series of calls, and every column of a sum and a comparison of 67,108,864 items.

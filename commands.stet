@@ -46,6 +46,13 @@ pub fn Command.section(self) -> Section {
   }
 }
 
+pub spec fn Command.overwrites(self, row: Row) -> Bool {
+  match self {
+    :copy_row(_, to) | :invert(_, to) => row == to
+    :majority(a, b, c) => row == a or row == b or row == c
+  }
+}
+
 // The same command, on the rows of another section.
 pub fn Command.in_section(self, section: Section) -> Command {
   match self {
@@ -117,6 +124,17 @@ pub fn decode(word: u64) -> Command? {
     2 if third.address() == 0 => :invert(first, second)
     3 => :majority(first, second, third)
     else => none
+  }
+}
+
+// The commands that a batch has for one section, in order.
+pub spec fn for_section(words: [u64], section: Int) -> List<Command> {
+  last = words.last() else return []
+  earlier = for_section(words[..words.size - 1], section)
+  if decode(last) is some(command) and command.section() == section {
+    earlier + [command]
+  } else {
+    earlier
   }
 }
 

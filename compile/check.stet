@@ -1,8 +1,8 @@
 // Checks the scheduler's commands before they're run, so that its choices don't have to be trusted.
 
+import ../column { cell_after }
 import ../commands { Command, RowIndex, max_rows }
 import ./circuit { Gate, Signal, Wires }
-import ./column { cell_after }
 import ./schedule { Output }
 
 // Whether each gate reads only rows and earlier gates, so that the circuit has no loop.

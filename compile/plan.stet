@@ -1,12 +1,12 @@
 // Turns an operation into commands for section 0: it builds a circuit, schedules it, and checks the
 // schedule.
 
+import ../column { cell_after, number_after }
 import ../commands { Command, RowIndex }
 import ../layout { Layout, zero_row }
 import ./arithmetic { Comparison }
 import ./check
 import ./circuit { Circuit, Gate, Signal, Wires, one, zero }
-import ./column { cell_after, number_after }
 import ./schedule { Output }
 
 part proofs/plan

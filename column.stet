@@ -2,7 +2,9 @@
 //
 // A column is a list of cells, with one for each row.
 
-import ../commands { Command, RowIndex }
+pub module
+
+import ./commands { Command, RowIndex }
 
 pub spec fn cell_after(program: [Command], column: [Bool], row: RowIndex) -> Bool {
   last = program.last() else return column.get(row) == true
