@@ -7,6 +7,8 @@ import ./block {
   strip_columns, strip_lines, tile_lines,
 }
 
+part proofs/transpose
+
 // The values are prefetched this many ahead of the one that's being read.
 const prefetch_distance = 512
 
@@ -134,21 +136,38 @@ inline fn unpack<n>(square: [Line; n], edit group: [u64]) {
 
 // Transposes each square of n by n bits, by swapping ever smaller corners. It's its own inverse.
 inline fn transpose<n>(edit square: [Line; n]) {
-  swap_corners<n>(edit square, 32, 0x0000_0000_ffff_ffff)
-  swap_corners<n>(edit square, 16, 0x0000_ffff_0000_ffff)
-  swap_corners<n>(edit square, 8, 0x00ff_00ff_00ff_00ff)
-  swap_corners<n>(edit square, 4, 0x0f0f_0f0f_0f0f_0f0f)
-  swap_corners<n>(edit square, 2, 0x3333_3333_3333_3333)
-  swap_corners<n>(edit square, 1, 0x5555_5555_5555_5555)
+  claim is_transposed<n>(square, old square, 1)
+
+  swap_corners<n, 32>(edit square, 0x0000_0000_ffff_ffff)
+  swap_corners<n, 16>(edit square, 0x0000_ffff_0000_ffff)
+  swap_corners<n, 8>(edit square, 0x00ff_00ff_00ff_00ff)
+  swap_corners<n, 4>(edit square, 0x0f0f_0f0f_0f0f_0f0f)
+  swap_corners<n, 2>(edit square, 0x3333_3333_3333_3333)
+  swap_corners<n, 1>(edit square, 0x5555_5555_5555_5555)
 }
 
 // It does nothing if the corners are too large for the square.
-inline fn swap_corners<n>(edit square: [Line; n], side: Size, mask: u64) {
-  require 1 <= side <= 32
+inline fn swap_corners<n, side>(edit square: [Line; n], mask: u64) {
+  proved require mask == u64.max_value() / ((1 << side) + 1)
+
+  claim every original: [Line; n] {
+    if is_transposed<n>(old square, original, 2 * side) { is_transposed<n>(square, original, side) }
+  } by {
+    if side < n { one_more_swap<n, side>(original, old square, square, mask) }
+  }
 
   if side >= n { return }
   for pair in 0..n / 2 {
+    invariant every k in 0..n {
+      if pair_of<side>(k) < pair {
+        is_swapped<n, side>(square[k], old square, mask, k)
+      } else {
+        square[k] == (old square)[k]
+      }
+    }
+
     upper = pair / side * 2 * side + pair % side
+    proof rows_of_pair<n, side>(pair, upper)
     var top = square[upper], bottom = square[upper + side]
     for lane in 0..lanes {
       difference = ((top[lane] >> side) ^ bottom[lane]) & mask
@@ -156,6 +175,8 @@ inline fn swap_corners<n>(edit square: [Line; n], side: Size, mask: u64) {
       bottom[lane] ^= difference
     }
 
+    prove is_swapped<n, side>(top, old square, mask, upper)
+    prove is_swapped<n, side>(bottom, old square, mask, upper + side)
     square[upper] = top
     square[upper + side] = bottom
   }

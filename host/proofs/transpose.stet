@@ -1,0 +1,95 @@
+// Lemmas that follow each bit through packing and transposing.
+part of transpose
+
+// Whether each square's blocks of `side` by `side` bits have reached their places.
+spec fn is_transposed<n>(square: [Line; n], original: [Line; n], side: Int) -> Bool {
+  require side >= 1
+
+  spec size = min(side, n)
+  every k in 0..n {
+    every lane in 0..lanes {
+      every j in 0..64 {
+        has_bit(square[k][lane], j) == has_bit(
+          original[j % n / size * size + k % size][lane],
+          j / n * n + k / size * size + j % size,
+        )
+      }
+    }
+  }
+}
+
+// Whether the line is what line k of the square becomes when its corners are swapped.
+spec fn is_swapped<n, side>(line: Line, square: [Line; n], mask: u64, k: Int) -> Bool {
+  opaque
+
+  0 <= k < n and side < n and every lane in 0..lanes {
+    line[lane]
+      == if k / side % 2 == 0 {
+        square[k][lane] ^ ((((square[k][lane] >> side) ^ square[k + side][lane]) & mask) <<% side)
+      } else {
+        square[k][lane] ^ (((square[k - side][lane] >> side) ^ square[k][lane]) & mask)
+      }
+  }
+}
+
+// The pass of swap_corners that changes line k.
+spec fn pair_of<side>(k: Int) -> Int {
+  opaque
+
+  k / (2 * side) * side + k % side
+}
+
+proof fn rows_of_pair<n, side>(pair: Int, upper: Int) {
+  require side < n, 0 <= pair < n / 2, upper == pair / side * 2 * side + pair % side
+
+  claim 0 <= upper < n - side and upper / side % 2 == 0 and (upper + side) / side % 2 == 1
+  claim every k in 0..n {
+    (pair_of<side>(k) == pair) == (k == upper or k == upper + side)
+  }
+}
+
+proof fn swapped_bits<side>(top: u64, bottom: u64, mask: u64, j: Int) {
+  require mask == u64.max_value() / ((1 << side) + 1), 0 <= j < 64
+
+  spec difference = ((top >> side) ^ bottom) & mask
+  claim has_bit(top ^ (difference <<% side), j)
+    == if j / side % 2 == 0 { has_bit(top, j) } else { has_bit(bottom, j - side) } by bits
+  claim has_bit(bottom ^ difference, j)
+    == if j / side % 2 == 0 { has_bit(top, j + side) } else { has_bit(bottom, j) } by bits
+}
+
+proof fn one_more_swap<n, side>(
+  original: [Line; n],
+  before: [Line; n],
+  after: [Line; n],
+  mask: u64,
+) {
+  require side < n, mask == u64.max_value() / ((1 << side) + 1)
+  require is_transposed<n>(before, original, 2 * side)
+  require every k in 0..n { is_swapped<n, side>(after[k], before, mask, k) }
+
+  claim is_transposed<n>(after, original, side)
+
+  prove every k in 0..n {
+    every lane in 0..lanes {
+      every j in 0..64 {
+        has_bit(after[k][lane], j) == has_bit(
+          original[j % n / side * side + k % side][lane],
+          j / n * n + k / side * side + j % side,
+        )
+      }
+    }
+  } by {
+    unfold is_swapped<n, side>(after[k], before, mask, k)
+    spec upper = k - k / side % 2 * side
+    swapped_bits<side>(before[upper][lane], before[upper + side][lane], mask, j)
+    spec shift = (j / side % 2 - k / side % 2) * side
+    spec row = k + shift
+    spec bit = j - shift
+    spec size = 2 * side
+    prove 0 <= row < n and 0 <= bit < 64
+    prove has_bit(after[k][lane], j) == has_bit(before[row][lane], bit)
+    prove bit % n / size * size + row % size == j % n / side * side + k % side
+    prove bit / n * n + row / size * size + bit % size == j / n * n + k / side * side + j % side
+  }
+}
