@@ -28,3 +28,12 @@ pub spec fn number_after(program: [Command], column: [Bool], rows: [RowIndex]) -
   lower = number_after(program, column, rows[..rows.size - 1])
   lower + if cell_after(program, column, top) { 1 << (rows.size - 1) } else { 0 }
 }
+
+// The unsigned number that the bits spell, lowest first.
+pub spec fn number_of(bits: [Bool]) -> Int {
+  claim 0 <= result < 1 << bits.size
+  claim (result == 0) == not bits.has(true)
+
+  top = bits.last() else return 0
+  number_of(bits[..bits.size - 1]) + if top { 1 << (bits.size - 1) } else { 0 }
+}

@@ -66,6 +66,10 @@ pub type Memory {
     id < @next_id and every row in held.rows { row > @layout.compute_rows }
   }
 
+  claim @pool.item_count == @item_count and every _, held in @stored {
+    held.cells.width == held.rows.size and held.cells.is_for(@item_count)
+  }
+
   // No row is given to two Numbers at once.
   claim every id, held in @stored {
     every other_id, other in @stored {
@@ -220,6 +224,7 @@ fn Memory.find(self, id: Size) -> read Stored fails Problem { @stored.get(id) el
 
 fn Memory.keep(edit self, rows: [RowIndex], take cells: Block) -> Numbers {
   proved require every row in rows { @is_free(row) }
+  proved require cells.width == rows.size and cells.is_for(@item_count)
 
   id = @next_id
   @stored[id] = Stored { rows: copy rows, cells }

@@ -4,6 +4,9 @@
 // a tile, lowest bit first. So work on whole rows goes through the host's memory once, in order.
 
 import parallel
+import ../column { number_of }
+
+part proofs/block
 
 // A line is one of the host's cache lines, and one of its widest vectors.
 pub const lanes = 8
@@ -37,7 +40,35 @@ pub inline fn tile_lines(width: Width) -> Size { width * strip_lines }
 // since the host then hands it over as zeros without a pass to fill it.
 pub data Block { width: Width, lines: List<Line> }
 
+// The index of the line that has one bit of the numbers in a group of `line_columns` columns.
+pub spec fn line_of(width: Int, group: Int, bit: Int) -> Int {
+  (group / strip_lines * width + bit) * strip_lines + group % strip_lines
+}
+
+pub spec fn has_column(line: Line, column: Int) -> Bool {
+  column >= 0 and has_bit(line[column % lanes], column / lanes)
+}
+
+// One bit of the number in a column of some tiles.
+pub spec fn cell(tiles: [Line], width: Int, column: Int, bit: Int) -> Bool {
+  tiles.get(line_of(width, column / line_columns, bit)) is some(line)
+    and has_column(line, column % line_columns)
+}
+
+// The bits of the number in a column, lowest first.
+pub spec fn cells(tiles: [Line], width: Int, column: Int) -> List<Bool> {
+  range_list(0, width).map(bit => cell(tiles, width, column, bit))
+}
+
+pub spec fn Block.number(self, column: Int) -> Int { number_of(cells(@lines, @width, column)) }
+
+pub spec fn Block.is_for(self, item_count: Int) -> Bool {
+  @lines.size == item_count.ceil_div(strip_columns) * tile_lines(@width)
+}
+
 pub fn Block.new(width: Width, item_count: Size) -> Block {
+  claim result.width == width and result.is_for(item_count)
+
   tiles = item_count.ceil_div(strip_columns)
   var lines = List.filled(tiles * tile_lines(width), [u64(0); lanes])
 

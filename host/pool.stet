@@ -3,18 +3,21 @@
 
 import ./block { Block, Width }
 
-// All of its blocks are for the same number of items.
 pub type Pool {
-  item_count: Size,
+  pub readonly item_count: Size,
   idle: List<Block> = [],  // The oldest is first.
   rows_in_use: Size = 0,
   most_in_use: Size = 0,
 }
+  claim every idle in @idle { idle.is_for(@item_count) }
+  claim every method { @item_count == old @item_count }
 
 pub fn Pool.new(item_count: Size) -> Pool { Pool { item_count } }
 
 // The block may hold anything.
 pub fn Pool.get(edit self, width: Width) -> Block {
+  claim result.width == width and result.is_for(@item_count)
+
   @rows_in_use += width
   @most_in_use = max(@most_in_use, @rows_in_use)
   if @idle.find_last_where(idle => idle.width == width) is some(position) {
@@ -29,6 +32,8 @@ pub fn Pool.get(edit self, width: Width) -> Block {
 
 // The block must have come from this pool.
 pub fn Pool.put(edit self, take freed: Block) {
+  proved require freed.is_for(@item_count)
+
   @rows_in_use -= freed.width
   @idle.push(freed)
 }

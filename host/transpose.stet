@@ -3,8 +3,8 @@
 
 import parallel
 import ./block {
-  Block, Line, Width, lanes, line_columns, piece_columns, piece_tiles, prefetch_strip,
-  strip_columns, strip_lines, tile_lines,
+  Block, Line, Width, cell, has_column, line_of, spells, cells_of_tiles, spelled_number, lanes,
+  line_columns, piece_columns, piece_tiles, prefetch_strip, strip_columns, strip_lines, tile_lines,
 }
 
 part proofs/transpose
@@ -35,13 +35,32 @@ pub fn write(edit block: Block, values: [u64]) -> Bool {
 
 // Returns the numbers in the first `count` columns.
 pub fn read(block: Block, count: Size) -> List<u64> {
+  proved require block.is_for(count)
+
+  claim result.size == count
+  claim every column, value in result { value == block.number(column) } by {
+    spelled_number(block, column, value)
+  }
+
   var values = List.filled(count, u64(0))
 
   // Most of the time goes to the host, which clears the new list in pages of 2 MB. Cores that reach
   // a page together each clear one, so a long list is shared out in pieces of several pages.
   pieces = (count / (16 * piece_columns)).clamp(1, 32)
   values.parallel_chunks(pieces * piece_columns, (start, edit share) => {
+    invariant every column in 0..min(start, count) {
+      spells(block.lines, block.width, column, values[column])
+    }
+
     tiles = block.lines[start / strip_columns * tile_lines(block.width)..]
+    prove start % strip_columns == 0
+    proof cells_of_tiles(
+      block.lines,
+      tiles,
+      block.width,
+      start / strip_columns,
+      share.size.ceil_div(strip_columns),
+    )
     match block.width {
       1..=8 => read_tiles<8>(tiles, block.width, edit share)
       9..=16 => read_tiles<16>(tiles, block.width, edit share)
@@ -77,16 +96,35 @@ simd fn write_tiles<n>(edit tiles: [Line], width: Width, values: [u64]) -> u64 {
 }
 
 simd fn read_tiles<n>(tiles: [Line], width: Width, edit values: [u64]) {
+  proved require width <= n
+
+  claim every column, value in values { spells(tiles, width, column, value) }
+
   var padded = [u64(0); line_columns]
   for group in 0..values.size.ceil_div(line_columns) {
+    invariant every column in 0..min(values.size, group * line_columns) {
+      spells(tiles, width, column, values[column])
+    }
+
     tile = tiles.chunk(group / strip_lines, tile_lines(width))
     prefetch_next_tile(tiles, width, group)
     var square = [[u64(0); lanes]; n]
     for bit in 0..n {
+      invariant every k in 0..n {
+        square[k]
+          == if k < min(bit, width) {
+            tile[k * strip_lines + group % strip_lines]
+          } else {
+            [u64(0); lanes]
+          }
+      }
+
       if bit < width { square[bit] = tile[bit * strip_lines + group % strip_lines] }
     }
 
+    spec rows = square
     transpose<n>(edit square)
+    proof unpacked_group<n>(tiles, width, group, rows, square)
     edit share = values.chunk_up_to(group, line_columns)
     if share.size == line_columns {
       unpack<n>(square, edit share)
@@ -123,9 +161,17 @@ inline fn pack<n>(group: [u64], edit seen: Line, later: [u64]) -> [Line; n] {
 inline fn unpack<n>(square: [Line; n], edit group: [u64]) {
   require group.size == line_columns
 
+  claim every column, value in group { value == field_of<n>(square, column) }
+
   mask = u64.max_value() >> (64 - n)
   for field in 0..64 / n {
+    invariant every column in 0..n * field * lanes { group[column] == field_of<n>(square, column) }
+
     for k in 0..n {
+      invariant every column in 0..(n * field + k) * lanes {
+        group[column] == field_of<n>(square, column)
+      }
+
       line = square[k]
       for lane in 0..lanes {
         group[(n * field + k) * lanes + lane] = (line[lane] >> (n * field)) & mask

@@ -93,3 +93,62 @@ proof fn one_more_swap<n, side>(
     prove bit / n * n + row / size * size + bit % size == j / n * n + k / side * side + j % side
   }
 }
+
+// The value that a packed square has for a column.
+spec fn field_of<n>(square: [Line; n], column: Int) -> u64 {
+  require 0 <= column < line_columns
+
+  (square[column / lanes % n][column % lanes] >> (column / lanes / n * n))
+    & (u64.max_value() >> (64 - n))
+}
+
+proof fn field_bits<n>(word: u64, start: Int) {
+  require 0 <= start <= 64 - n
+
+  claim every bit in 0..64 {
+    has_bit((word >> start) & (u64.max_value() >> (64 - n)), bit)
+      == (bit < n and has_bit(word, start + bit))
+  } by bits
+}
+
+// Bit b of a column's value is in line b of the rows, if those are the packed square transposed.
+proof fn field_is_column<n>(rows: [Line; n], packed: [Line; n], column: Int) {
+  require is_transposed<n>(packed, rows, 1) or is_transposed<n>(rows, packed, 1),
+    0 <= column < line_columns
+
+  claim every bit in 0..64 {
+    has_bit(field_of<n>(packed, column), bit) == (bit < n and has_column(rows[bit], column))
+  } by {
+    spec j = column / lanes
+    field_bits<n>(packed[j % n][column % lanes], j / n * n)
+    if bit < n {
+      spec at = j / n * n + bit
+      prove at % n == bit and at / n * n + j % n == j
+      prove has_bit(packed[j % n][column % lanes], at) == has_bit(rows[bit][column % lanes], j)
+    }
+  }
+}
+
+proof fn unpacked_group<n>(
+  tiles: [Line],
+  width: Width,
+  group: Size,
+  rows: [Line; n],
+  packed: [Line; n],
+) {
+  require width <= n, is_transposed<n>(packed, rows, 1)
+  require every bit in 0..n {
+    if bit < width {
+      tiles.get(line_of(width, group, bit)) == rows[bit]
+    } else {
+      rows[bit] == [u64(0); lanes]
+    }
+  }
+
+  claim every column in group * line_columns..(group + 1) * line_columns {
+    spells(tiles, width, column, field_of<n>(packed, column - group * line_columns))
+  } by {
+    field_is_column<n>(rows, packed, column - group * line_columns)
+    prove column / line_columns == group and column % line_columns == column - group * line_columns
+  }
+}
