@@ -12,14 +12,40 @@ part proofs/transpose
 // The values are prefetched this many ahead of the one that's being read.
 const prefetch_distance = 512
 
+pub spec fn all_fit(values: [u64], width: Size) -> Bool {
+  every value in values { value < 1 << width }
+}
+
 // Writes one value into each column. Returns false if a value is too wide for the block, which then
 // holds nothing of use.
 pub fn write(edit block: Block, values: [u64]) -> Bool {
+  proved require block.is_for(values.size)
+
+  claim block.width == old block.width and block.is_for(values.size)
+  claim result == all_fit(values, block.width)
+  claim if result {
+    every column, value in values { block.number(column) == value }
+  } by {
+    if result {
+      prove every column, value in values { block.number(column) == value } by {
+        spelled_number(block, column, value)
+      }
+    }
+  }
+
   width = block.width
   piece_lines = piece_tiles * tile_lines(width)
   edit lines = block.lines
   var bits_seen = List.filled(values.size.ceil_div(piece_columns), u64(0))
   parallel.each_index(bits_seen.size, piece => {
+    spec done = min(values.size, piece * piece_columns)
+
+    invariant all_fit(bits_seen[..piece], width) == all_fit(values[..done], width)
+    invariant if all_fit(values, width) {
+      every column in 0..done { spells(lines, width, column, values[column]) }
+    }
+
+    spec before = lines
     edit tiles = lines.chunk_up_to(piece, piece_lines)
     share = values.chunk_up_to(piece, piece_columns)
     bits_seen[piece] = match width {
@@ -28,7 +54,20 @@ pub fn write(edit block: Block, values: [u64]) -> Bool {
       17..=32 => write_tiles<32>(edit tiles, width, share)
       else => write_tiles<64>(edit tiles, width, share)
     }
+
+    proof cells_of_tiles(lines, before, width, 0, piece * piece_tiles)
+    proof cells_of_tiles(
+      lines,
+      tiles,
+      width,
+      piece * piece_tiles,
+      share.size.ceil_div(strip_columns),
+    )
   })
+
+  prove every bits in bits_seen { (bits.bit_width() <= width) == (bits < 1 << width) } by {
+    width_of_bits(bits, width)
+  }
 
   bits_seen.all(bits => bits.bit_width() <= width)
 }
@@ -75,23 +114,48 @@ pub fn read(block: Block, count: Size) -> List<u64> {
 // Numbers of at most n bits are first packed 64 / n to a word, so that the work of transposing them
 // shrinks with their width. Returns every bit that's set in any of the values.
 simd fn write_tiles<n>(edit tiles: [Line], width: Width, values: [u64]) -> u64 {
+  proved require width <= n
+
+  claim (result < 1 << width) == all_fit(values, width)
+  claim if all_fit(values, width) {
+    every column, value in values { spells(tiles, width, column, value) }
+  }
+
   var padded = [u64(0); line_columns], seen = [u64(0); lanes]
   for group in 0..values.size.ceil_div(line_columns) {
+    spec done = min(values.size, group * line_columns)
+
+    invariant done == values.size or every value in padded { value == 0 }
+    invariant all_fit(seen, width) == all_fit(values[..done], width)
+    invariant if all_fit(values, width) {
+      every column in 0..done { spells(tiles, width, column, values[column]) }
+    }
+
     share = values.chunk_up_to(group, line_columns)
     if share.size < line_columns { padded[..share.size].copy_from(share) }
     prefetch_next_tile(tiles, width, group)
     later = values[min(values.size, group * line_columns + prefetch_distance)..]
     var square =
       pack<n>(if share.size < line_columns { padded[..] } else { share }, edit seen, later)
+    spec packed = square
+    spec before = tiles
     transpose<n>(edit square)
     edit tile = tiles.chunk(group / strip_lines, tile_lines(width))
 
     // A loop to n, with a test of the width, would be compiled to read each line before writing it.
     for bit in 0..width { tile[bit * strip_lines + group % strip_lines] = square[bit] }
+    proof earlier_groups_are_kept(before, tiles, width, group)
+    proof packed_group<n>(tiles, width, group, packed, square)
   }
 
   var bits_seen = u64(0)
-  for bits in seen { bits_seen |= bits }
+  for lane, bits in seen {
+    invariant (bits_seen < 1 << width) == all_fit(seen[..lane], width)
+
+    proof union_fits(bits_seen, bits)
+    bits_seen |= bits
+  }
+
   bits_seen
 }
 
@@ -140,9 +204,16 @@ simd fn read_tiles<n>(tiles: [Line], width: Width, edit values: [u64]) {
 inline fn pack<n>(group: [u64], edit seen: Line, later: [u64]) -> [Line; n] {
   require group.size == line_columns
 
+  claim is_packed<n>(result, seen, old seen, group, line_columns)
+
   var square = [[u64(0); lanes]; n]
   for field in 0..64 / n {
+    invariant is_packed<n>(square, seen, old seen, group, n * field * lanes)
+
     for k in 0..n {
+      invariant is_packed<n>(square, seen, old seen, group, (n * field + k) * lanes)
+
+      spec (before, seen_before) = (square, seen)
       var line = square[k]
       later.prefetch((n * field + k) * lanes)
       for lane in 0..lanes {
@@ -152,6 +223,7 @@ inline fn pack<n>(group: [u64], edit seen: Line, later: [u64]) -> [Line; n] {
       }
 
       square[k] = line
+      proof one_more_line<n>(before, square, seen_before, seen, old seen, group, field, k)
     }
   }
 

@@ -152,3 +152,138 @@ proof fn unpacked_group<n>(
     prove column / line_columns == group and column % line_columns == column - group * line_columns
   }
 }
+
+proof fn width_of_bits(bits: u64, width: Width) {
+  claim (bits.bit_width() <= width) == (bits < 1 << width)
+}
+
+proof fn union_fits(a: u64, b: u64) {
+  claim every width in 1..=64 {
+    ((a | b) < 1 << width) == (a < 1 << width and b < 1 << width)
+  } by bits
+}
+
+proof fn high_bits_are_clear(value: u64, width: Width) {
+  claim every bit in 0..64 {
+    if value < 1 << width and bit >= width { not has_bit(value, bit) }
+  } by bits
+}
+
+// Whether the group's first `count` values are in the square, and have been added to `seen`.
+spec fn is_packed<n>(
+  square: [Line; n],
+  seen: Line,
+  seen_at_first: Line,
+  group: [u64],
+  count: Int,
+) -> Bool {
+  0 <= count <= group.size == line_columns
+    and (not all_fit(group, n) or every column in 0..line_columns {
+      field_of<n>(square, column) == if column < count { group[column] } else { 0 }
+    })
+    and every width in 1..=64 {
+      all_fit(seen, width) == (all_fit(seen_at_first, width) and all_fit(group[..count], width))
+    }
+}
+
+proof fn fields_are_apart<n>(word: u64, value: u64, field: Int, other: Int) {
+  require value < 1 << n, 0 <= field < 64 / n, 0 <= other < 64 / n
+
+  spec mask = u64.max_value() >> (64 - n)
+  claim ((word | (value <<% (n * field))) >> (other * n)) & mask
+    == ((word >> (other * n)) & mask) | (if other == field { value } else { 0 }) by bits
+}
+
+proof fn one_more_line<n>(
+  before: [Line; n],
+  after: [Line; n],
+  seen_before: Line,
+  seen: Line,
+  seen_at_first: Line,
+  group: [u64],
+  field: Int,
+  k: Int,
+) {
+  spec count = (n * field + k) * lanes
+
+  require 0 <= field < 64 / n, 0 <= k < n
+  require is_packed<n>(before, seen_before, seen_at_first, group, count)
+  require every other in 0..n { other == k or after[other] == before[other] }
+  require every lane in 0..lanes {
+    after[k][lane] == before[k][lane] | (group[count + lane] <<% (n * field))
+  }
+
+  require every lane in 0..lanes { seen[lane] == seen_before[lane] | group[count + lane] }
+
+  claim is_packed<n>(after, seen, seen_at_first, group, count + lanes)
+
+  if all_fit(group, n) {
+    prove every column in 0..line_columns {
+      field_of<n>(after, column) == if column < count + lanes { group[column] } else { 0 }
+    } by {
+      spec lane = column % lanes
+      fields_are_apart<n>(before[k][lane], group[count + lane], field, column / lanes / n)
+      prove (count <= column < count + lanes)
+        == (column / lanes % n == k and column / lanes / n == field)
+      prove field_of<n>(before, column) == if column < count { group[column] } else { 0 }
+    }
+  }
+
+  prove every width in 1..=64 {
+    all_fit(seen, width)
+      == (all_fit(seen_before, width) and all_fit(group[count..count + lanes], width))
+  } by {
+    lanes_fit(seen_before, group[count..count + lanes], seen, width)
+  }
+}
+
+proof fn lanes_fit(a: [u64], b: [u64], union: [u64], width: Width) {
+  require a.size == b.size == union.size, every i in 0..a.size { union[i] == a[i] | b[i] }
+
+  claim all_fit(union, width) == (all_fit(a, width) and all_fit(b, width))
+
+  prove every i in 0..a.size {
+    (union[i] < 1 << width) == (a[i] < 1 << width and b[i] < 1 << width)
+  } by {
+    union_fits(a[i], b[i])
+  }
+}
+
+proof fn earlier_groups_are_kept(before: [Line], after: [Line], width: Width, group: Size) {
+  spec start = group / strip_lines * tile_lines(width)
+
+  require before.size == after.size
+  require every i in 0..after.size {
+    if i < start or i % strip_lines < group % strip_lines { after[i] == before[i] }
+  }
+
+  claim every column in 0..group * line_columns {
+    every bit in 0..width {
+      cell(after, width, column, bit) == cell(before, width, column, bit)
+    }
+  } by {
+    spec earlier = column / line_columns
+    prove line_of(width, earlier, bit) % strip_lines == earlier % strip_lines
+    prove if earlier / strip_lines < group / strip_lines { line_of(width, earlier, bit) < start }
+  }
+}
+
+proof fn packed_group<n>(
+  tiles: [Line],
+  width: Width,
+  group: Size,
+  packed: [Line; n],
+  rows: [Line; n],
+) {
+  require width <= n, is_transposed<n>(rows, packed, 1)
+  require every bit in 0..width { tiles.get(line_of(width, group, bit)) == rows[bit] }
+
+  claim every column in group * line_columns..(group + 1) * line_columns {
+    spec value = field_of<n>(packed, column - group * line_columns)
+    value >= 1 << width or spells(tiles, width, column, value)
+  } by {
+    field_is_column<n>(rows, packed, column - group * line_columns)
+    high_bits_are_clear(field_of<n>(packed, column - group * line_columns), width)
+    prove column / line_columns == group and column % line_columns == column - group * line_columns
+  }
+}
