@@ -91,48 +91,123 @@ pub inline fn prefetch_strip(lines: [Line], start: Size) {
 
 // Counts the numbers that aren't zero among the first `count` columns, without transposing them.
 pub fn Block.count_nonzero(self, count: Size) -> Int {
-  counts = parallel.filled_by(count.ceil_div(piece_columns), piece => {
-    tiles = @lines.chunk_up_to(piece, piece_tiles * tile_lines(@width))
-    count_in_tiles(tiles, @width, min(piece_columns, count - piece * piece_columns))
-  })
+  proved require @is_for(count)
 
+  claim result == range_list(0, count).count(column => @number(column) != 0)
+
+  counts = parallel.filled_by(count.ceil_div(piece_columns), piece => @count_in_piece(piece, count))
+  proof pieces_add_up(self, counts, count, counts.size)
   counts.sum()
 }
 
+fn Block.count_in_piece(self, piece: Size, count: Size) -> Int {
+  proved require @is_for(count), piece * piece_columns < count
+
+  claim result
+    == nonzero_count(@lines, @width, piece * piece_columns, min(count, (piece + 1) * piece_columns))
+
+  tiles = @lines.chunk_up_to(piece, piece_tiles * tile_lines(@width))
+  columns = min(piece_columns, count - piece * piece_columns)
+  proof cells_of_tiles(@lines, tiles, @width, piece * piece_tiles, columns.ceil_div(strip_columns))
+  proof same_cells_same_count(@lines, tiles, @width, piece * piece_columns, columns)
+  count_in_tiles(tiles, @width, columns)
+}
+
 simd fn count_in_tiles(tiles: [Line], width: Width, count: Size) -> Int {
+  claim result == nonzero_count(tiles, width, 0, count)
+
   var totals = [u64(0); lanes]
   for index in 0..count.ceil_div(strip_columns) {
+    invariant totals.sum() == nonzero_count(tiles, width, 0, min(count, index * strip_columns))
+
     var nonzero = zeros
     for bit in 0..width {
-      strip = tiles.chunk(index * width + bit, strip_lines)
-      for line in 0..strip_lines {
-        for lane in 0..lanes { nonzero[line][lane] |= strip[line][lane] }
+      invariant every column in 0..strip_columns {
+        strip_cell(nonzero, column)
+          == any lower in 0..bit { cell(tiles, width, index * strip_columns + column, lower) }
       }
+
+      strip = tiles.chunk(index * width + bit, strip_lines)
+      proof cells_of_strip(tiles, strip, width, index, bit)
+      unite(edit nonzero, strip)
     }
 
     left = count - index * strip_columns
-    if left < strip_columns {
-      wanted = first_columns(left)
-      for line in 0..strip_lines {
-        for lane in 0..lanes { nonzero[line][lane] &= wanted[line][lane] }
-      }
-    }
-
-    for line in 0..strip_lines {
-      for lane in 0..lanes { totals[lane] += u64(nonzero[line][lane].count_ones()) }
-    }
+    if left < strip_columns { intersect(edit nonzero, first_columns(left)) }
+    add_ones(edit totals, nonzero)
+    proof one_more_tile(
+      tiles,
+      width,
+      index * strip_columns,
+      nonzero,
+      min(left, strip_columns),
+      strip_columns,
+    )
   }
 
   Int(totals.sum())
 }
 
-// A strip with ones in its first `count` columns, and zeros in the rest.
+inline fn unite(edit strip: Strip, other: [Line]) {
+  proved require other.size == strip_lines
+
+  claim every column in 0..strip_columns {
+    strip_cell(strip, column) == (strip_cell(old strip, column) or strip_cell(other, column))
+  }
+
+  for line in 0..strip_lines {
+    invariant every k in 0..strip_lines {
+      every lane in 0..lanes {
+        strip[k][lane] == (old strip)[k][lane] | (if k < line { other[k][lane] } else { 0 })
+      }
+    }
+
+    for lane in 0..lanes { strip[line][lane] |= other[line][lane] }
+  }
+}
+
+inline fn intersect(edit strip: Strip, other: Strip) {
+  claim every column in 0..strip_columns {
+    strip_cell(strip, column) == (strip_cell(old strip, column) and strip_cell(other, column))
+  }
+
+  for line in 0..strip_lines {
+    for lane in 0..lanes { strip[line][lane] &= other[line][lane] }
+  }
+}
+
+inline fn add_ones(edit totals: Line, strip: Strip) {
+  claim totals.sum() == (old totals).sum() + ones_before(strip, strip_columns)
+
+  for line in 0..strip_lines {
+    invariant totals.sum() == (old totals).sum() + ones_before(strip, line * line_columns)
+
+    for lane in 0..lanes { totals[lane] += u64(strip[line][lane].count_ones()) }
+    proof ones_in_line(strip, line, 64)
+  }
+}
+
 fn first_columns(count: Size) -> Strip {
+  claim every column in 0..strip_columns { strip_cell(result, column) == (column < count) }
+
   var strip = zeros
   for line in 0..strip_lines {
+    invariant every column in 0..strip_columns {
+      strip_cell(strip, column) == (column < count and column / line_columns < line)
+    }
+
     for lane in 0..lanes {
+      invariant every column in 0..strip_columns {
+        strip_cell(strip, column)
+          == (column < count
+            and column / line_columns * lanes + column % lanes < line * lanes + lane)
+      }
+
       bits = min(64, (count - line * line_columns - lane).ceil_div(lanes))
-      if bits > 0 { strip[line][lane] = u64.max_value() >> (64 - bits) }
+      if bits > 0 {
+        strip[line][lane] = u64.max_value() >> (64 - bits)
+        prove every k in 0..64 { has_bit(u64.max_value() >> (64 - bits), k) == (k < bits) } by bits
+      }
     }
   }
 

@@ -61,3 +61,158 @@ pub proof fn cells_of_tiles(lines: [Line], tiles: [Line], width: Width, first: I
       == first * tile_lines(width) + line_of(width, group, bit)
   }
 }
+
+pub spec fn strip_cell(strip: [Line], column: Int) -> Bool {
+  strip.get(column / line_columns) is some(line) and has_column(line, column % line_columns)
+}
+
+pub proof fn cells_of_strip(tiles: [Line], strip: [Line], width: Size, tile: Size, bit: Size) {
+  require strip.size == strip_lines
+  require every line in 0..strip_lines {
+    tiles.get((tile * width + bit) * strip_lines + line) == strip[line]
+  }
+
+  claim every column in 0..strip_columns {
+    strip_cell(strip, column) == cell(tiles, width, tile * strip_columns + column, bit)
+  } by {
+    spec group = (tile * strip_columns + column) / line_columns
+    prove group / strip_lines == tile and group % strip_lines == column / line_columns
+  }
+}
+
+// How many of the columns in from..to have a bit that's set.
+spec fn nonzero_count(tiles: [Line], width: Int, from: Int, to: Int) -> Int {
+  decreases to - from
+
+  if to <= from { return 0 }
+  nonzero_count(tiles, width, from, to - 1)
+    + Int(any bit in 0..width { cell(tiles, width, to - 1, bit) })
+}
+
+spec fn ones_before(strip: Strip, column: Int) -> Int {
+  if column <= 0 {
+    0
+  } else {
+    ones_before(strip, column - 1) + Int(strip_cell(strip, column - 1))
+  }
+}
+
+spec fn low_ones(word: u64, count: Int) -> Int {
+  opaque
+
+  require 0 <= count <= 64
+
+  if count == 0 { 0 } else { (word <<% (64 - count)).count_ones() }
+}
+
+proof fn one_more_bit(word: u64, k: Int) {
+  require 0 <= k < 64
+
+  claim low_ones(word, k + 1) == low_ones(word, k) + Int(has_bit(word, k)) by bits
+}
+
+// The lowest bits of a line's lanes are its first columns.
+proof fn ones_in_line(strip: Strip, line: Int, bits: Int) {
+  require 0 <= line < strip_lines, 0 <= bits <= 64
+  decreases bits
+
+  claim ones_before(strip, line * line_columns + bits * lanes)
+    == ones_before(strip, line * line_columns) + strip[line].sum(word => low_ones(word, bits))
+
+  if bits > 0 {
+    ones_in_line(strip, line, bits - 1)
+    ones_in_lanes(strip, line, bits - 1, lanes)
+  }
+}
+
+proof fn ones_in_lanes(strip: Strip, line: Int, k: Int, count: Int) {
+  require 0 <= line < strip_lines, 0 <= k < 64, 0 <= count <= lanes
+  decreases count
+
+  spec start = line * line_columns + k * lanes
+  claim ones_before(strip, start + count) - ones_before(strip, start)
+    == strip[line][..count].sum(word => low_ones(word, k + 1))
+      - strip[line][..count].sum(word => low_ones(word, k))
+
+  if count > 0 {
+    ones_in_lanes(strip, line, k, count - 1)
+    one_more_bit(strip[line][count - 1], k)
+    prove strip_cell(strip, start + count - 1) == has_bit(strip[line][count - 1], k)
+  }
+}
+
+proof fn one_more_tile(
+  tiles: [Line],
+  width: Int,
+  start: Int,
+  nonzero: Strip,
+  used: Int,
+  count: Int,
+) {
+  require start >= 0, used >= 0, 0 <= count <= strip_columns
+  require every column in 0..strip_columns {
+    strip_cell(nonzero, column)
+      == (column < used and any bit in 0..width { cell(tiles, width, start + column, bit) })
+  }
+
+  decreases count
+
+  claim nonzero_count(tiles, width, 0, start + min(used, count))
+    == nonzero_count(tiles, width, 0, start) + ones_before(nonzero, count)
+
+  if count > 0 { one_more_tile(tiles, width, start, nonzero, used, count - 1) }
+}
+
+proof fn same_cells_same_count(lines: [Line], tiles: [Line], width: Int, start: Int, count: Int) {
+  require count >= 0
+  require every column in start..start + count {
+    every bit in 0..width {
+      cell(lines, width, column, bit) == cell(tiles, width, column - start, bit)
+    }
+  }
+
+  decreases count
+
+  claim nonzero_count(lines, width, start, start + count) == nonzero_count(tiles, width, 0, count)
+
+  if count > 0 { same_cells_same_count(lines, tiles, width, start, count - 1) }
+}
+
+proof fn nonzero_numbers(block: Block, from: Int, to: Int) {
+  require 0 <= from <= to
+  decreases to - from
+
+  claim range_list(0, to).count(column => block.number(column) != 0)
+    == range_list(0, from).count(column => block.number(column) != 0)
+      + nonzero_count(block.lines, block.width, from, to)
+
+  if from < to {
+    nonzero_numbers(block, from, to - 1)
+    spec bits = cells(block.lines, block.width, to - 1)
+    prove every bit in 0..block.width { bits[bit] == cell(block.lines, block.width, to - 1, bit) }
+    prove (block.number(to - 1) != 0)
+      == any bit in 0..block.width { cell(block.lines, block.width, to - 1, bit) }
+  }
+}
+
+proof fn pieces_add_up(block: Block, counts: [Int], count: Size, pieces: Int) {
+  require 0 <= pieces <= counts.size == count.ceil_div(piece_columns)
+  require every piece in 0..counts.size {
+    counts[piece] == nonzero_count(
+      block.lines,
+      block.width,
+      piece * piece_columns,
+      min(count, (piece + 1) * piece_columns),
+    )
+  }
+
+  decreases pieces
+
+  claim counts[..pieces].sum()
+    == range_list(0, min(count, pieces * piece_columns)).count(column => block.number(column) != 0)
+
+  if pieces > 0 {
+    pieces_add_up(block, counts, count, pieces - 1)
+    nonzero_numbers(block, (pieces - 1) * piece_columns, min(count, pieces * piece_columns))
+  }
+}
