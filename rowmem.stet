@@ -77,17 +77,39 @@ pub type Memory {
     }
   }
 
+  claim every pub method { @item_count == old @item_count and @layout == old @layout }
+
+  // Only `free` takes numbers away, and no call changes them.
+  claim every pub method except [free] {
+    every numbers: Numbers { @keeps(numbers, old self) }
+  }
+
+  // Numbers that were freed never come back, whatever takes their rows.
+  claim every pub method {
+    every numbers: Numbers {
+      if (old self).has_freed(numbers) { @has_freed(numbers) }
+    }
+  }
+
 // The rows have the lowest bit first, and are the same in every section. The block is what they
 // hold.
 type Stored { rows: List<RowIndex>, cells: Block }
 
 // The same number for every item. It takes no rows, and can be used with any Memory.
 pub fn constant(value: u64) -> Numbers {
+  claim every memory: Memory {
+    memory.has(result)
+      and every item in 0..memory.item_count { memory.value(result, item) == value }
+  }
+
   Numbers { source: :constant(value), width: max(1, value.bit_width()) }
 }
 
 // Makes a memory with as many sections as it takes to give each item a column.
 pub fn Memory.new(item_count: Size, layout: Layout = Layout {}) -> Memory fails Problem {
+  claim fails == (item_count > max_sections * layout.columns)
+  claim if succeeds { result.item_count == item_count and result.layout == layout }
+
   sections = item_count.ceil_div(layout.columns)
   if sections > max_sections { fail :too_many_items(max_sections * layout.columns) }
   Memory { layout, sections, item_count, pool: Pool.new(item_count) }
@@ -95,6 +117,18 @@ pub fn Memory.new(item_count: Size, layout: Layout = Layout {}) -> Memory fails 
 
 // Stores one value for each item, in `width` rows.
 pub fn Memory.store(edit self, values: [u64], width: Width) -> Numbers fails Problem {
+  // A value that doesn't fit is always refused, and so is never cut short.
+  claim succeeds
+    == (values.size == @item_count
+      and width <= (old self).free_row_count()
+      and every value in values { value < 1 << width })
+  claim if fails :too_wide(position) { values.find_where(value => value >= 1 << width) == position }
+  claim if succeeds {
+    @has(result)
+      and result.width == width
+      and every item, value in values { @value(result, item) == value }
+  }
+
   // A store that's refused may only change which idle blocks are kept.
   claim if fails { identical(self, Memory { ..old self, pool: @pool }) }
   claim if fails { @free_row_count() == (old self).free_row_count() }
@@ -105,6 +139,10 @@ pub fn Memory.store(edit self, values: [u64], width: Width) -> Numbers fails Pro
   var cells = @pool.get(width)
   if not transpose.write(edit cells, values) {
     @pool.put(cells)
+    prove every value in values { (value.bit_width() > width) == (value >= 1 << width) } by {
+      transpose.width_of_bits(value, width)
+    }
+
     fail :too_wide(
       values.find_where(value => value.bit_width() > width) else panic("one is too wide")
     )
@@ -115,6 +153,11 @@ pub fn Memory.store(edit self, values: [u64], width: Width) -> Numbers fails Pro
 
 // Reads every item's number out of the memory.
 pub fn Memory.load(self, numbers: Numbers) -> List<u64> fails Problem {
+  claim succeeds == @has(numbers)
+  claim if succeeds {
+    result.size == @item_count and every item, value in result { value == @value(numbers, item) }
+  }
+
   match numbers.source {
     :stored(id) => transpose.read(@find(id).cells, @item_count)
     :constant(value) => List.filled(@item_count, value)
@@ -123,6 +166,11 @@ pub fn Memory.load(self, numbers: Numbers) -> List<u64> fails Problem {
 
 // Counts the items whose number isn't zero, such as those for which a comparison held.
 pub fn Memory.count(self, numbers: Numbers) -> Int fails Problem {
+  claim succeeds == @has(numbers)
+  claim if succeeds {
+    result == range_list(0, @item_count).count(item => @value(numbers, item) != 0)
+  }
+
   match numbers.source {
     :stored(id) => @find(id).cells.count_nonzero(@item_count)
     :constant(value) => if value == 0 { 0 } else { @item_count }
@@ -148,12 +196,21 @@ pub fn Memory.compare(edit self, a: Numbers, comparison: Comparison, b: Numbers)
 
 // Gives the numbers' rows back, for later calls to use. A constant has none, and stays usable.
 pub fn Memory.free(edit self, numbers: Numbers) fails Problem {
+  claim succeeds == (old self).has(numbers)
+  claim if fails { identical(self, old self) }
+  claim if succeeds and numbers.source is :stored(_) { @has_freed(numbers) }
+  claim every other: Numbers { other.source == numbers.source or @keeps(other, old self) }
+
   :stored(id) = numbers.source else return
   freed = @stored.swap_remove(id) else fail :freed
   @pool.put(take freed.cells)
 }
 
-pub fn Memory.free_row_count(self) -> Size { @free_rows().size }
+pub fn Memory.free_row_count(self) -> Size {
+  claim result == range_list(0, @layout.rows).count(row => @is_free(row))
+
+  @free_rows().size
+}
 
 // Runs the operation's commands in every section, and keeps its answer as new numbers.
 fn Memory.compute(edit self, operation: Operation, a: Numbers, b: Numbers) -> Answer fails Problem {
@@ -199,6 +256,7 @@ fn Memory.tiles(self, numbers: Numbers) -> Tiles {
 // Lists the data rows that hold no numbers.
 fn Memory.free_rows(self) -> List<RowIndex> {
   claim every row in result { @is_free(row) }
+  claim result.size == range_list(0, @layout.rows).count(row => @is_free(row))
 
   var is_used = [false; commands.max_rows], free = List<RowIndex>()
   for _, held in @stored {
@@ -206,18 +264,26 @@ fn Memory.free_rows(self) -> List<RowIndex> {
       _rest.has(id) or every row in done.rows { is_used[row] }
     }
 
+    invariant every row: RowIndex {
+      if is_used[row] {
+        any _, owner in @stored { owner.rows.has(row) }
+      }
+    }
+
     for row in held.rows { is_used[row] = true }
   }
 
   for row in @layout.first_data_row()..@layout.rows {
+    invariant free.size == range_list(0, row).count(earlier => @is_free(earlier))
+
     if not is_used[row] { free.push(row) }
   }
 
   free
 }
 
-spec fn Memory.is_free(self, row: RowIndex) -> Bool {
-  row > @layout.compute_rows and every _, held in @stored { not held.rows.has(row) }
+spec fn Memory.is_free(self, row: Int) -> Bool {
+  @layout.compute_rows < row < @layout.rows and every _, held in @stored { not held.rows.has(row) }
 }
 
 fn Memory.find(self, id: Size) -> read Stored fails Problem { @stored.get(id) else fail :freed }
@@ -230,4 +296,30 @@ fn Memory.keep(edit self, rows: [RowIndex], take cells: Block) -> Numbers {
   @stored[id] = Stored { rows: copy rows, cells }
   @next_id += 1
   Numbers { source: :stored(id), width: rows.size }
+}
+
+// The rest is only for claims.
+
+pub spec fn Memory.has(self, numbers: Numbers) -> Bool {
+  :stored(id) = numbers.source else return true
+  @stored.has(id)
+}
+
+pub spec fn Memory.has_freed(self, numbers: Numbers) -> Bool {
+  numbers.source is :stored(id) and id < @next_id and not @stored.has(id)
+}
+
+// The item's number, which is what `load` returns for it.
+pub spec fn Memory.value(self, numbers: Numbers, item: Int) -> Int {
+  match numbers.source {
+    :stored(id) => if @stored.get(id) is some(held) { held.cells.number(item) } else { 0 }
+    :constant(value) => Int(value)
+  }
+}
+
+// Whether the numbers are as they were in an earlier state of the memory, if that had them.
+pub spec fn Memory.keeps(self, numbers: Numbers, earlier: Memory) -> Bool {
+  not earlier.has(numbers)
+    or (@has(numbers)
+      and every item in 0..@item_count { @value(numbers, item) == earlier.value(numbers, item) })
 }

@@ -153,7 +153,7 @@ proof fn unpacked_group<n>(
   }
 }
 
-proof fn width_of_bits(bits: u64, width: Width) {
+pub proof fn width_of_bits(bits: u64, width: Width) {
   claim (bits.bit_width() <= width) == (bits < 1 << width)
 }
 
