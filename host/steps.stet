@@ -12,17 +12,72 @@ import ../layout { zero_row }
 // The strips of the two operands' tiles, or of scratch space. Strip 0 of that always holds zeros.
 pub type Area = first | second | scratch
 
+// A word to XOR with, which inverts either every column or none.
+pub type Flip = u64 where it == 0 or it == u64.max_value()
+
+// A strip of scratch space other than the one of zeros.
+pub type SaveStrip = Size where it > 0
+
 // Each word of the strip is XORed with `flip` as it's read. The first read of an operand's strip is
 // the time to prefetch that of the next tile, which spreads the prefetches evenly over the steps.
-pub data Input { area: Area, strip: Size, flip: u64, is_first_read: Bool = false }
+pub data Input { area: Area, strip: Size, flip: Flip, is_first_read: Bool = false }
 
 pub type Step =
   | load(Input)         // Sets the accumulator.
   | vote(Input, Input)  // Sets the accumulator to the majority of itself and the two inputs.
-  | save(Size)          // Copies the accumulator to a strip of scratch space.
-  | emit(Size, u64)     // XORs the accumulator with a word, to make a strip of the answer.
+  | save(SaveStrip)     // Copies the accumulator to a strip of scratch space.
+  | emit(Size, Flip)    // XORs the accumulator with a word, to make a strip of the answer.
 
 pub data Routine { steps: List<Step>, scratch_strips: Size }
+
+pub spec type Place = accumulator | strip(Area, Int) | answer(Int)
+
+// What the steps leave in one column of a place, given the operands' bits in that column. It's none
+// if that depends on anything else, such as what an earlier tile or a freed block left behind.
+pub spec fn bit_after(steps: [Step], first: [Bool], second: [Bool], place: Place) -> Bool? {
+  last = steps.last() else {
+    return match place {
+      :strip(:first, bit) => first.get(bit)
+      :strip(:second, bit) => second.get(bit)
+      :strip(:scratch, 0) => false
+      else => none
+    }
+  }
+
+  earlier = steps[..steps.size - 1]
+  match last {
+    :load(x) if place == :accumulator =>
+      flipped(bit_after(earlier, first, second, x.place()), x.flip)
+    :vote(x, y) if place == :accumulator => voted(
+      bit_after(earlier, first, second, :accumulator),
+      flipped(bit_after(earlier, first, second, x.place()), x.flip),
+      flipped(bit_after(earlier, first, second, y.place()), y.flip),
+    )
+    :save(strip) if place == :strip(:scratch, strip) =>
+      bit_after(earlier, first, second, :accumulator)
+    :emit(bit, mask) if place == :answer(bit) =>
+      flipped(bit_after(earlier, first, second, :accumulator), mask)
+    else => bit_after(earlier, first, second, place)
+  }
+}
+
+pub spec fn Input.place(self) -> Place { :strip(@area, @strip) }
+
+pub spec fn flipped(bit: Bool?, mask: Flip) -> Bool? { (try bit) != (mask != 0) }
+
+spec fn voted(a: Bool?, b: Bool?, c: Bool?) -> Bool? { Int(try a) + Int(try b) + Int(try c) >= 2 }
+
+// Steps never write to an operand, or to the strip of zeros.
+pub proof fn inputs_are_kept(steps: [Step], first: [Bool], second: [Bool]) {
+  claim every bit: Size {
+    bit_after(steps, first, second, :strip(:first, bit)) == first.get(bit)
+      and bit_after(steps, first, second, :strip(:second, bit)) == second.get(bit)
+  }
+
+  claim bit_after(steps, first, second, :strip(:scratch, 0)) == false
+
+  if steps.size > 0 { inputs_are_kept(steps[..steps.size - 1], first, second) }
+}
 
 // The steps give what the commands would leave in the answer's rows. That must depend on no rows
 // but the operands' and the row of zeros. Each list of rows has the lowest bit first.
@@ -159,6 +214,6 @@ fn Translator.input(edit self, signal: Signal, wants_opposite: Bool = false) -> 
   }
 }
 
-fn flip(inverted: Bool) -> u64 {
+fn flip(inverted: Bool) -> Flip {
   if inverted { u64.max_value() } else { 0 }
 }

@@ -1,0 +1,139 @@
+// Lemmas that connect the host's words to what the steps mean for one column.
+part of routine
+
+spec fn agrees(expected: Bool?, actual: Bool) -> Bool { expected is none or expected == actual }
+
+// A cell of the first tile.
+spec fn tile_cell(lines: [Line], strip: Int, column: Int) -> Bool {
+  lines.get(strip * strip_lines + column / block.line_columns) is some(line)
+    and block.has_column(line, column % block.line_columns)
+}
+
+spec fn area_of(input: Input, first: Tiles, second: Tiles, scratch: [Line]) -> [Line] {
+  match input.area {
+    :first => first.lines
+    :second => second.lines
+    :scratch => scratch
+  }
+}
+
+spec fn has_zeros(scratch: [Line]) -> Bool {
+  every column in 0..strip_columns { not tile_cell(scratch, 0, column) }
+}
+
+// Whether the host holds all that these steps work out for the first tile.
+spec fn has_followed(
+  done: [Step],
+  a: Tiles,
+  b: Tiles,
+  accumulator: Strip,
+  scratch: [Line],
+  out: [Line],
+) -> Bool {
+  has_zeros(scratch) and every column in 0..strip_columns {
+    spec (x, y) = (a.bits(column), b.bits(column))
+    agrees(bit_after(done, x, y, :accumulator), strip_cell(accumulator, column))
+      and (every strip: Size {
+        agrees(bit_after(done, x, y, :strip(:scratch, strip)), tile_cell(scratch, strip, column))
+      })
+      and every bit: Size {
+        agrees(bit_after(done, x, y, :answer(bit)), tile_cell(out, bit, column))
+      }
+  }
+}
+
+proof fn input_is_known(
+  done: [Step],
+  a: Tiles,
+  b: Tiles,
+  accumulator: Strip,
+  scratch: [Line],
+  out: [Line],
+  input: Input,
+) {
+  require has_followed(done, a, b, accumulator, scratch, out)
+
+  claim every column in 0..strip_columns {
+    agrees(
+      bit_after(done, a.bits(column), b.bits(column), input.place()),
+      tile_cell(area_of(input, a, b, scratch), input.strip, column),
+    )
+  } by {
+    steps.inputs_are_kept(done, a.bits(column), b.bits(column))
+  }
+}
+
+proof fn first_tile(
+  program: [Step],
+  a: Tiles,
+  b: Tiles,
+  accumulator: Strip,
+  scratch: [Line],
+  out: [Line],
+  width: block.Width,
+) {
+  require has_followed(program, a, b, accumulator, scratch, out)
+
+  claim every column in 0..strip_columns { is_answered(program, a, b, out, width, column) } by {
+    prove every bit in 0..width { cell(out, width, column, bit) == tile_cell(out, bit, column) }
+  }
+}
+
+proof fn later_bits(operand: Tiles, tile: Size, column: Int) {
+  require column >= 0, tile * operand.width * strip_lines <= operand.lines.size
+
+  claim operand.from(tile).bits(column) == operand.bits(tile * strip_columns + column)
+
+  spec group = column / block.line_columns
+  prove (tile * strip_columns + column) / block.line_columns == tile * strip_lines + group
+  prove every bit in 0..operand.width {
+    cell(operand.from(tile).lines, operand.width, column, bit)
+      == cell(operand.lines, operand.width, tile * strip_columns + column, bit)
+  } by {
+    prove block.line_of(operand.width, group, bit) >= 0
+    prove block.line_of(operand.width, tile * strip_lines + group, bit)
+      == tile * operand.width * strip_lines + block.line_of(operand.width, group, bit)
+  }
+}
+
+// Answering some more tiles leaves the earlier ones answered.
+proof fn more_tiles(
+  program: [Step],
+  first: Tiles,
+  second: Tiles,
+  before: [Line],
+  after: [Line],
+  added: [Line],
+  width: block.Width,
+  tile: Size,
+  count: Size,
+) {
+  spec start = tile * tile_lines(width)
+
+  require tile * first.width * strip_lines <= first.lines.size,
+    tile * second.width * strip_lines <= second.lines.size
+  require added.size >= count * tile_lines(width), before.size == after.size >= start + added.size
+  require after[..start] == before[..start], after[start..start + added.size] == added
+  require every column in 0..tile * strip_columns {
+    is_answered(program, first, second, before, width, column)
+  }
+
+  require every column in 0..count * strip_columns {
+    is_answered(program, first.from(tile), second.from(tile), added, width, column)
+  }
+
+  claim every column in 0..(tile + count) * strip_columns {
+    is_answered(program, first, second, after, width, column)
+  } by {
+    if column < tile * strip_columns {
+      block.cells_of_tiles(after, before, width, 0, tile)
+      prove is_answered(program, first, second, before, width, column)
+    } else {
+      spec within = column - tile * strip_columns
+      block.cells_of_tiles(after, added, width, tile, count)
+      later_bits(first, tile, within)
+      later_bits(second, tile, within)
+      prove is_answered(program, first.from(tile), second.from(tile), added, width, within)
+    }
+  }
+}
