@@ -37,3 +37,8 @@ pub spec fn number_of(bits: [Bool]) -> Int {
   top = bits.last() else return 0
   number_of(bits[..bits.size - 1]) + if top { 1 << (bits.size - 1) } else { 0 }
 }
+
+// What some rows of a column hold.
+pub spec fn bits_in(column: [Bool], rows: [RowIndex]) -> List<Bool> {
+  rows.map(row => column.get(row) == true)
+}

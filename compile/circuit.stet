@@ -4,6 +4,8 @@
 import ../commands { RowIndex }
 import ../layout { zero_row }
 
+part proofs/circuit
+
 pub type Node = row(RowIndex) | gate(Size)
 
 // Inverting costs nothing here, since a row can be inverted on its way into a compute row.
@@ -55,6 +57,11 @@ pub spec fn reads_only_earlier(gates: [Gate]) -> Bool {
       if gate[i].node is :gate(source) { source < index }
     }
   }
+}
+
+// Whether the signal is a row's, or that of one of the first `count` gates.
+pub spec fn Signal.is_before(self, count: Int) -> Bool {
+  not (@node is :gate(index) and index >= count)
 }
 
 // What each row and each gate holds, in one column.

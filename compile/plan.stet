@@ -6,7 +6,7 @@ import ../commands { Command, RowIndex }
 import ../layout { Layout, zero_row }
 import ./arithmetic { Comparison }
 import ./check
-import ./circuit { Circuit, Gate, Signal, Wires, one, zero }
+import ./circuit { Circuit, Gate, Signal, Wires, one, settled, settled_wires_obey, zero }
 import ./schedule { Output }
 
 part proofs/plan

@@ -5,9 +5,12 @@
 // all columns, and has every majority read its inputs from where they started. The latest majority
 // stays in the host's registers, as the accumulator.
 
+import ../column { bits_in, cell_after }
 import ../commands { Command, RowIndex, max_rows }
-import ../compile/circuit { Gate, Signal }
+import ../compile/circuit { Gate, Signal, Wires }
 import ../layout { zero_row }
+
+part proofs/steps
 
 // The strips of the two operands' tiles, or of scratch space. Strip 0 of that always holds zeros.
 pub type Area = first | second | scratch
@@ -67,18 +70,6 @@ pub spec fn flipped(bit: Bool?, mask: Flip) -> Bool? { (try bit) != (mask != 0) 
 
 spec fn voted(a: Bool?, b: Bool?, c: Bool?) -> Bool? { Int(try a) + Int(try b) + Int(try c) >= 2 }
 
-// Steps never write to an operand, or to the strip of zeros.
-pub proof fn inputs_are_kept(steps: [Step], first: [Bool], second: [Bool]) {
-  claim every bit: Size {
-    bit_after(steps, first, second, :strip(:first, bit)) == first.get(bit)
-      and bit_after(steps, first, second, :strip(:second, bit)) == second.get(bit)
-  }
-
-  claim bit_after(steps, first, second, :strip(:scratch, 0)) == false
-
-  if steps.size > 0 { inputs_are_kept(steps[..steps.size - 1], first, second) }
-}
-
 // The steps give what the commands would leave in the answer's rows. That must depend on no rows
 // but the operands' and the row of zeros. Each list of rows has the lowest bit first.
 pub fn translate(
@@ -87,20 +78,89 @@ pub fn translate(
   second_rows: [RowIndex],
   answer_rows: [RowIndex],
 ) -> Routine {
+  claim every cells: List<Bool> {
+    if not cell_after([], cells, zero_row) {
+      every bit, row in answer_rows {
+        bit_after(
+          result.steps,
+          bits_in(cells, first_rows),
+          bits_in(cells, second_rows),
+          :answer(bit),
+        ) == cell_after(program, cells, row)
+      }
+    }
+  }
+
   (gates, answer) = follow_copies(program, answer_rows)
   var translator = Translator { first_rows, second_rows, last_reads: find_last_reads(gates) }
   var bits_of = List.filled(gates.size, List<Size>())
   for bit, signal in answer {
+    invariant translator.is_for(first_rows, second_rows, 0) and bits_of.size == gates.size
+    invariant every index, bits in bits_of {
+      every other: Size {
+        bits.has(other) == (other < bit and answer[other].node == :gate(index))
+      }
+    }
+
+    invariant every wires: Wires {
+      if wires.obey(gates) {
+        every other in 0..bit {
+          answer[other].node is :gate(_)
+            or translator.held(wires, :answer(other)) == wires.is_high(answer[other])
+        }
+      }
+    }
+
     match signal.node {
       :gate(index) => bits_of[index].push(bit)
-      :row(_) => translator.steps.extend([:load(translator.input(signal)), :emit(bit, 0)])
+      :row(_) => translator.emit_row(signal, bit)
     }
   }
 
   for index, gate in gates {
+    invariant translator.is_for(first_rows, second_rows, index)
+    invariant every wires: Wires {
+      if wires.obey(gates) {
+        translator.has_gates(wires) and every bit, signal in answer {
+          not signal.is_before(index)
+            or translator.held(wires, :answer(bit)) == wires.is_high(signal)
+        }
+      }
+    }
+
     translator.add_majority(index, gate)
-    for bit in bits_of[index] {
+    for done, bit in bits_of[index] {
+      invariant translator.is_for(first_rows, second_rows, index + 1)
+      invariant every wires: Wires {
+        if wires.obey(gates) {
+          translator.has_gates(wires) and every other, signal in answer {
+            if signal.is_before(index) or bits_of[index][..done].has(other) {
+              translator.held(wires, :answer(other)) == wires.is_high(signal)
+            }
+          }
+        }
+      }
+
       translator.steps.push(:emit(bit, flip(answer[bit].inverted != translator.is_inverted[index])))
+    }
+  }
+
+  prove every cells: List<Bool> {
+    if not cell_after([], cells, zero_row) {
+      every bit, row in answer_rows {
+        bit_after(
+          translator.steps,
+          bits_in(cells, first_rows),
+          bits_in(cells, second_rows),
+          :answer(bit),
+        ) == cell_after(program, cells, row)
+      }
+    }
+  } by {
+    circuit.settled_wires_obey(gates, cells)
+    prove every bit, signal in answer {
+      translator.held(circuit.settled(gates, cells), :answer(bit))
+        == circuit.settled(gates, cells).is_high(signal)
     }
   }
 
@@ -109,8 +169,30 @@ pub fn translate(
 
 // Returns the inputs of each majority command, and what the answer's rows hold at the end.
 fn follow_copies(program: [Command], answer_rows: [RowIndex]) -> (List<Gate>, List<Signal>) {
+  claim circuit.reads_only_earlier(result.0)
+  claim result.1.size == answer_rows.size
+    and every signal in result.1 { signal.is_before(result.0.size) }
+  claim every wires: Wires {
+    if wires.obey(result.0) {
+      every bit, row in answer_rows {
+        wires.is_high(result.1[bit]) == cell_after(program, wires.rows, row)
+      }
+    }
+  }
+
   var held = List.filled_by(max_rows, row => Signal { node: :row(row) }), gates = List<Gate>()
-  for command in program {
+  for done, command in program {
+    invariant held.size == max_rows
+      and circuit.reads_only_earlier(gates)
+      and every signal in held { signal.is_before(gates.size) }
+    invariant every wires: Wires {
+      if wires.obey(gates) {
+        every row: RowIndex {
+          wires.is_high(held[row]) == cell_after(program[..done], wires.rows, row)
+        }
+      }
+    }
+
     match command {
       :copy_row(from, to) => held[to.index] = held[from.index]
       :invert(from, to) => held[to.index] = held[from.index].opposite()
@@ -150,14 +232,98 @@ type Translator {
   // For each gate so far, whether the host holds the opposite of its value, and the scratch strip
   // that it was saved in, if it's still needed.
   is_inverted: List<Bool> = [],
-  saved_in: List<Size?> = [],
-  scratch_strips: Size = 1,
-  idle_strips: List<Size> = [],
+  saved_in: List<SaveStrip?> = [],
+  scratch_strips: SaveStrip = 1,
+  idle_strips: List<SaveStrip> = [],
   was_read: [Bool; max_rows] = [false; max_rows],
   steps: List<Step> = [],
 }
+  // No strip is given to two values at once.
+  claim @idle_strips.all_distinct(strip => strip)
+    and every strip in @idle_strips { strip < @scratch_strips }
+  claim every index, saved in @saved_in {
+    if saved is some(strip) {
+      strip < @scratch_strips
+        and not @idle_strips.has(strip)
+        and every earlier in 0..index { @saved_in[earlier] != strip }
+    }
+  }
+
+  claim @saved_in.size <= @is_inverted.size
+
+fn Translator.emit_row(edit self, signal: Signal, bit: Size) {
+  proved require @saved_in.is_empty()
+
+  claim identical(self, Translator { ..old self, was_read: @was_read, steps: @steps })
+  claim every wires: Wires {
+    if not wires.is_high(circuit.zero) {
+      every other: Size {
+        @held(wires, :answer(other))
+          == if other == bit {
+            some(wires.is_high(signal))
+          } else {
+            (old self).held(wires, :answer(other))
+          }
+      }
+    }
+  }
+
+  @steps.push(:load(@input(signal)))
+  @steps.push(:emit(bit, 0))
+}
 
 fn Translator.add_majority(edit self, index: Size, gate: Gate) {
+  proved require @is_for(@first_rows, @second_rows, index)
+
+  claim @is_for(old @first_rows, old @second_rows, index + 1)
+  claim every wires: Wires {
+    if (old self).has_gates(wires)
+        and not wires.is_high(circuit.zero)
+        and (wires.gates.get(index) == true) == wires.vote(gate) {
+      @has_gates(wires)
+    }
+  }
+
+  claim every wires: Wires {
+    every bit: Size {
+      @held(wires, :answer(bit)) == (old self).held(wires, :answer(bit))
+    }
+  }
+
+  @vote(index, gate)
+  for input in gate {
+    if input.node is :gate(source) and @last_reads[source] == index { @release(source) }
+  }
+
+  if @last_reads[index] is none { @saved_in.push(none) } else { @save() }
+}
+
+// Leaves the gate's value, or its opposite, in the accumulator.
+fn Translator.vote(edit self, index: Size, gate: Gate) {
+  proved require @is_for(@first_rows, @second_rows, index)
+
+  claim identical(self, Translator {
+    ..old self,
+    was_read: @was_read,
+    steps: @steps,
+    is_inverted: @is_inverted,
+  })
+
+  claim @is_inverted.size == index + 1
+  claim every wires: Wires {
+    if (old self).has_gates(wires)
+        and not wires.is_high(circuit.zero)
+        and (wires.gates.get(index) == true) == wires.vote(gate) {
+      @has_gates(wires)
+    }
+  }
+
+  claim every wires: Wires {
+    every bit: Size {
+      @held(wires, :answer(bit)) == (old self).held(wires, :answer(bit))
+    }
+  }
+
   accumulated = accumulated_input(index, gate)
   position = accumulated else 0
   if accumulated is none { @steps.push(:load(@input(gate[0]))) }
@@ -165,6 +331,13 @@ fn Translator.add_majority(edit self, index: Size, gate: Gate) {
   // If the accumulator holds the opposite of its input, inverting the other two as well gives the
   // opposite of the majority, at no cost.
   is_inverted = accumulated is not none and gate[position].inverted != @is_inverted[index - 1]
+  prove every wires: Wires {
+    if (old self).has_gates(wires) and not wires.is_high(circuit.zero) {
+      @has_saved(wires)
+        and @held(wires, :accumulator) == (wires.is_high(gate[position]) != is_inverted)
+    }
+  }
+
   @steps.push(
     :vote(
       @input(gate[(position + 1) % 3], is_inverted),
@@ -173,27 +346,48 @@ fn Translator.add_majority(edit self, index: Size, gate: Gate) {
   )
 
   @is_inverted.push(is_inverted)
-  for input in gate {
-    if input.node is :gate(source) and @last_reads[source] == index {
-      if @saved_in[source].take() is some(strip) { @idle_strips.push(strip) }
+}
+
+// Gives back the strip of a gate that won't be read again.
+fn Translator.release(edit self, index: Size) {
+  if @saved_in[index].take() is some(strip) { @idle_strips.push(strip) }
+}
+
+// Saves the latest gate's value from the accumulator.
+fn Translator.save(edit self) {
+  proved require @saved_in.size + 1 == @is_inverted.size
+
+  claim @is_for(old @first_rows, old @second_rows, old @is_inverted.size)
+  claim every wires: Wires {
+    if (old self).has_gates(wires) { @has_gates(wires) }
+  }
+
+  claim every wires: Wires {
+    every bit: Size {
+      @held(wires, :answer(bit)) == (old self).held(wires, :answer(bit))
     }
   }
 
-  @saved_in.push(if @last_reads[index] is none { none } else { @save() })
-}
-
-// Returns the scratch strip that the accumulator is saved in.
-fn Translator.save(edit self) -> Size {
   strip = @idle_strips.pop() else {
     @scratch_strips += 1
     @scratch_strips - 1
   }
 
   @steps.push(:save(strip))
-  strip
+  @saved_in.push(strip)
 }
 
 fn Translator.input(edit self, signal: Signal, wants_opposite: Bool = false) -> Input {
+  claim identical(self, Translator { ..old self, was_read: @was_read })
+  claim every wires: Wires {
+    if @has_saved(wires) and not wires.is_high(circuit.zero) {
+      flipped(@held(wires, result.place()), result.flip)
+        == (wires.is_high(signal) != wants_opposite)
+    }
+  } by {
+    inputs_are_kept(@steps, bits_in(wires.rows, @first_rows), bits_in(wires.rows, @second_rows))
+  }
+
   inverted = signal.inverted != wants_opposite
   match signal.node {
     :gate(index) => Input {
