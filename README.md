@@ -76,11 +76,11 @@ These are the best of five rounds of bench/main.stet for ten million items, on f
 bench/parcels.stet stores, weighs and reads out 50 batches of 20 million parcels, and spends about 1.1 s in the package. Seven tenths of that is `store` and `load`, which wait for the host's memory. Each row in use takes one bit of that memory for each item. Freed rows are kept for later numbers of the same width, but a `Memory` never holds more than twice the rows that were once in use together.
 
 ## What's proved
-- The circuits for adding, subtracting and comparing give ordinary arithmetic's answer, for all numbers and widths.
+- Every item's sum, difference or comparison is the one that ordinary arithmetic gives, for all numbers, widths and layouts.
 - The machine accepts a batch exactly when the layout allows every command in it, and never one that combines rows from different sections. A refused batch, addition, subtraction or comparison changes nothing, and a refused `store` leaves all stored numbers and free rows as they were.
 - After a batch, each cell of a bare `Machine` holds what its section's commands leave there when they're run one by one. A majority leaves all three rows holding the majority of each column, a row that no command overwrites doesn't change, and the row of zeros stays zeros. `read_row` and `write_row` read and write just their own row.
 - The counts of copies, inversions and majorities are those of the commands in the batch.
-- The layout allows every one of an answer's `commands`, in every section, and its `activations` are the counts of those commands.
+- The layout allows every one of an answer's `commands`, in every section, and its `activations` are the counts of those commands. Run one by one, they would leave the answer in its rows, and every other stored row as it was.
 - `load` returns the numbers that were stored, and `count` is the number of items whose number isn't zero, whatever a reused row or a column past the last item holds. `store` succeeds exactly when it has one value for each item, each fits the width, and enough rows are free.
 - No call changes stored numbers, apart from freeing the ones that it's given, and numbers that were freed never come back.
 - No row is given to two `Numbers` at once, and none is given a compute row or the row of zeros.
@@ -91,7 +91,5 @@ The scheduler, which chooses compute rows and copies a needed value before a maj
 
 ## What's only tested
 - That the scheduler finds commands that pass, and fails only for lack of rows.
-- A `Memory`'s faster way of running commands, which is compared with a bare `Machine`.
-- That an answer's `commands` and `activations` cover every section, by running those commands on a bare `Machine`.
 - The limit on the freed rows that are kept.
 - The whole package against plain arithmetic: every operation at every width, generated series of calls, and every column of a sum and a comparison of 67,108,864 items.

@@ -42,3 +42,36 @@ pub spec fn number_of(bits: [Bool]) -> Int {
 pub spec fn bits_in(column: [Bool], rows: [RowIndex]) -> List<Bool> {
   rows.map(row => column.get(row) == true)
 }
+
+internal proof fn same_cells_same_number(
+  program: [Command],
+  column: [Bool],
+  rows: [RowIndex],
+  bits: [Bool],
+) {
+  require bits.size == rows.size,
+    every i, row in rows { cell_after(program, column, row) == bits[i] }
+
+  claim number_after(program, column, rows) == number_of(bits)
+
+  if rows.size > 0 {
+    same_cells_same_number(program, column, rows[..rows.size - 1], bits[..bits.size - 1])
+  }
+}
+
+internal proof fn sections_are_alike(
+  program: [Command],
+  section: commands.Section,
+  column: [Bool],
+  row: RowIndex,
+) {
+  claim cell_after(program.map(command => command.in_section(section)), column, row)
+    == cell_after(program, column, row)
+
+  prove every n in 0..=program.size {
+    every other: RowIndex {
+      cell_after(program[..n].map(command => command.in_section(section)), column, other)
+        == cell_after(program[..n], column, other)
+    }
+  }
+}

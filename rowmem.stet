@@ -5,7 +5,8 @@
 
 pub module
 
-import ./commands { RowIndex, max_sections }
+import ./column { bits_in, cell_after }
+import ./commands { Command, RowIndex, for_section, max_sections }
 import ./compile/arithmetic
 import ./compile/plan { Operand, Operation }
 import ./host/block { Block }
@@ -15,6 +16,8 @@ import ./host/steps
 import ./host/transpose
 import ./layout
 import ./machine { SectionCount }
+
+part proofs/rowmem
 
 pub type Layout = layout.Layout
 pub type Activations = machine.Activations
@@ -70,7 +73,10 @@ pub type Memory {
     held.cells.width == held.rows.size and held.cells.is_for(@item_count)
   }
 
-  // No row is given to two Numbers at once.
+  claim @sections == @item_count.ceil_div(@layout.columns)
+
+  // No row is given to two Numbers at once, or to two bits of one.
+  claim every _, held in @stored { held.rows.all_distinct(row => row) }
   claim every id, held in @stored {
     every other_id, other in @stored {
       id == other_id or every row in held.rows { not other.rows.has(row) }
@@ -180,17 +186,44 @@ pub fn Memory.count(self, numbers: Numbers) -> Int fails Problem {
 // Works out a + b for each item, modulo 2 to the power of `width`. One bit more than the wider of
 // the two is enough for any sum.
 pub fn Memory.add(edit self, a: Numbers, b: Numbers, width: Width) -> Answer fails Problem {
+  claim if succeeds {
+    result.numbers.width == width and every item in 0..@item_count {
+      @value(result.numbers, item) == (@value(a, item) + @value(b, item)) % (1 << width)
+    }
+  }
+
+  claim if succeeds { @accounts_for(result, old self) } else { identical(self, old self) }
+  claim (fails :freed) == not ((old self).has(a) and (old self).has(b))
+
   @compute(:add(width), a, b)
 }
 
 // Works out a - b for each item, modulo 2 to the power of `width`, so it wraps where b is greater.
 pub fn Memory.subtract(edit self, a: Numbers, b: Numbers, width: Width) -> Answer fails Problem {
+  claim if succeeds {
+    result.numbers.width == width and every item in 0..@item_count {
+      @value(result.numbers, item) == (@value(a, item) - @value(b, item)).floor_mod(1 << width)
+    }
+  }
+
+  claim if succeeds { @accounts_for(result, old self) } else { identical(self, old self) }
+  claim (fails :freed) == not ((old self).has(a) and (old self).has(b))
+
   @compute(:subtract(width), a, b)
 }
 
 // Gives each item one bit, which is 1 if the comparison holds. The widths of a and b may differ.
 pub fn Memory.compare(edit self, a: Numbers, comparison: Comparison, b: Numbers) -> Answer
     fails Problem {
+  claim if succeeds {
+    result.numbers.width == 1 and every item in 0..@item_count {
+      @value(result.numbers, item) == Int(comparison.holds(@value(a, item), @value(b, item)))
+    }
+  }
+
+  claim if succeeds { @accounts_for(result, old self) } else { identical(self, old self) }
+  claim (fails :freed) == not ((old self).has(a) and (old self).has(b))
+
   @compute(:compare(comparison), a, b)
 }
 
@@ -214,9 +247,16 @@ pub fn Memory.free_row_count(self) -> Size {
 
 // Runs the operation's commands in every section, and keeps its answer as new numbers.
 fn Memory.compute(edit self, operation: Operation, a: Numbers, b: Numbers) -> Answer fails Problem {
-  claim if fails { identical(self, old self) }
-  claim if succeeds { @layout.allows_all(@sections, result.commands) }
-  claim if succeeds { result.activations.are_those_of(result.commands) }
+  claim if succeeds {
+    result.numbers.width == operation.width() and every item in 0..@item_count {
+      @value(result.numbers, item)
+        == operation.answer((old self).value(a, item), (old self).value(b, item))
+    }
+  }
+
+  claim if succeeds { @accounts_for(result, old self) } else { identical(self, old self) }
+  claim (fails :freed) == not ((old self).has(a) and (old self).has(b))
+  claim every numbers: Numbers { @keeps(numbers, old self) }
 
   first = @operand(a)
   second = @operand(b)
@@ -228,34 +268,43 @@ fn Memory.compute(edit self, operation: Operation, a: Numbers, b: Numbers) -> An
   }
 
   proof machine.repeated_batch(@layout, made.program, batch.activations, @sections)
+  proof machine.encoded_program(@layout, made.program)
 
   work = steps.translate(batch.programs[0], first.row_list(), second.row_list(), made.answer_rows)
   var cells = @pool.get(made.answer_rows.size)
   routine.run(work, @tiles(a), @tiles(b), edit cells)
 
+  proof block_holds_plan(old self, a, b, first, second, made, work.steps, cells)
+  proof plan_gives_answer(old self, a, b, first, second, made, operation, cells)
+  numbers = @keep(made.answer_rows, cells)
+  proof commands_give_rows(old self, self, made, @stored[old @next_id].cells)
+
   Answer {
-    numbers: @keep(made.answer_rows, cells),
+    numbers,
     activations: batch.activations.times(@sections),
     commands: commands.encode_in_sections(made.program, @sections),
   }
 }
 
 fn Memory.operand(self, numbers: Numbers) -> Operand fails Problem {
+  claim if @has(numbers) { succeeds and @is_operand(numbers, result) } else { fails :freed }
+
   match numbers.source {
     :stored(id) => :rows(copy @find(id).rows)
     :constant(value) => :constant(value)
   }
 }
 
-// The numbers mustn't have been freed.
 fn Memory.tiles(self, numbers: Numbers) -> Tiles {
+  proved require @has(numbers)
+
   :stored(id) = numbers.source else return Tiles {}
   Tiles { width: @stored[id].cells.width, lines: @stored[id].cells.lines }
 }
 
 // Lists the data rows that hold no numbers.
 fn Memory.free_rows(self) -> List<RowIndex> {
-  claim every row in result { @is_free(row) }
+  claim result.all_distinct(row => row) and every row in result { @is_free(row) }
   claim result.size == range_list(0, @layout.rows).count(row => @is_free(row))
 
   var is_used = [false; commands.max_rows], free = List<RowIndex>()
@@ -274,6 +323,7 @@ fn Memory.free_rows(self) -> List<RowIndex> {
   }
 
   for row in @layout.first_data_row()..@layout.rows {
+    invariant free.all_distinct(each => each) and every earlier in free { earlier < row }
     invariant free.size == range_list(0, row).count(earlier => @is_free(earlier))
 
     if not is_used[row] { free.push(row) }
@@ -289,7 +339,7 @@ spec fn Memory.is_free(self, row: Int) -> Bool {
 fn Memory.find(self, id: Size) -> read Stored fails Problem { @stored.get(id) else fail :freed }
 
 fn Memory.keep(edit self, rows: [RowIndex], take cells: Block) -> Numbers {
-  proved require every row in rows { @is_free(row) }
+  proved require rows.all_distinct(row => row) and every row in rows { @is_free(row) }
   proved require cells.width == rows.size and cells.is_for(@item_count)
 
   id = @next_id
@@ -322,4 +372,38 @@ pub spec fn Memory.keeps(self, numbers: Numbers, earlier: Memory) -> Bool {
   not earlier.has(numbers)
     or (@has(numbers)
       and every item in 0..@item_count { @value(numbers, item) == earlier.value(numbers, item) })
+}
+
+// What each row holds in the item's column. A row that holds no numbers counts as false.
+pub spec fn Memory.column(self, item: Int) -> List<Bool> {
+  claim result.size == commands.max_rows
+
+  range_list(0, commands.max_rows).map(row => @cell(row, item))
+}
+
+spec fn Memory.cell(self, row: RowIndex, item: Int) -> Bool {
+  any _, held in @stored {
+    held.rows.find(row) is some(bit) and block.cell(held.cells.lines, held.cells.width, item, bit)
+  }
+}
+
+// Whether the answer's commands are what took the memory here from an earlier state.
+pub spec fn Memory.accounts_for(self, answer: Answer, earlier: Memory) -> Bool {
+  @has(answer.numbers)
+    and @layout.allows_all(@sections, answer.commands)
+    and answer.activations.are_those_of(answer.commands)
+    and @is_outcome_of(answer.commands, earlier)
+}
+
+// Whether running the commands one by one would leave every stored row as it is now. That covers
+// the rows that were stored earlier, so no command destroys one.
+spec fn Memory.is_outcome_of(self, words: [u64], earlier: Memory) -> Bool {
+  every item in 0..@item_count {
+    every _, held in @stored {
+      every row in held.rows {
+        cell_after(for_section(words, item / @layout.columns), earlier.column(item), row)
+          == @cell(row, item)
+      }
+    }
+  }
 }

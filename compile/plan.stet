@@ -26,6 +26,16 @@ pub fn Operand.row_list(self) -> [RowIndex] {
 
 pub data Plan { program: List<Command>, answer_rows: List<RowIndex> }
 
+// Whatever a column holds, it ends up with the answer of ordinary arithmetic.
+pub spec fn Plan.works_out(self, operation: Operation, a: Operand, b: Operand) -> Bool {
+  every cells: List<Bool> {
+    if not cell_after([], cells, zero_row) {
+      number_after(@program, cells, @answer_rows)
+        == operation.answer(a.value(cells), b.value(cells))
+    }
+  }
+}
+
 // Returns none if there are too few free rows.
 pub fn plan(
   layout: Layout,
@@ -34,14 +44,8 @@ pub fn plan(
   b: Operand,
   free_rows: [RowIndex],
 ) -> Plan? {
-  // Whatever a column holds, it ends up with the answer of ordinary arithmetic.
   claim if result is some(made) {
-    every cells: List<Bool> {
-      if not cell_after([], cells, zero_row) {
-        number_after(made.program, cells, made.answer_rows)
-          == operation.answer(a.value(cells), b.value(cells))
-      }
-    }
+    made.works_out(operation, a, b) and made.answer_rows.size == operation.width()
   }
 
   // No row changes, apart from the compute rows and the free ones.
@@ -83,6 +87,7 @@ pub fn plan(
 }
 
 fn Operation.build(self, edit built: Circuit, a: [Signal], b: [Signal]) -> List<Signal> {
+  claim result.size == @width()
   claim every wires: Wires {
     if wires.obey(built.gates) {
       wires.number(result) == @answer(wires.number(a), wires.number(b))
@@ -130,6 +135,13 @@ fn constant_bits(value: u64) -> List<Signal> {
   }
 
   bits
+}
+
+pub spec fn Operation.width(self) -> Int {
+  match self {
+    :add(width) | :subtract(width) => width
+    :compare(_) => 1
+  }
 }
 
 pub spec fn Operation.answer(self, a: Int, b: Int) -> Int {

@@ -70,26 +70,34 @@ pub spec fn flipped(bit: Bool?, mask: Flip) -> Bool? { (try bit) != (mask != 0) 
 
 spec fn voted(a: Bool?, b: Bool?, c: Bool?) -> Bool? { Int(try a) + Int(try b) + Int(try c) >= 2 }
 
-// The steps give what the commands would leave in the answer's rows. That must depend on no rows
-// but the operands' and the row of zeros. Each list of rows has the lowest bit first.
+// Whether the steps give what the commands would leave in the answer's rows, whatever a column
+// holds.
+pub spec fn stand_for(
+  steps: [Step],
+  program: [Command],
+  first_rows: [RowIndex],
+  second_rows: [RowIndex],
+  answer_rows: [RowIndex],
+) -> Bool {
+  every cells: List<Bool> {
+    if not cell_after([], cells, zero_row) {
+      every bit, row in answer_rows {
+        bit_after(steps, bits_in(cells, first_rows), bits_in(cells, second_rows), :answer(bit))
+          == cell_after(program, cells, row)
+      }
+    }
+  }
+}
+
+// The commands must depend on no rows but the operands' and the row of zeros. Each list of rows has
+// the lowest bit first.
 pub fn translate(
   program: [Command],
   first_rows: [RowIndex],
   second_rows: [RowIndex],
   answer_rows: [RowIndex],
 ) -> Routine {
-  claim every cells: List<Bool> {
-    if not cell_after([], cells, zero_row) {
-      every bit, row in answer_rows {
-        bit_after(
-          result.steps,
-          bits_in(cells, first_rows),
-          bits_in(cells, second_rows),
-          :answer(bit),
-        ) == cell_after(program, cells, row)
-      }
-    }
-  }
+  claim stand_for(result.steps, program, first_rows, second_rows, answer_rows)
 
   (gates, answer) = follow_copies(program, answer_rows)
   var translator = Translator { first_rows, second_rows, last_reads: find_last_reads(gates) }

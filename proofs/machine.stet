@@ -131,3 +131,40 @@ proof fn lone_majority(before: Machine, words: [u64]) {
     prove for_section(words, a.section) == [Command.majority(a, b, c)]
   }
 }
+
+internal proof fn encoded_program(layout: Layout, program: [Command]) {
+  require every command in program { layout.allows(1, command) }
+
+  claim for_section(program.map(command => command.encode()), 0) == program
+
+  if program.size > 0 { encoded_program(layout, program[..program.size - 1]) }
+}
+
+internal proof fn section_of_repeated_batch(
+  program: [Command],
+  sections: SectionCount,
+  section: commands.Section,
+) {
+  claim for_section(commands.in_sections(program, sections), section)
+    == if section < sections { program.map(command => command.in_section(section)) } else { [] }
+
+  if sections > 0 {
+    section_of_repeated_batch(program, sections - 1, section)
+    one_more_section(commands.in_sections(program, sections - 1), program, sections - 1, section)
+  }
+}
+
+proof fn one_more_section(
+  words: [u64],
+  program: [Command],
+  added: commands.Section,
+  section: commands.Section,
+) {
+  claim for_section(words + program.map(command => command.in_section(added).encode()), section)
+    == for_section(words, section)
+      + if section == added { program.map(command => command.in_section(section)) } else { [] }
+
+  if program.size > 0 {
+    one_more_section(words, program[..program.size - 1], added, section)
+  }
+}

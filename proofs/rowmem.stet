@@ -1,0 +1,153 @@
+// Lemmas that connect a memory's blocks to the rows that its commands name.
+part of rowmem
+
+spec fn Memory.is_operand(self, numbers: Numbers, operand: Operand) -> Bool {
+  match numbers.source {
+    :stored(id) => @stored.get(id) is some(held) and operand == :rows(held.rows)
+    :constant(value) => operand == :constant(value)
+  }
+}
+
+proof fn stored_cell(memory: Memory, id: Size, bit: Int, item: Int) {
+  require memory.stored.has(id), 0 <= bit < memory.stored[id].rows.size
+
+  spec held = memory.stored[id]
+  claim memory.cell(held.rows[bit], item)
+    == block.cell(held.cells.lines, held.cells.width, item, bit)
+
+  prove held.rows.find(held.rows[bit]) == bit
+}
+
+proof fn operand_in_column(memory: Memory, numbers: Numbers, operand: Operand, item: Int) {
+  require memory.is_operand(numbers, operand)
+
+  spec cells = memory.column(item)
+  claim not cell_after([], cells, layout.zero_row)
+  claim bits_in(cells, operand.row_list()) == memory.tiles(numbers).bits(item)
+  claim operand.value(cells) == memory.value(numbers, item)
+
+  if numbers.source is :stored(id) {
+    spec held = memory.stored[id]
+    spec bits = block.cells(held.cells.lines, held.cells.width, item)
+    prove every bit, row in held.rows { cells[row] == bits[bit] } by {
+      stored_cell(memory, id, bit, item)
+    }
+
+    column.same_cells_same_number([], cells, held.rows, bits)
+  }
+}
+
+// Whether the block holds what the plan's commands leave in the answer's rows.
+spec fn Memory.is_planned(self, made: plan.Plan, answer: Block) -> Bool {
+  answer.width == made.answer_rows.size and every item in 0..@item_count {
+    every bit, row in made.answer_rows {
+      block.cell(answer.lines, answer.width, item, bit)
+        == cell_after(made.program, @column(item), row)
+    }
+  }
+}
+
+proof fn block_holds_plan(
+  memory: Memory,
+  a: Numbers,
+  b: Numbers,
+  first: Operand,
+  second: Operand,
+  made: plan.Plan,
+  work: [steps.Step],
+  answer: Block,
+) {
+  require memory.is_operand(a, first), memory.is_operand(b, second)
+  require answer.width == made.answer_rows.size
+  require steps.stand_for(work, made.program, first.row_list(), second.row_list(), made.answer_rows)
+  require every item in 0..memory.item_count {
+    routine.is_answered(work, memory.tiles(a), memory.tiles(b), answer.lines, answer.width, item)
+  }
+
+  claim memory.is_planned(made, answer)
+
+  prove every item in 0..memory.item_count {
+    every bit, row in made.answer_rows {
+      block.cell(answer.lines, answer.width, item, bit)
+        == cell_after(made.program, memory.column(item), row)
+    }
+  } by {
+    operand_in_column(memory, a, first, item)
+    operand_in_column(memory, b, second, item)
+    prove routine.is_answered(
+      work,
+      memory.tiles(a),
+      memory.tiles(b),
+      answer.lines,
+      answer.width,
+      item,
+    )
+  }
+}
+
+proof fn plan_gives_answer(
+  memory: Memory,
+  a: Numbers,
+  b: Numbers,
+  first: Operand,
+  second: Operand,
+  made: plan.Plan,
+  operation: Operation,
+  answer: Block,
+) {
+  require memory.is_operand(a, first), memory.is_operand(b, second)
+  require memory.is_planned(made, answer), made.works_out(operation, first, second)
+
+  claim every item in 0..memory.item_count {
+    answer.number(item) == operation.answer(memory.value(a, item), memory.value(b, item))
+  } by {
+    operand_in_column(memory, a, first, item)
+    operand_in_column(memory, b, second, item)
+    column.same_cells_same_number(
+      made.program,
+      memory.column(item),
+      made.answer_rows,
+      block.cells(answer.lines, answer.width, item),
+    )
+  }
+}
+
+proof fn commands_give_rows(before: Memory, after: Memory, made: plan.Plan, answer: Block) {
+  require before.layout == after.layout, before.item_count == after.item_count
+  require every command in made.program { before.layout.allows(1, command) }
+  require before.is_planned(made, answer)
+  require every id, held in after.stored {
+    if id == before.next_id {
+      held.rows == made.answer_rows and held.cells == answer
+    } else {
+      before.stored.get(id) == held
+    }
+  }
+
+  require every cells: List<Bool> {
+    every _, held in before.stored {
+      every row in held.rows {
+        cell_after(made.program, cells, row) == cell_after([], cells, row)
+      }
+    }
+  }
+
+  spec words = commands.in_sections(made.program, after.sections)
+  claim after.is_outcome_of(words, before)
+
+  prove every item in 0..after.item_count {
+    every id, held in after.stored {
+      every bit, row in held.rows {
+        cell_after(for_section(words, item / after.layout.columns), before.column(item), row)
+          == after.cell(row, item)
+      }
+    }
+  } by {
+    spec section = item / after.layout.columns
+    prove section < after.sections
+    machine.section_of_repeated_batch(made.program, after.sections, section)
+    column.sections_are_alike(made.program, section, before.column(item), row)
+    stored_cell(after, id, bit, item)
+    if id != before.next_id { stored_cell(before, id, bit, item) }
+  }
+}
