@@ -18,6 +18,9 @@ pub spec fn Comparison.holds(self, a: Int, b: Int) -> Bool {
 
 // Returns the lowest `width` bits of a + b.
 pub fn add(edit circuit: Circuit, a: [Signal], b: [Signal], width: Size) -> List<Signal> {
+  proved require circuit.has_all(a), circuit.has_all(b)
+
+  claim circuit.extends(old circuit) and circuit.has_all(result)
   claim result.size == width
   claim every wires: Wires {
     if wires.obey(circuit.gates) {
@@ -30,6 +33,9 @@ pub fn add(edit circuit: Circuit, a: [Signal], b: [Signal], width: Size) -> List
 
 // Returns the lowest `width` bits of a - b, which is a + ~b + 1.
 pub fn subtract(edit circuit: Circuit, a: [Signal], b: [Signal], width: Size) -> List<Signal> {
+  proved require circuit.has_all(a), circuit.has_all(b)
+
+  claim circuit.extends(old circuit) and circuit.has_all(result)
   claim result.size == width
   claim every wires: Wires {
     if wires.obey(circuit.gates) {
@@ -41,6 +47,9 @@ pub fn subtract(edit circuit: Circuit, a: [Signal], b: [Signal], width: Size) ->
 }
 
 pub fn compare(edit circuit: Circuit, a: [Signal], comparison: Comparison, b: [Signal]) -> Signal {
+  proved require circuit.has_all(a), circuit.has_all(b)
+
+  claim circuit.extends(old circuit) and circuit.has(result)
   claim every wires: Wires {
     if wires.obey(circuit.gates) {
       wires.is_high(result) == comparison.holds(wires.number(a), wires.number(b))
@@ -61,7 +70,7 @@ pub fn compare(edit circuit: Circuit, a: [Signal], comparison: Comparison, b: [S
 }
 
 fn resized(bits: [Signal], width: Size) -> List<Signal> {
-  claim result.size == width
+  claim result.size == width and every bit in result { bit == zero or bits.has(bit) }
   claim every wires: Wires {
     if not wires.is_high(zero) { wires.number(result) == wires.number(bits) % (1 << width) }
   }
@@ -88,7 +97,7 @@ fn resized(bits: [Signal], width: Size) -> List<Signal> {
 }
 
 fn inverted(bits: [Signal]) -> List<Signal> {
-  claim result.size == bits.size
+  claim result.size == bits.size and every i, bit in result { bit.node == bits[i].node }
   claim every wires: Wires {
     wires.number(result) == (1 << bits.size) - 1 - wires.number(bits)
   }
@@ -98,7 +107,9 @@ fn inverted(bits: [Signal]) -> List<Signal> {
 
 fn ripple_add(edit circuit: Circuit, a: [Signal], b: [Signal], carry_in: Signal) -> List<Signal> {
   require a.size == b.size
+  proved require circuit.has_all(a), circuit.has_all(b), circuit.has(carry_in)
 
+  claim circuit.extends(old circuit) and circuit.has_all(result)
   claim result.size == a.size
   claim every wires: Wires {
     if wires.obey(circuit.gates) {
@@ -109,6 +120,7 @@ fn ripple_add(edit circuit: Circuit, a: [Signal], b: [Signal], carry_in: Signal)
 
   var sum = List<Signal>(), carry = carry_in
   for i in 0..a.size {
+    invariant circuit.extends(old circuit) and circuit.has_all(sum) and circuit.has(carry)
     invariant every wires: Wires {
       if wires.obey(circuit.gates) {
         wires.number(sum) + (if wires.is_high(carry) { 1 << i } else { 0 })
@@ -129,7 +141,9 @@ fn ripple_add(edit circuit: Circuit, a: [Signal], b: [Signal], carry_in: Signal)
 // Says whether a is greater than b, or gives `on_tie` if they're equal.
 fn exceeds(edit circuit: Circuit, a: [Signal], b: [Signal], on_tie: Signal) -> Signal {
   require a.size == b.size
+  proved require circuit.has_all(a), circuit.has_all(b), circuit.has(on_tie)
 
+  claim circuit.extends(old circuit) and circuit.has(result)
   claim every wires: Wires {
     if wires.obey(circuit.gates) {
       wires.obey(old circuit.gates)
@@ -141,6 +155,7 @@ fn exceeds(edit circuit: Circuit, a: [Signal], b: [Signal], on_tie: Signal) -> S
   // A bit in which they differ overrules all of the lower ones.
   var verdict = on_tie
   for i in 0..a.size {
+    invariant circuit.extends(old circuit) and circuit.has(verdict)
     invariant every wires: Wires {
       if wires.obey(circuit.gates) {
         wires.obey(old circuit.gates)
@@ -157,6 +172,9 @@ fn exceeds(edit circuit: Circuit, a: [Signal], b: [Signal], on_tie: Signal) -> S
 
 fn equals(edit circuit: Circuit, a: [Signal], b: [Signal]) -> Signal {
   require a.size == b.size
+  proved require circuit.has_all(a), circuit.has_all(b)
+
+  claim circuit.extends(old circuit) and circuit.has(result)
 
   at_least = exceeds(edit circuit, a, b, one)
   greater = exceeds(edit circuit, a, b, zero)

@@ -53,7 +53,7 @@ test "every pair of small operands is added and subtracted exactly" {
   width = each(1..=5)
   for a in small_operands() {
     for b in small_operands() {
-      var cells: List<Bool> = [false], built = Circuit.new()
+      var cells: List<Bool> = [false], built = Circuit.new([1, 2, 3, 4, 5, 6])
       left = a.signals(edit cells)
       right = b.signals(edit cells)
       sum = add(edit built, left, right, width)
@@ -68,7 +68,7 @@ test "every pair of small operands is compared exactly" {
   comparison = each(Comparison.all)
   for a in small_operands() {
     for b in small_operands() {
-      var cells: List<Bool> = [false], built = Circuit.new()
+      var cells: List<Bool> = [false], built = Circuit.new([1, 2, 3, 4, 5, 6])
       left = a.signals(edit cells)
       right = b.signals(edit cells)
       verdict = compare(edit built, left, comparison, right)
@@ -88,7 +88,7 @@ test "every pair of small operands is compared exactly" {
 
 test "adding zero, or comparing a number with itself, needs no gate" {
   bits = [Signal { node: :row(7) }, Signal { node: :row(8) }]
-  var built = Circuit.new()
+  var built = Circuit.new([7, 8])
   expect add(edit built, bits, [zero], 2) == bits
   expect compare(edit built, bits, :equal, bits) == one
   expect built.gates.is_empty()

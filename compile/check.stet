@@ -5,19 +5,6 @@ import ../commands { Command, RowIndex, max_rows }
 import ./circuit { Gate, Signal, Wires }
 import ./schedule { Output }
 
-// Whether each gate reads only rows and earlier gates, so that the circuit has no loop.
-pub fn is_ordered(gates: [Gate]) -> Bool {
-  claim result == circuit.reads_only_earlier(gates)
-
-  for index, gate in gates {
-    for input in gate {
-      if input.node is :gate(source) and source >= index { return false }
-    }
-  }
-
-  true
-}
-
 // Whether the commands leave each output in its row. It follows which signal every row holds, so a
 // value that was destroyed too soon shows up as a majority that isn't one of the circuit's gates.
 pub fn computes(program: [Command], gates: [Gate], outputs: [Output]) -> Bool {

@@ -8,7 +8,7 @@ fn at(index: RowIndex) -> Row { Row { section: 0, index } }
 fn inputs(rows: [RowIndex]) -> List<Signal> { rows.map(row => Signal { node: :row(row) }) }
 
 test "an adder that lacks any one of its commands is rejected" {
-  var built = Circuit.new()
+  var built = Circuit.new([10, 11, 12, 13, 14, 15])
   sum = arithmetic.add(edit built, inputs([10, 11, 12]), inputs([13, 14, 15]), 4)
   outputs = List.filled_by(4, bit => Output { signal: sum[bit], row: 20 + bit })
   layout = Layout { compute_rows: each(3, 4, 5) }

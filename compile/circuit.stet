@@ -18,13 +18,23 @@ pub fn Signal.opposite(self) -> Signal { Signal { ..self, inverted: not @inverte
 
 pub type Gate = [Signal; 3]
 
-// A gate only reads earlier gates, its inputs are three different nodes, and no two are the same.
-pub type Circuit { pub readonly gates: List<Gate> }
+// No two gates are the same.
+pub type Circuit { pub readonly gates: List<Gate>, pub readonly inputs: ProofOnly<List<RowIndex>> }
+  claim reads_only_earlier(@gates)
+  claim every gate in @gates {
+    has_different_nodes(gate) and every input in gate { input.is_from(@inputs) }
+  }
 
-pub fn Circuit.new() -> Circuit { Circuit { gates: [] } }
+// The inputs are the rows that it may read, besides the row of zeros.
+pub fn Circuit.new(inputs: [RowIndex]) -> Circuit {
+  Circuit { gates: [], inputs: proof_only(inputs) }
+}
 
 // Returns a signal for the majority of the three, and only adds a gate if it has to.
 pub fn Circuit.majority(edit self, a: Signal, b: Signal, c: Signal) -> Signal {
+  proved require @has(a), @has(b), @has(c)
+
+  claim @extends(old self) and @has(result)
   claim every wires: Wires {
     if wires.obey(@gates) {
       wires.obey(old @gates) and wires.is_high(result) == wires.vote([a, b, c])
@@ -62,6 +72,27 @@ pub spec fn reads_only_earlier(gates: [Gate]) -> Bool {
 // Whether the signal is a row's, or that of one of the first `count` gates.
 pub spec fn Signal.is_before(self, count: Int) -> Bool {
   not (@node is :gate(index) and index >= count)
+}
+
+// Whether the signal is a gate's, or that of the row of zeros or one of these rows.
+pub spec fn Signal.is_from(self, rows: [RowIndex]) -> Bool {
+  not (@node is :row(row) and row != zero_row and not rows.has(row))
+}
+
+pub spec fn has_different_nodes(gate: Gate) -> Bool {
+  gate[0].node != gate[1].node and gate[1].node != gate[2].node and gate[0].node != gate[2].node
+}
+
+pub spec fn Circuit.has(self, signal: Signal) -> Bool {
+  signal.is_before(@gates.size) and signal.is_from(@inputs)
+}
+
+pub spec fn Circuit.has_all(self, signals: [Signal]) -> Bool {
+  every signal in signals { @has(signal) }
+}
+
+pub spec fn Circuit.extends(self, earlier: Circuit) -> Bool {
+  @inputs == earlier.inputs and @gates.size >= earlier.gates.size
 }
 
 // What each row and each gate holds, in one column.

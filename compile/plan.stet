@@ -61,14 +61,13 @@ pub fn plan(
 
   claim if result is some(made) { made.answer_rows.is_prefix_of(free_rows) }
 
-  var built = Circuit.new()
+  var built = Circuit.new(a.row_list() + b.row_list())
   bits = operation.build(edit built, a.signals(), b.signals())
   answer_rows = try free_rows.slice(0, bits.size)
   outputs = List.filled_by(bits.size, i => Output { signal: bits[i], row: answer_rows[i] })
   program = try schedule.schedule(layout, built, outputs, free_rows[bits.size..])
 
-  if not (check.is_ordered(built.gates)
-      and check.computes(program, built.gates, outputs)
+  if not (check.computes(program, built.gates, outputs)
       and check.only_writes(program, layout.compute_row_indexes() + free_rows)) {
     panic("the scheduler's commands don't match the circuit")
   }
@@ -87,7 +86,9 @@ pub fn plan(
 }
 
 fn Operation.build(self, edit built: Circuit, a: [Signal], b: [Signal]) -> List<Signal> {
-  claim result.size == @width()
+  proved require built.has_all(a), built.has_all(b)
+
+  claim result.size == @width() and built.extends(old built) and built.has_all(result)
   claim every wires: Wires {
     if wires.obey(built.gates) {
       wires.number(result) == @answer(wires.number(a), wires.number(b))
@@ -102,6 +103,7 @@ fn Operation.build(self, edit built: Circuit, a: [Signal], b: [Signal]) -> List<
 }
 
 fn Operand.signals(self) -> List<Signal> {
+  claim every bit in result { bit.node is :row(_) and bit.is_from(@row_list()) }
   claim every wires: Wires {
     if not wires.is_high(zero) { wires.number(result) == @value(wires.rows) }
   }
@@ -120,6 +122,7 @@ fn Operand.signals(self) -> List<Signal> {
 }
 
 fn constant_bits(value: u64) -> List<Signal> {
+  claim every bit in result { bit.node == zero.node }
   claim every wires: Wires {
     if not wires.is_high(zero) { wires.number(result) == value }
   }

@@ -10,7 +10,7 @@ fn input(row: RowIndex) -> Signal { Signal { node: :row(row) } }
 
 // The first gate's value is read by both of the others.
 fn diamond() -> (Circuit, List<Output>) {
-  var built = Circuit.new()
+  var built = Circuit.new([10, 11, 12, 13, 14])
   shared_value = built.majority(input(10), input(11), input(12))
   left = built.majority(shared_value, input(13), zero)
   right = built.majority(shared_value.opposite(), input(14), zero)
@@ -60,7 +60,8 @@ const truth_table: [u64; 6] = [
 
 test "tangled circuits give the right outputs, and leave their inputs alone" (seed: u32) {
   var rng = random.new(seed)
-  var machine = Machine.new(with_compute_rows(3 + rng.below(5)), 1), built = Circuit.new()
+  var machine = Machine.new(with_compute_rows(3 + rng.below(5)), 1)
+  var built = Circuit.new([10, 11, 12, 13, 14, 15])
   var wires: List<(Signal, u64)> = [(zero, 0)]
   for row in 1..256 { machine.write_row(row_at(row), [rng.next()]) }
   for i, word in truth_table {
