@@ -22,6 +22,13 @@ pub spec fn cell_after(program: [Command], column: [Bool], row: RowIndex) -> Boo
   }
 }
 
+// Whether the commands leave the row as it was, whatever a column holds.
+pub spec fn keeps(program: [Command], row: RowIndex) -> Bool {
+  every column: List<Bool> {
+    cell_after(program, column, row) == cell_after([], column, row)
+  }
+}
+
 // The unsigned number that the rows then hold, lowest bit first.
 pub spec fn number_after(program: [Command], column: [Bool], rows: [RowIndex]) -> Int {
   top = rows.last() else return 0

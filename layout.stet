@@ -33,6 +33,8 @@ pub fn Layout.first_data_row(self) -> Size { 1 + @compute_rows }
 
 pub fn Layout.is_compute_row(self, index: RowIndex) -> Bool { zero_row < index < @first_data_row() }
 
+pub spec fn Layout.is_data_row(self, index: Int) -> Bool { @compute_rows < index < @rows }
+
 pub fn Layout.compute_row_indexes(self) -> List<RowIndex> {
   List.filled_by(@compute_rows, i => 1 + i)
 }

@@ -66,7 +66,7 @@ pub type Memory {
   pool: Pool,
 }
   claim every id, held in @stored {
-    id < @next_id and every row in held.rows { row > @layout.compute_rows }
+    id < @next_id and every row in held.rows { @layout.is_data_row(row) }
   }
 
   claim @pool.item_count == @item_count and every _, held in @stored {
@@ -333,7 +333,7 @@ fn Memory.free_rows(self) -> List<RowIndex> {
 }
 
 spec fn Memory.is_free(self, row: Int) -> Bool {
-  @layout.compute_rows < row < @layout.rows and every _, held in @stored { not held.rows.has(row) }
+  @layout.is_data_row(row) and every _, held in @stored { not held.rows.has(row) }
 }
 
 fn Memory.find(self, id: Size) -> read Stored fails Problem { @stored.get(id) else fail :freed }

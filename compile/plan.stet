@@ -1,11 +1,9 @@
-// Turns an operation into commands for section 0: it builds a circuit, schedules it, and checks the
-// schedule.
+// Turns an operation into commands for section 0: it builds a circuit, and schedules it.
 
 import ../column { cell_after, number_after }
 import ../commands { Command, RowIndex }
 import ../layout { Layout, zero_row }
 import ./arithmetic { Comparison }
-import ./check
 import ./circuit { Circuit, Gate, Signal, Wires, one, settled, settled_wires_obey, zero }
 import ./schedule { Output }
 
@@ -44,19 +42,25 @@ pub fn plan(
   b: Operand,
   free_rows: [RowIndex],
 ) -> Plan? {
+  proved require free_rows.all_distinct(row => row),
+    every row in free_rows { layout.is_data_row(row) }
+  proved require every row in a.row_list() + b.row_list() {
+    layout.is_data_row(row) and not free_rows.has(row)
+  }
+
   claim if result is some(made) {
     made.works_out(operation, a, b) and made.answer_rows.size == operation.width()
   }
 
   // No row changes, apart from the compute rows and the free ones.
   claim if result is some(made) {
-    every cells: List<Bool> {
-      every row: RowIndex {
-        1 <= row <= layout.compute_rows
-          or free_rows.has(row)
-          or cell_after(made.program, cells, row) == cell_after([], cells, row)
-      }
+    every row: RowIndex {
+      layout.is_compute_row(row) or free_rows.has(row) or column.keeps(made.program, row)
     }
+  }
+
+  claim if result is some(made) {
+    every command in made.program { layout.allows(1, command) }
   }
 
   claim if result is some(made) { made.answer_rows.is_prefix_of(free_rows) }
@@ -65,12 +69,8 @@ pub fn plan(
   bits = operation.build(edit built, a.signals(), b.signals())
   answer_rows = try free_rows.slice(0, bits.size)
   outputs = List.filled_by(bits.size, i => Output { signal: bits[i], row: answer_rows[i] })
+  prove outputs.map(output => output.row) + free_rows[bits.size..] == free_rows
   program = try schedule.schedule(layout, built, outputs, free_rows[bits.size..])
-
-  if not (check.computes(program, built.gates, outputs)
-      and check.only_writes(program, layout.compute_row_indexes() + free_rows)) {
-    panic("the scheduler's commands don't match the circuit")
-  }
 
   prove every cells: List<Bool> {
     if not cell_after([], cells, zero_row) {

@@ -5,9 +5,13 @@
 // before its last row is overwritten: to another compute row if one is idle, or else to a spare
 // data row.
 
-import ../commands { Command, Row, RowIndex }
+import ../column { cell_after }
+import ../commands { Command, RowIndex }
 import ../layout { Layout }
-import ./circuit { Circuit, Gate, Signal }
+import ./circuit { Circuit, Gate, Signal, Wires }
+import ./listing { Job, Listing, are_voters }
+
+part proofs/schedule
 
 // A signal, and the data row that has to end up holding it.
 pub data Output { signal: Signal, row: RowIndex }
@@ -19,29 +23,81 @@ pub fn schedule(
   outputs: [Output],
   spare_rows: [RowIndex],
 ) -> List<Command>? {
+  spec writable = outputs.map(output => output.row) + spare_rows
+  proved require every row in circuit.inputs { layout.is_data_row(row) }
+  proved require writable.all_distinct(row => row)
+  proved require every row in writable { layout.is_data_row(row) and not circuit.inputs.has(row) }
+  proved require every output in outputs { circuit.has(output.signal) }
+
+  // Each output ends up in its row, so no value was destroyed while it was still needed.
+  claim if result is some(program) {
+    every wires: Wires {
+      if wires.obey(circuit.gates) {
+        every output in outputs {
+          cell_after(program, wires.rows, output.row) == wires.is_high(output.signal)
+        }
+      }
+    }
+  }
+
+  claim if result is some(program) {
+    every command in program { layout.allows(1, command) }
+  }
+
+  claim if result is some(program) {
+    every row: RowIndex {
+      layout.is_compute_row(row) or writable.has(row) or column.keeps(program, row)
+    }
+  }
+
+  spec job = Job { layout, circuit, writable }
   var scheduler = Scheduler {
+    listing: Listing.new(proof_only(job)),
+    all_spare_rows: proof_only(spare_rows),
     compute_rows: layout.compute_row_indexes(),
     held: List.filled(layout.first_data_row(), none),
     reads_left: count_reads(circuit, outputs),
     spare_rows: spare_rows.reversed(),
   }
 
-  for output in outputs {
-    if output.signal.node is :row(row) { scheduler.move(row, output.row, output.signal.inverted) }
+  prove scheduler.is_for(job, spare_rows, outputs)
+  for done, output in outputs {
+    invariant scheduler.is_for(job, spare_rows, outputs)
+    invariant every earlier in outputs[..done] {
+      earlier.signal.node is :gate(_) or scheduler.has_output(earlier)
+    }
+
+    if output.signal.node is :row(row) { scheduler.deliver(row, output) }
   }
 
   for index, gate in circuit.gates {
+    invariant scheduler.is_for(job, spare_rows, outputs)
+    invariant every output in outputs {
+      not output.signal.is_before(index) or scheduler.has_output(output)
+    }
+
     wanted = outputs.filter(output => output.signal.node == :gate(index))
     if wanted.is_empty() and scheduler.reads_left[index] == 0 { continue }
     row = try scheduler.run_gate(index, gate)
-    for output in wanted { scheduler.move(row, output.row, output.signal.inverted) }
+    for done, output in wanted {
+      invariant scheduler.is_for(job, spare_rows, outputs) and scheduler.held[row] == index
+      invariant every other in outputs {
+        if other.signal.is_before(index) or wanted[..done].has(other) {
+          scheduler.has_output(other)
+        }
+      }
+
+      scheduler.deliver(row, output)
+    }
   }
 
-  scheduler.program
+  scheduler.listing.program
 }
 
 // Counts the gates that read each gate, leaving out those on which no output depends.
 fn count_reads(circuit: Circuit, outputs: [Output]) -> List<Size> {
+  claim result.size == circuit.gates.size
+
   var reads = List<Size>.filled(circuit.gates.size, 0)
   for index, gate in reverse circuit.gates {
     if reads[index] == 0 and not outputs.any(output => output.signal.node == :gate(index)) {
@@ -66,7 +122,49 @@ type Scheduler {
   // The data rows to which gates' values have been copied, and those that are still unused.
   saved: Map<Size, RowIndex> = Map(),
   spare_rows: List<RowIndex>,
-  program: List<Command> = [],
+  all_spare_rows: ProofOnly<List<RowIndex>>,
+  listing: Listing,
+}
+  claim @compute_rows == @listing.job.layout.compute_row_indexes()
+  claim @held.size == @listing.job.layout.first_data_row()
+    and @reads_left.size == @listing.job.circuit.gates.size
+  claim every row in @listing.job.circuit.inputs {
+    @listing.job.layout.is_data_row(row) and not @listing.job.writable.has(row)
+  }
+  claim every row in @all_spare_rows {
+    @listing.job.layout.is_data_row(row) and @listing.job.writable.has(row)
+  }
+  claim @spare_rows.all_distinct(row => row)
+    and every row in @spare_rows { @all_spare_rows.has(row) }
+
+  // The rows really hold what's noted here.
+  claim every row, held in @held {
+    if held is some(gate) {
+      gate < @reads_left.size and @listing.signals[row] == Signal { node: :gate(gate) }
+    }
+  }
+
+  claim every gate, row in @saved {
+    @listing.signals[row] == Signal { node: :gate(gate) }
+      and @all_spare_rows.has(row)
+      and not @spare_rows.has(row)
+  }
+
+  claim every method {
+    @listing.job == old @listing.job and @all_spare_rows == old @all_spare_rows
+  }
+  claim every method except [deliver] { @keeps_outputs(old self) }
+
+// Copies an output from the row that holds its node.
+fn Scheduler.deliver(edit self, from: RowIndex, output: Output) {
+  proved require from < @layout().rows,
+    @listing.signals[from] == Signal { node: output.signal.node }
+  proved require @is_output_row(output.row)
+
+  claim identical(self, Scheduler { ..old self, listing: @listing })
+  claim @listing.signals == (old @listing.signals).with_item_at(output.row, output.signal)
+
+  @listing.move(from, output.row, output.signal.inverted)
 }
 
 // What it would take to overwrite a compute row, from the least to the most.
@@ -74,17 +172,33 @@ type Loss = nothing | a_copy_later | a_copy_now
 
 // Returns one of the compute rows that then hold the gate's value.
 fn Scheduler.run_gate(edit self, index: Size, gate: Gate) -> RowIndex? {
+  proved require @listing.job.circuit.gates.get(index) == gate
+
+  claim if result is some(row) { @layout().is_compute_row(row) and @held[row] == index }
+
   for input in gate {
+    invariant identical(self, Scheduler { ..old self, reads_left: @reads_left })
+
     if input.node is :gate(source) { @reads_left[source] -= 1 }
   }
 
   rows = @choose_rows(gate)
   for row in rows {
+    invariant @keeps_outputs(old self)
+
     if @loss(row, rows) is :a_copy_now and not @rescue(row, rows) { return none }
   }
 
-  for i, input in gate { @fetch(input, rows[i]) }
-  @program.push(:majority(row_at(rows[0]), row_at(rows[1]), row_at(rows[2])))
+  for i, input in gate {
+    invariant @keeps_outputs(old self)
+    invariant every k in 0..i {
+      @listing.signals[rows[k]] == gate[k] and @held[rows[k]] is none
+    }
+
+    @fetch(input, rows[i])
+  }
+
+  @listing.majority(rows, index)
   for row in rows { @held[row] = index }
   rows[0]
 }
@@ -92,9 +206,24 @@ fn Scheduler.run_gate(edit self, index: Size, gate: Gate) -> RowIndex? {
 // Returns a compute row for each input: one that already holds it, or else the cheapest to
 // overwrite.
 fn Scheduler.choose_rows(self, gate: Gate) -> List<RowIndex> {
+  proved require circuit.has_different_nodes(gate)
+
+  claim are_voters(@layout(), result)
+  claim every i, row in result {
+    if @row_holding(gate[i]) is some(found) { row == found }
+  }
+
   in_place = gate.map(input => @row_holding(input))
   var taken = in_place.filter_map(row => row), rows = List<RowIndex>()
-  for found in in_place {
+  for done, found in in_place {
+    invariant rows.size == done
+      and rows.all_distinct(row => row)
+      and every row in rows { @layout().is_compute_row(row) }
+    invariant every row: RowIndex { taken.has(row) == (rows.has(row) or in_place.has(some(row))) }
+    invariant every i, row in rows {
+      if in_place[i] is some(holder) { row == holder } else { not in_place.has(some(row)) }
+    }
+
     row = found else {
       others = @compute_rows.filter(row => not taken.has(row))
       others.min_by(row => Int(@loss(row, taken))) else panic("a layout has three compute rows")
@@ -108,6 +237,10 @@ fn Scheduler.choose_rows(self, gate: Gate) -> List<RowIndex> {
 }
 
 fn Scheduler.row_holding(self, signal: Signal) -> RowIndex? {
+  claim if result is some(row) {
+    @layout().is_compute_row(row) and signal.node is :gate(gate) and @held[row] == gate
+  }
+
   :gate(gate) = signal.node else return none
   @compute_rows.first_where(row => @held[row] == gate)
 }
@@ -123,15 +256,17 @@ fn Scheduler.loss(self, row: RowIndex, doomed: [RowIndex]) -> Loss {
 
 // Copies a row's value out of the doomed rows. Returns false if there's nowhere to put it.
 fn Scheduler.rescue(edit self, row: RowIndex, doomed: [RowIndex]) -> Bool {
+  proved require @layout().is_compute_row(row), doomed.has(row)
+
   gate = @held[row] else panic("only a row that holds a value is rescued")
   idle =
     @compute_rows.first_where(other => not doomed.has(other) and @loss(other, doomed) is :nothing)
   if idle is some(refuge) {
-    @move(row, refuge, false)
+    @listing.move(row, refuge, false)
     @held[refuge] = gate
   } else {
     refuge = @spare_rows.pop() else return false
-    @move(row, refuge, false)
+    @listing.move(row, refuge, false)
     @saved[gate] = refuge
   }
 
@@ -140,8 +275,13 @@ fn Scheduler.rescue(edit self, row: RowIndex, doomed: [RowIndex]) -> Bool {
 
 // Makes a compute row hold the signal, and frees the spare row of a value that's no longer needed.
 fn Scheduler.fetch(edit self, signal: Signal, row: RowIndex) {
+  proved require @layout().is_compute_row(row), @listing.job.circuit.has(signal)
+
+  claim @listing.signals == (old @listing.signals).with_item_at(row, signal)
+  claim @held == (old @held).with_item_at(row, none)
+
   match signal.node {
-    :row(source) => @move(source, row, signal.inverted)
+    :row(source) => @listing.move(source, row, signal.inverted)
     :gate(gate) => {
       source = if @held[row] == gate {
         row
@@ -149,20 +289,12 @@ fn Scheduler.fetch(edit self, signal: Signal, row: RowIndex) {
         @saved.get(gate) else panic("a needed value is kept")
       }
 
-      @move(source, row, signal.inverted)
+      @listing.move(source, row, signal.inverted)
       if @reads_left[gate] == 0 and @saved.swap_remove(gate) is some(spare) {
         @spare_rows.push(spare)
       }
     }
   }
-}
 
-fn Scheduler.move(edit self, from: RowIndex, to: RowIndex, inverted: Bool) {
-  if inverted {
-    @program.push(:invert(row_at(from), row_at(to)))
-  } else if from != to {
-    @program.push(:copy_row(row_at(from), row_at(to)))
-  }
+  @held[row] = none
 }
-
-fn row_at(index: RowIndex) -> Row { Row { section: 0, index } }

@@ -1,10 +1,13 @@
 import random
+import ../commands { Row }
 import ../machine { Machine }
 import ./circuit { zero }
 
 fn with_compute_rows(compute_rows: Size) -> Layout {
   Layout { columns: 64, rows: 256, compute_rows }
 }
+
+fn row_at(index: RowIndex) -> Row { Row { section: 0, index } }
 
 fn input(row: RowIndex) -> Signal { Signal { node: :row(row) } }
 
