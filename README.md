@@ -83,11 +83,11 @@ bench/parcels.stet stores, weighs and reads out 50 batches of 20 million parcels
 - The layout allows every one of an answer's `commands`, in every section, and its `activations` are the counts of those commands. Run one by one, they would leave the answer in its rows, and every other stored row as it was.
 - `load` returns the numbers that were stored, and `count` is the number of items whose number isn't zero, whatever a reused row or a column past the last item holds. `store` succeeds exactly when it has one value for each item, each fits the width, and enough rows are free.
 - No call changes stored numbers, apart from freeing the ones that it's given, and numbers that were freed never come back.
-- The scheduler's commands leave the right answer in any column, and change nothing but the compute rows and free rows.
+- The scheduler never panics, and always keeps a value that it still needs. Its commands leave the right answer in any column, and change nothing but the compute rows and free rows.
 - No row is given to two `Numbers` at once, and none is given a compute row or the row of zeros.
 - Decoding a command undoes encoding it, and no other word decodes to that command.
 
 ## What's only tested
-- That the scheduler never panics, and fails only for lack of rows.
+- That the scheduler fails only for lack of rows.
 - The limit on the freed rows that are kept.
 - The whole package against plain arithmetic: every operation at every width, generated series of calls, and every column of a sum and a comparison of 67,108,864 items.

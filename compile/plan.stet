@@ -42,6 +42,7 @@ pub fn plan(
   b: Operand,
   free_rows: [RowIndex],
 ) -> Plan? {
+  proved require free_rows.size <= layout.rows
   proved require free_rows.all_distinct(row => row),
     every row in free_rows { layout.is_data_row(row) }
   proved require every row in a.row_list() + b.row_list() {

@@ -25,9 +25,12 @@ pub fn schedule(
 ) -> List<Command>? {
   spec writable = outputs.map(output => output.row) + spare_rows
   proved require every row in circuit.inputs { layout.is_data_row(row) }
-  proved require writable.all_distinct(row => row)
+  proved require writable.size <= commands.max_rows, writable.all_distinct(row => row)
   proved require every row in writable { layout.is_data_row(row) and not circuit.inputs.has(row) }
   proved require every output in outputs { circuit.has(output.signal) }
+
+  claim never panics
+  claim terminates
 
   // Each output ends up in its row, so no value was destroyed while it was still needed.
   claim if result is some(program) {
@@ -63,6 +66,7 @@ pub fn schedule(
   prove scheduler.is_for(job, spare_rows, outputs)
   for done, output in outputs {
     invariant scheduler.is_for(job, spare_rows, outputs)
+    invariant scheduler.is_ready(outputs, 0)
     invariant every earlier in outputs[..done] {
       earlier.signal.node is :gate(_) or scheduler.has_output(earlier)
     }
@@ -71,16 +75,18 @@ pub fn schedule(
   }
 
   for index, gate in circuit.gates {
-    invariant scheduler.is_for(job, spare_rows, outputs)
+    invariant scheduler.is_for(job, spare_rows, outputs) and scheduler.is_ready(outputs, index)
     invariant every output in outputs {
       not output.signal.is_before(index) or scheduler.has_output(output)
     }
 
+    proof reads_of_gate(circuit, outputs, index)
     wanted = outputs.filter(output => output.signal.node == :gate(index))
     if wanted.is_empty() and scheduler.reads_left[index] == 0 { continue }
     row = try scheduler.run_gate(index, gate)
     for done, output in wanted {
       invariant scheduler.is_for(job, spare_rows, outputs) and scheduler.held[row] == index
+      invariant scheduler.is_ready(outputs, index + 1)
       invariant every other in outputs {
         if other.signal.is_before(index) or wanted[..done].has(other) {
           scheduler.has_output(other)
@@ -97,9 +103,16 @@ pub fn schedule(
 // Counts the gates that read each gate, leaving out those on which no output depends.
 fn count_reads(circuit: Circuit, outputs: [Output]) -> List<Size> {
   claim result.size == circuit.gates.size
+  claim every gate, count in result { count == readers(circuit.gates, outputs, gate, 0) }
 
   var reads = List<Size>.filled(circuit.gates.size, 0)
   for index, gate in reverse circuit.gates {
+    invariant reads.size == circuit.gates.size
+    invariant every source, count in reads {
+      count == readers(circuit.gates, outputs, source, index)
+    }
+
+    proof reads_of_gate(circuit, outputs, index)
     if reads[index] == 0 and not outputs.any(output => output.signal.node == :gate(index)) {
       continue
     }
@@ -125,7 +138,9 @@ type Scheduler {
   all_spare_rows: ProofOnly<List<RowIndex>>,
   listing: Listing,
 }
-  claim @compute_rows == @listing.job.layout.compute_row_indexes()
+  claim every row: RowIndex {
+    @compute_rows.has(row) == @listing.job.layout.is_compute_row(row)
+  }
   claim @held.size == @listing.job.layout.first_data_row()
     and @reads_left.size == @listing.job.circuit.gates.size
   claim every row in @listing.job.circuit.inputs {
@@ -173,24 +188,34 @@ type Loss = nothing | a_copy_later | a_copy_now
 // Returns one of the compute rows that then hold the gate's value.
 fn Scheduler.run_gate(edit self, index: Size, gate: Gate) -> RowIndex? {
   proved require @listing.job.circuit.gates.get(index) == gate
-
-  claim if result is some(row) { @layout().is_compute_row(row) and @held[row] == index }
-
-  for input in gate {
-    invariant identical(self, Scheduler { ..old self, reads_left: @reads_left })
-
-    if input.node is :gate(source) { @reads_left[source] -= 1 }
+  proved require @keeps_needed(index, [], [])
+  proved require every input in gate {
+    if input.node is :gate(source) { @reads_left[source] > 0 }
   }
 
+  claim every source, count in @reads_left {
+    count == (old @reads_left)[source] - Int(reads(gate, source))
+  }
+
+  // Every value that's still needed outlives the majority.
+  claim if result is not none { @keeps_needed(index + 1, [], []) }
+  claim if result is some(row) { @layout().is_compute_row(row) and @held[row] == index }
+
+  @count_off(gate)
   rows = @choose_rows(gate)
-  for row in rows {
-    invariant @keeps_outputs(old self)
+  spec reads_left = @reads_left
+  for done, row in rows {
+    invariant @keeps_outputs(old self) and @reads_left == reads_left
+    invariant @keeps_needed(index, rows, rows[done..])
+    invariant every i in 0..3 { @can_fetch(gate[i], rows[i]) }
 
     if @loss(row, rows) is :a_copy_now and not @rescue(row, rows) { return none }
   }
 
   for i, input in gate {
-    invariant @keeps_outputs(old self)
+    invariant @keeps_outputs(old self) and @reads_left == reads_left
+    invariant @keeps_needed(index, rows, [])
+    invariant every k in i..3 { @can_fetch(gate[k], rows[k]) }
     invariant every k in 0..i {
       @listing.signals[rows[k]] == gate[k] and @held[rows[k]] is none
     }
@@ -199,8 +224,35 @@ fn Scheduler.run_gate(edit self, index: Size, gate: Gate) -> RowIndex? {
   }
 
   @listing.majority(rows, index)
+  spec fetched = self
   for row in rows { @held[row] = index }
+  prove every row in 1..@held.size {
+    @held[row] == if rows.has(row) { some(index) } else { fetched.held[row] }
+  }
+
+  prove @is_held(index, [])
+  prove every earlier in 0..index {
+    if fetched.is_held(earlier, rows) { @is_held(earlier, []) }
+  }
+
   rows[0]
+}
+
+// Takes the gate's reads off those that are left.
+fn Scheduler.count_off(edit self, gate: Gate) {
+  proved require circuit.has_different_nodes(gate)
+  proved require every input in gate {
+    if input.node is :gate(source) { source < @reads_left.size and @reads_left[source] > 0 }
+  }
+
+  claim identical(self, Scheduler { ..old self, reads_left: @reads_left })
+  claim every source, count in @reads_left {
+    count == (old @reads_left)[source] - Int(reads(gate, source))
+  }
+
+  for input in gate {
+    if input.node is :gate(source) { @reads_left[source] -= 1 }
+  }
 }
 
 // Returns a compute row for each input: one that already holds it, or else the cheapest to
@@ -225,8 +277,10 @@ fn Scheduler.choose_rows(self, gate: Gate) -> List<RowIndex> {
     }
 
     row = found else {
+      prove not (taken.has(1) and taken.has(2) and taken.has(3))
       others = @compute_rows.filter(row => not taken.has(row))
-      others.min_by(row => Int(@loss(row, taken))) else panic("a layout has three compute rows")
+      prove others.has(1) or others.has(2) or others.has(3)
+      others.min_by(row => Int(@loss(row, taken))) else never
     }
 
     taken.push_unique(row)
@@ -241,12 +295,21 @@ fn Scheduler.row_holding(self, signal: Signal) -> RowIndex? {
     @layout().is_compute_row(row) and signal.node is :gate(gate) and @held[row] == gate
   }
 
+  claim if signal.node is :gate(gate) { (result is not none) == @is_held(gate, []) }
+
   :gate(gate) = signal.node else return none
   @compute_rows.first_where(row => @held[row] == gate)
 }
 
 // The loss from overwriting a row, given that the doomed rows are about to be overwritten too.
 fn Scheduler.loss(self, row: RowIndex, doomed: [RowIndex]) -> Loss {
+  proved require @layout().is_compute_row(row)
+
+  claim if result is :a_copy_now { @held[row] is not none }
+  claim if result is not :a_copy_now and @held[row] is some(gate) {
+    @reads_left[gate] == 0 or @survives(gate, doomed + [row])
+  }
+
   gate = @held[row] else return :nothing
   survivors =
     @compute_rows.count(other => other != row and @held[other] == gate and not doomed.has(other))
@@ -256,9 +319,18 @@ fn Scheduler.loss(self, row: RowIndex, doomed: [RowIndex]) -> Loss {
 
 // Copies a row's value out of the doomed rows. Returns false if there's nowhere to put it.
 fn Scheduler.rescue(edit self, row: RowIndex, doomed: [RowIndex]) -> Bool {
-  proved require @layout().is_compute_row(row), doomed.has(row)
+  proved require @layout().is_compute_row(row), doomed.has(row), @held[row] is not none
 
-  gate = @held[row] else panic("only a row that holds a value is rescued")
+  claim @reads_left == old @reads_left
+  claim every other in doomed { @held.get(other) == (old @held).get(other) }
+  claim every gate, _ in old @saved { @saved.has(gate) }
+  claim every gate, count in @reads_left {
+    if count > 0 and (old self).survives(gate, doomed) { @survives(gate, doomed) }
+  }
+
+  claim if result and @held[row] is some(gate) { @survives(gate, doomed) }
+
+  gate = @held[row] else never
   idle =
     @compute_rows.first_where(other => not doomed.has(other) and @loss(other, doomed) is :nothing)
   if idle is some(refuge) {
@@ -275,19 +347,20 @@ fn Scheduler.rescue(edit self, row: RowIndex, doomed: [RowIndex]) -> Bool {
 
 // Makes a compute row hold the signal, and frees the spare row of a value that's no longer needed.
 fn Scheduler.fetch(edit self, signal: Signal, row: RowIndex) {
-  proved require @layout().is_compute_row(row), @listing.job.circuit.has(signal)
+  proved require @layout().is_compute_row(row),
+    @listing.job.circuit.has(signal),
+    @can_fetch(signal, row)
 
   claim @listing.signals == (old @listing.signals).with_item_at(row, signal)
-  claim @held == (old @held).with_item_at(row, none)
+  claim @held == (old @held).with_item_at(row, none) and @reads_left == old @reads_left
+  claim every gate, _ in old @saved {
+    @saved.has(gate) or (signal.node == :gate(gate) and @reads_left[gate] == 0)
+  }
 
   match signal.node {
     :row(source) => @listing.move(source, row, signal.inverted)
     :gate(gate) => {
-      source = if @held[row] == gate {
-        row
-      } else {
-        @saved.get(gate) else panic("a needed value is kept")
-      }
+      source = if @held[row] == gate { row } else { @saved.get(gate) else never }
 
       @listing.move(source, row, signal.inverted)
       if @reads_left[gate] == 0 and @saved.swap_remove(gate) is some(spare) {
