@@ -5,6 +5,7 @@
 pub module
 
 import ./commands { Command, RowIndex }
+import ./layout { zero_row }
 
 pub spec fn cell_after(program: [Command], column: [Bool], row: RowIndex) -> Bool {
   last = program.last() else return column.get(row) == true
@@ -27,6 +28,35 @@ pub spec fn keeps(program: [Command], row: RowIndex) -> Bool {
   every column: List<Bool> {
     cell_after(program, column, row) == cell_after([], column, row)
   }
+}
+
+// The row from whose first contents this one was copied or inverted, or none if it holds what a
+// majority left.
+pub spec fn origin(program: [Command], row: RowIndex) -> RowIndex? {
+  last = program.last() else return row
+  earlier = program[..program.size - 1]
+  match last {
+    :copy_row(from, to) | :invert(from, to) if row == to.index => origin(earlier, from.index)
+    :majority(a, b, c) if row == a.index or row == b.index or row == c.index => none
+    else => origin(earlier, row)
+  }
+}
+
+// Whether the row ends up holding what a majority left, or what the row of zeros or an input held.
+pub spec fn comes_from(program: [Command], row: RowIndex, inputs: [RowIndex]) -> Bool {
+  source = origin(program, row) else return true
+  source == zero_row or inputs.has(source)
+}
+
+// Whether no majority depends on what any other row held at first.
+pub spec fn votes_only_on(program: [Command], inputs: [RowIndex]) -> Bool {
+  last = program.last() else return true
+  earlier = program[..program.size - 1]
+  :majority(a, b, c) = last else return votes_only_on(earlier, inputs)
+  votes_only_on(earlier, inputs)
+    and comes_from(earlier, a.index, inputs)
+    and comes_from(earlier, b.index, inputs)
+    and comes_from(earlier, c.index, inputs)
 }
 
 // The unsigned number that the rows then hold, lowest bit first.

@@ -79,6 +79,10 @@ pub spec fn Signal.is_from(self, rows: [RowIndex]) -> Bool {
   not (@node is :row(row) and row != zero_row and not rows.has(row))
 }
 
+pub spec fn Signal.row(self) -> RowIndex? {
+  if @node is :row(row) { row } else { none }
+}
+
 pub spec fn has_different_nodes(gate: Gate) -> Bool {
   gate[0].node != gate[1].node and gate[1].node != gate[2].node and gate[0].node != gate[2].node
 }

@@ -28,6 +28,8 @@ pub type Listing {
     }
   }
 
+  claim every row: RowIndex { column.origin(@program, row) == @signals[row].row() }
+  claim column.votes_only_on(@program, @job.circuit.inputs)
   claim every command in @program { @job.layout.allows(1, command) }
   claim every row: RowIndex {
     @job.may_write(row)

@@ -49,6 +49,7 @@ pub fn plan(
     layout.is_data_row(row) and not free_rows.has(row)
   }
 
+  claim never panics
   claim if result is some(made) {
     made.works_out(operation, a, b) and made.answer_rows.size == operation.width()
   }
@@ -62,6 +63,12 @@ pub fn plan(
 
   claim if result is some(made) {
     every command in made.program { layout.allows(1, command) }
+  }
+
+  claim if result is some(made) {
+    spec inputs = a.row_list() + b.row_list()
+    column.votes_only_on(made.program, inputs)
+      and every row in made.answer_rows { column.comes_from(made.program, row, inputs) }
   }
 
   claim if result is some(made) { made.answer_rows.is_prefix_of(free_rows) }

@@ -48,6 +48,11 @@ pub fn schedule(
   }
 
   claim if result is some(program) {
+    column.votes_only_on(program, circuit.inputs)
+      and every output in outputs { column.comes_from(program, output.row, circuit.inputs) }
+  }
+
+  claim if result is some(program) {
     every row: RowIndex {
       layout.is_compute_row(row) or writable.has(row) or column.keeps(program, row)
     }

@@ -89,7 +89,7 @@ pub spec fn stand_for(
   }
 }
 
-// The commands must depend on no rows but the operands' and the row of zeros. Each list of rows has
+// Each list of rows has
 // the lowest bit first.
 pub fn translate(
   program: [Command],
@@ -97,13 +97,26 @@ pub fn translate(
   second_rows: [RowIndex],
   answer_rows: [RowIndex],
 ) -> Routine {
+  spec inputs = first_rows + second_rows
+  proved require inputs.size <= 2 * max_rows, column.votes_only_on(program, inputs)
+  proved require every row in answer_rows { column.comes_from(program, row, inputs) }
+
+  claim never panics
   claim stand_for(result.steps, program, first_rows, second_rows, answer_rows)
 
   (gates, answer) = follow_copies(program, answer_rows)
+  prove every gate in gates {
+    every input in gate { input.is_from(inputs) }
+  }
+
+  prove every signal in answer { signal.is_from(inputs) }
   var translator = Translator { first_rows, second_rows, last_reads: find_last_reads(gates) }
+  spec last_reads = translator.last_reads
   var bits_of = List.filled(gates.size, List<Size>())
   for bit, signal in answer {
-    invariant translator.is_for(first_rows, second_rows, 0) and bits_of.size == gates.size
+    invariant translator.is_for(first_rows, second_rows, 0)
+      and bits_of.size == gates.size
+      and translator.last_reads == last_reads
     invariant every index, bits in bits_of {
       every other: Size {
         bits.has(other) == (other < bit and answer[other].node == :gate(index))
@@ -127,6 +140,8 @@ pub fn translate(
 
   for index, gate in gates {
     invariant translator.is_for(first_rows, second_rows, index)
+      and translator.last_reads == last_reads
+      and translator.keeps_needed(index)
     invariant every wires: Wires {
       if wires.obey(gates) {
         translator.has_gates(wires) and every bit, signal in answer {
@@ -139,6 +154,8 @@ pub fn translate(
     translator.add_majority(index, gate)
     for done, bit in bits_of[index] {
       invariant translator.is_for(first_rows, second_rows, index + 1)
+        and translator.last_reads == last_reads
+        and translator.keeps_needed(index + 1)
       invariant every wires: Wires {
         if wires.obey(gates) {
           translator.has_gates(wires) and every other, signal in answer {
@@ -178,6 +195,15 @@ pub fn translate(
 // Returns the inputs of each majority command, and what the answer's rows hold at the end.
 fn follow_copies(program: [Command], answer_rows: [RowIndex]) -> (List<Gate>, List<Signal>) {
   claim circuit.reads_only_earlier(result.0)
+  claim every bit, signal in result.1 { signal.row() == column.origin(program, answer_rows[bit]) }
+  claim every inputs: List<RowIndex> {
+    if column.votes_only_on(program, inputs) {
+      every gate in result.0 {
+        every input in gate { input.is_from(inputs) }
+      }
+    }
+  }
+
   claim result.1.size == answer_rows.size
     and every signal in result.1 { signal.is_before(result.0.size) }
   claim every wires: Wires {
@@ -190,6 +216,18 @@ fn follow_copies(program: [Command], answer_rows: [RowIndex]) -> (List<Gate>, Li
 
   var held = List.filled_by(max_rows, row => Signal { node: :row(row) }), gates = List<Gate>()
   for done, command in program {
+    invariant every row, signal in held {
+      row < max_rows and signal.row() == column.origin(program[..done], row)
+    }
+
+    invariant every inputs: List<RowIndex> {
+      if column.votes_only_on(program[..done], inputs) {
+        every gate in gates {
+          every input in gate { input.is_from(inputs) }
+        }
+      }
+    }
+
     invariant held.size == max_rows
       and circuit.reads_only_earlier(gates)
       and every signal in held { signal.is_before(gates.size) }
@@ -221,8 +259,16 @@ fn accumulated_input(index: Size, gate: Gate) -> Int? {
 
 // For each gate, the last one that has to read it from scratch space, if any does.
 fn find_last_reads(gates: [Gate]) -> List<Size?> {
+  proved require circuit.reads_only_earlier(gates)
+
+  claim result.size == gates.size
+    and every index, gate in gates { are_covered(result, index, gate) }
+
   var last_reads = List<Size?>.filled(gates.size, none)
   for index, gate in gates {
+    invariant last_reads.size == gates.size
+      and every earlier in 0..index { are_covered(last_reads, earlier, gates[earlier]) }
+
     accumulated = accumulated_input(index, gate)
     for position, input in gate {
       if input.node is :gate(source) and accumulated != position { last_reads[source] = index }
@@ -260,7 +306,7 @@ type Translator {
   claim @saved_in.size <= @is_inverted.size
 
 fn Translator.emit_row(edit self, signal: Signal, bit: Size) {
-  proved require @saved_in.is_empty()
+  proved require @saved_in.is_empty(), @can_read(signal)
 
   claim identical(self, Translator { ..old self, was_read: @was_read, steps: @steps })
   claim every wires: Wires {
@@ -281,9 +327,10 @@ fn Translator.emit_row(edit self, signal: Signal, bit: Size) {
 }
 
 fn Translator.add_majority(edit self, index: Size, gate: Gate) {
-  proved require @is_for(@first_rows, @second_rows, index)
+  proved require @is_ready(index, gate)
 
   claim @is_for(old @first_rows, old @second_rows, index + 1)
+  claim @last_reads == old @last_reads and @keeps_needed(index + 1)
   claim every wires: Wires {
     if (old self).has_gates(wires)
         and not wires.is_high(circuit.zero)
@@ -308,7 +355,7 @@ fn Translator.add_majority(edit self, index: Size, gate: Gate) {
 
 // Leaves the gate's value, or its opposite, in the accumulator.
 fn Translator.vote(edit self, index: Size, gate: Gate) {
-  proved require @is_for(@first_rows, @second_rows, index)
+  proved require @is_ready(index, gate)
 
   claim identical(self, Translator {
     ..old self,
@@ -366,6 +413,9 @@ fn Translator.save(edit self) {
   proved require @saved_in.size + 1 == @is_inverted.size
 
   claim @is_for(old @first_rows, old @second_rows, old @is_inverted.size)
+  claim @last_reads == old @last_reads
+    and (old @saved_in).is_prefix_of(@saved_in)
+    and @saved_in[@saved_in.size - 1] is not none
   claim every wires: Wires {
     if (old self).has_gates(wires) { @has_gates(wires) }
   }
@@ -386,6 +436,8 @@ fn Translator.save(edit self) {
 }
 
 fn Translator.input(edit self, signal: Signal, wants_opposite: Bool = false) -> Input {
+  proved require @can_read(signal)
+
   claim identical(self, Translator { ..old self, was_read: @was_read })
   claim every wires: Wires {
     if @has_saved(wires) and not wires.is_high(circuit.zero) {
@@ -400,7 +452,7 @@ fn Translator.input(edit self, signal: Signal, wants_opposite: Bool = false) -> 
   match signal.node {
     :gate(index) => Input {
       area: :scratch,
-      strip: @saved_in[index] else panic("a value is saved until its last read"),
+      strip: @saved_in[index] else never,
       flip: flip(inverted != @is_inverted[index]),
     }
     :row(row) if row == zero_row => Input { area: :scratch, strip: 0, flip: flip(inverted) }
@@ -410,7 +462,7 @@ fn Translator.input(edit self, signal: Signal, wants_opposite: Bool = false) -> 
         return Input { area: :first, strip: bit, flip: flip(inverted), is_first_read }
       }
 
-      bit = @second_rows.find(row) else panic("the commands read only their operands")
+      bit = @second_rows.find(row) else never
       Input { area: :second, strip: bit, flip: flip(inverted), is_first_read }
     }
   }
