@@ -85,9 +85,9 @@ bench/parcels.stet stores, weighs and reads out 50 batches of 20 million parcels
 - No call changes stored numbers, apart from freeing the ones that it's given, and numbers that were freed never come back.
 - The scheduler never panics, and always keeps a value that it still needs. Its commands leave the right answer in any column, and change nothing but the compute rows and free rows.
 - No row is given to two `Numbers` at once, and none is given a compute row or the row of zeros.
+- A `Memory` never holds more than twice the rows that were once in use together.
 - Decoding a command undoes encoding it, and no other word decodes to that command.
 
 ## What's only tested
 - That the scheduler fails only for lack of rows.
-- The limit on the freed rows that are kept.
 - The whole package against plain arithmetic: every operation at every width, generated series of calls, and every column of a sum and a comparison of 67,108,864 items.

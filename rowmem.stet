@@ -73,6 +73,7 @@ pub type Memory {
     held.cells.width == held.rows.size and held.cells.is_for(@item_count)
   }
 
+  claim @pool.rows_in_use >= @stored.values().sum(held => Int(held.cells.width))
   claim @sections == @item_count.ceil_div(@layout.columns)
 
   // No row is given to two Numbers at once, or to two bits of one.
@@ -84,6 +85,9 @@ pub type Memory {
   }
 
   claim every pub method { @item_count == old @item_count and @layout == old @layout }
+
+  // No block is lost on its way between the pool and the stored numbers.
+  claim every pub method { @unstored_rows() == (old self).unstored_rows() }
 
   // Only `free` takes numbers away, and no call changes them.
   claim every pub method except [free] {
@@ -114,7 +118,9 @@ pub fn constant(value: u64) -> Numbers {
 // Makes a memory with as many sections as it takes to give each item a column.
 pub fn Memory.new(item_count: Size, layout: Layout = Layout {}) -> Memory fails Problem {
   claim fails == (item_count > max_sections * layout.columns)
-  claim if succeeds { result.item_count == item_count and result.layout == layout }
+  claim if succeeds {
+    result.item_count == item_count and result.layout == layout and result.unstored_rows() == 0
+  }
 
   sections = item_count.ceil_div(layout.columns)
   if sections > max_sections { fail :too_many_items(max_sections * layout.columns) }
@@ -257,6 +263,11 @@ fn Memory.compute(edit self, operation: Operation, a: Numbers, b: Numbers) -> An
   claim if succeeds { @accounts_for(result, old self) } else { identical(self, old self) }
   claim (fails :freed) == not ((old self).has(a) and (old self).has(b))
   claim every numbers: Numbers { @keeps(numbers, old self) }
+  claim every numbers: Numbers {
+    if (old self).has_freed(numbers) { @has_freed(numbers) }
+  }
+
+  claim @unstored_rows() == (old self).unstored_rows()
 
   first = @operand(a)
   second = @operand(b)
@@ -340,7 +351,8 @@ fn Memory.find(self, id: Size) -> read Stored fails Problem { @stored.get(id) el
 
 fn Memory.keep(edit self, rows: [RowIndex], take cells: Block) -> Numbers {
   proved require rows.all_distinct(row => row) and every row in rows { @is_free(row) }
-  proved require cells.width == rows.size and cells.is_for(@item_count)
+  proved require cells.width == rows.size and cells.is_for(@item_count),
+    cells.width <= @unstored_rows()
 
   id = @next_id
   @stored[id] = Stored { rows: copy rows, cells }

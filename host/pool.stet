@@ -6,10 +6,15 @@ import ./block { Block, Width }
 pub type Pool {
   pub readonly item_count: Size,
   idle: List<Block> = [],  // The oldest is first.
-  rows_in_use: Size = 0,
+  pub readonly rows_in_use: Size = 0,
   most_in_use: Size = 0,
 }
   claim every idle in @idle { idle.is_for(@item_count) }
+  claim @rows_in_use <= @most_in_use
+
+  // It never holds more than twice the rows that were once in use together.
+  claim @rows_in_use + @idle.sum(idle => Int(idle.width)) <= 2 * @most_in_use
+  claim every method { @most_in_use == max(old @most_in_use, @rows_in_use) }
   claim every method { @item_count == old @item_count }
 
 pub fn Pool.new(item_count: Size) -> Pool { Pool { item_count } }
@@ -17,6 +22,7 @@ pub fn Pool.new(item_count: Size) -> Pool { Pool { item_count } }
 // The block may hold anything.
 pub fn Pool.get(edit self, width: Width) -> Block {
   claim result.width == width and result.is_for(@item_count)
+  claim @rows_in_use == old @rows_in_use + width
 
   @rows_in_use += width
   @most_in_use = max(@most_in_use, @rows_in_use)
@@ -30,9 +36,10 @@ pub fn Pool.get(edit self, width: Width) -> Block {
   Block.new(width, @item_count)
 }
 
-// The block must have come from this pool.
 pub fn Pool.put(edit self, take freed: Block) {
-  proved require freed.is_for(@item_count)
+  proved require freed.is_for(@item_count), freed.width <= @rows_in_use
+
+  claim @rows_in_use == old @rows_in_use - freed.width
 
   @rows_in_use -= freed.width
   @idle.push(freed)
