@@ -121,6 +121,7 @@ pub fn Machine.write_row(edit self, row: Row, words: [u64]) {
 
 // Runs the commands in order. If any of them is refused, none is run.
 pub fn Machine.run(edit self, words: [u64]) -> Activations fails Refused {
+  claim never panics
   claim succeeds == (old @layout).allows_all(old @sections.size, words)
   claim every word in words {
     if commands.decode(word) is some(command) and crosses_sections(command) { fails }
@@ -174,6 +175,7 @@ pub fn Machine.run(edit self, words: [u64]) -> Activations fails Refused {
 
     invariant every later in i..before.size { @sections[later] == before[later] }
 
+    proof rows_exist(old @layout, words, before.size, i)
     execute.run(edit section, words_per_row, programs[i])
   })
 

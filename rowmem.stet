@@ -117,6 +117,7 @@ pub fn constant(value: u64) -> Numbers {
 
 // Makes a memory with as many sections as it takes to give each item a column.
 pub fn Memory.new(item_count: Size, layout: Layout = Layout {}) -> Memory fails Problem {
+  claim never panics
   claim fails == (item_count > max_sections * layout.columns)
   claim if succeeds {
     result.item_count == item_count and result.layout == layout and result.unstored_rows() == 0
@@ -129,6 +130,8 @@ pub fn Memory.new(item_count: Size, layout: Layout = Layout {}) -> Memory fails 
 
 // Stores one value for each item, in `width` rows.
 pub fn Memory.store(edit self, values: [u64], width: Width) -> Numbers fails Problem {
+  claim never panics except [Pool.get, Memory.keep]
+
   // A value that doesn't fit is always refused, and so is never cut short.
   claim succeeds
     == (values.size == @item_count
@@ -155,9 +158,7 @@ pub fn Memory.store(edit self, values: [u64], width: Width) -> Numbers fails Pro
       transpose.width_of_bits(value, width)
     }
 
-    fail :too_wide(
-      values.find_where(value => value.bit_width() > width) else panic("one is too wide")
-    )
+    fail :too_wide(values.find_where(value => value.bit_width() > width) else never)
   }
 
   @keep(rows, cells)
@@ -165,6 +166,7 @@ pub fn Memory.store(edit self, values: [u64], width: Width) -> Numbers fails Pro
 
 // Reads every item's number out of the memory.
 pub fn Memory.load(self, numbers: Numbers) -> List<u64> fails Problem {
+  claim never panics
   claim succeeds == @has(numbers)
   claim if succeeds {
     result.size == @item_count and every item, value in result { value == @value(numbers, item) }
@@ -178,6 +180,7 @@ pub fn Memory.load(self, numbers: Numbers) -> List<u64> fails Problem {
 
 // Counts the items whose number isn't zero, such as those for which a comparison held.
 pub fn Memory.count(self, numbers: Numbers) -> Int fails Problem {
+  claim never panics
   claim succeeds == @has(numbers)
   claim if succeeds {
     result == range_list(0, @item_count).count(item => @value(numbers, item) != 0)
@@ -200,6 +203,7 @@ pub fn Memory.add(edit self, a: Numbers, b: Numbers, width: Width) -> Answer fai
 
   claim if succeeds { @accounts_for(result, old self) } else { identical(self, old self) }
   claim (fails :freed) == not ((old self).has(a) and (old self).has(b))
+  claim never panics except [Pool.get, Memory.keep, Activations.times]
 
   @compute(:add(width), a, b)
 }
@@ -214,6 +218,7 @@ pub fn Memory.subtract(edit self, a: Numbers, b: Numbers, width: Width) -> Answe
 
   claim if succeeds { @accounts_for(result, old self) } else { identical(self, old self) }
   claim (fails :freed) == not ((old self).has(a) and (old self).has(b))
+  claim never panics except [Pool.get, Memory.keep, Activations.times]
 
   @compute(:subtract(width), a, b)
 }
@@ -229,12 +234,14 @@ pub fn Memory.compare(edit self, a: Numbers, comparison: Comparison, b: Numbers)
 
   claim if succeeds { @accounts_for(result, old self) } else { identical(self, old self) }
   claim (fails :freed) == not ((old self).has(a) and (old self).has(b))
+  claim never panics except [Pool.get, Memory.keep, Activations.times]
 
   @compute(:compare(comparison), a, b)
 }
 
 // Gives the numbers' rows back, for later calls to use. A constant has none, and stays usable.
 pub fn Memory.free(edit self, numbers: Numbers) fails Problem {
+  claim never panics
   claim succeeds == (old self).has(numbers)
   claim if fails { identical(self, old self) }
   claim if succeeds and numbers.source is :stored(_) { @has_freed(numbers) }
@@ -246,6 +253,7 @@ pub fn Memory.free(edit self, numbers: Numbers) fails Problem {
 }
 
 pub fn Memory.free_row_count(self) -> Size {
+  claim never panics
   claim result == range_list(0, @layout.rows).count(row => @is_free(row))
 
   @free_rows().size
@@ -253,6 +261,9 @@ pub fn Memory.free_row_count(self) -> Size {
 
 // Runs the operation's commands in every section, and keeps its answer as new numbers.
 fn Memory.compute(edit self, operation: Operation, a: Numbers, b: Numbers) -> Answer fails Problem {
+  proved require 1 <= operation.width() <= 64
+
+  claim never panics except [Pool.get, Memory.keep, Activations.times]
   claim if succeeds {
     result.numbers.width == operation.width() and every item in 0..@item_count {
       @value(result.numbers, item)
@@ -274,9 +285,7 @@ fn Memory.compute(edit self, operation: Operation, a: Numbers, b: Numbers) -> An
   made = plan.plan(@layout, operation, first, second, @free_rows()) else fail :out_of_rows
 
   // Every section gets the same commands, so those of the first are decoded for them all.
-  batch = machine.admit(@layout, 1, made.program.map(command => command.encode())) catch refused {
-    panic("the scheduler's {refused}")
-  }
+  batch = machine.admit(@layout, 1, made.program.map(command => command.encode())) catch _ { never }
 
   proof machine.repeated_batch(@layout, made.program, batch.activations, @sections)
   proof machine.encoded_program(@layout, made.program)

@@ -103,9 +103,13 @@ pub fn Block.count_nonzero(self, count: Size) -> Int {
 fn Block.count_in_piece(self, piece: Size, count: Size) -> Int {
   proved require @is_for(count), piece * piece_columns < count
 
+  claim never panics
+  claim 0 <= result <= min(piece_columns, count - piece * piece_columns)
   claim result
     == nonzero_count(@lines, @width, piece * piece_columns, min(count, (piece + 1) * piece_columns))
 
+  prove piece * piece_tiles < count.ceil_div(strip_columns)
+  prove piece * piece_tiles * tile_lines(@width) <= @lines.size
   tiles = @lines.chunk_up_to(piece, piece_tiles * tile_lines(@width))
   columns = min(piece_columns, count - piece * piece_columns)
   proof cells_of_tiles(@lines, tiles, @width, piece * piece_tiles, columns.ceil_div(strip_columns))
@@ -114,6 +118,9 @@ fn Block.count_in_piece(self, piece: Size, count: Size) -> Int {
 }
 
 simd fn count_in_tiles(tiles: [Line], width: Width, count: Size) -> Int {
+  proved require tiles.size >= count.ceil_div(strip_columns) * tile_lines(width)
+
+  claim never panics
   claim result == nonzero_count(tiles, width, 0, count)
 
   var totals = [u64(0); lanes]
@@ -177,6 +184,9 @@ inline fn intersect(edit strip: Strip, other: Strip) {
 }
 
 inline fn add_ones(edit totals: Line, strip: Strip) {
+  proved require totals.sum() <= 1 << 56
+
+  claim never panics
   claim totals.sum() == (old totals).sum() + ones_before(strip, strip_columns)
 
   for line in 0..strip_lines {

@@ -10,6 +10,9 @@ const strip_words = 256
 
 // The commands must all be for this section.
 pub simd fn run(edit section: [u64], words_per_row: Size, program: [Command]) {
+  proved require every command in program { has_rows_for(command, section.size, words_per_row) }
+
+  claim never panics
   claim is_outcome(section, old section, words_per_row, program)
 
   for start in 0..words_per_row by strip_words {
@@ -51,8 +54,9 @@ inline fn run_on_strip(
   size: Size,
   command: Command,
 ) {
-  proved require start + size <= words_per_row
+  proved require start + size <= words_per_row, has_rows_for(command, section.size, words_per_row)
 
+  claim never panics
   claim every row: RowIndex {
     every word in 0..words_per_row {
       word_at(section, words_per_row, row, word) == word_after(
@@ -96,6 +100,15 @@ pub fn majority(a: u64, b: u64, c: u64) -> u64 {
 }
 
 // The rest is only for claims.
+
+// Whether a section of this size has the rows that the command names.
+pub spec fn has_rows_for(command: Command, size: Int, words_per_row: Size) -> Bool {
+  match command {
+    :copy_row(from, to) | :invert(from, to) =>
+      (from.index + 1) * words_per_row <= size and (to.index + 1) * words_per_row <= size
+    :majority(a, b, c) => every row in [a, b, c] { (row.index + 1) * words_per_row <= size }
+  }
+}
 
 pub spec fn word_at(section: [u64], words_per_row: Size, row: RowIndex, word: Int) -> u64 {
   section.get(row * words_per_row + word) else 0

@@ -31,7 +31,30 @@ pub spec fn is_answered(
   }
 }
 
+pub spec fn Tiles.has_tiles(self, count: Int) -> Bool {
+  @width <= 64 and @lines.size >= count * @width * strip_lines
+}
+
+// Whether the operands have this many tiles, and every strip that the routine names exists.
+pub spec fn can_run(routine: Routine, first: Tiles, second: Tiles, width: Int, tiles: Int) -> Bool {
+  first.has_tiles(tiles)
+    and second.has_tiles(tiles)
+    and routine.scratch_strips <= (1 << 48) + 1
+    and every step in routine.steps {
+      step.fits(first.width, second.width, routine.scratch_strips, width)
+    }
+}
+
 pub fn run(routine: Routine, first: Tiles, second: Tiles, edit answer: Block) {
+  proved require can_run(
+    routine,
+    first,
+    second,
+    answer.width,
+    answer.lines.size / tile_lines(answer.width),
+  )
+
+  claim never panics
   claim answer.width == old answer.width and answer.lines.size == old answer.lines.size
   claim every column in 0..answer.lines.size / tile_lines(answer.width) * strip_columns {
     is_answered(routine.steps, first, second, answer.lines, answer.width, column)
@@ -47,6 +70,9 @@ pub fn run(routine: Routine, first: Tiles, second: Tiles, edit answer: Block) {
     }
 
     tile = start / answer_lines
+    prove tile + piece.size / answer_lines <= before.size / answer_lines
+    proof later_tiles(first, tile, before.size / answer_lines)
+    proof later_tiles(second, tile, before.size / answer_lines)
     run_piece(routine, first.from(tile), second.from(tile), width, edit piece)
     proof more_tiles(
       routine.steps,
@@ -74,6 +100,9 @@ simd fn run_piece(
   width: block.Width,
   edit answer: [Line],
 ) {
+  proved require can_run(routine, first, second, width, answer.size / tile_lines(width))
+
+  claim never panics
   claim every column in 0..answer.size / tile_lines(width) * strip_columns {
     is_answered(routine.steps, first, second, answer, width, column)
   }
@@ -88,6 +117,8 @@ simd fn run_piece(
     }
 
     spec before = answer
+    proof later_tiles(first, tile, answer.size / answer_lines)
+    proof later_tiles(second, tile, answer.size / answer_lines)
     a = first.from(tile)
     b = second.from(tile)
     edit out = answer[tile * answer_lines..]
@@ -122,7 +153,10 @@ inline fn run_step(
   done: ProofOnly<List<Step>>,
 ) {
   proved require has_followed(done, a, b, accumulator, scratch, out)
+  proved require a.has_tiles(1), b.has_tiles(1), answer_lines <= min(out.size, tile_lines(64))
+  proved require step.fits(a.width, b.width, scratch.size / strip_lines, answer_lines / strip_lines)
 
+  claim never panics
   claim has_followed(done + [step], a, b, accumulator, scratch, out)
 
   match step {

@@ -70,6 +70,24 @@ pub spec fn flipped(bit: Bool?, mask: Flip) -> Bool? { (try bit) != (mask != 0) 
 
 spec fn voted(a: Bool?, b: Bool?, c: Bool?) -> Bool? { Int(try a) + Int(try b) + Int(try c) >= 2 }
 
+// Whether the step names only strips that the two operands, the scratch space and the answer have.
+pub spec fn Step.fits(self, first: Int, second: Int, scratch: Int, answer: Int) -> Bool {
+  match self {
+    :load(x) => x.fits(first, second, scratch)
+    :vote(x, y) => x.fits(first, second, scratch) and y.fits(first, second, scratch)
+    :save(strip) => strip < scratch
+    :emit(bit, _) => bit < answer
+  }
+}
+
+pub spec fn Input.fits(self, first: Int, second: Int, scratch: Int) -> Bool {
+  @strip < match @area {
+    :first => first
+    :second => second
+    :scratch => scratch
+  }
+}
+
 // Whether the steps give what the commands would leave in the answer's rows, whatever a column
 // holds.
 pub spec fn stand_for(
@@ -102,6 +120,11 @@ pub fn translate(
   proved require every row in answer_rows { column.comes_from(program, row, inputs) }
 
   claim never panics
+  claim every step in result.steps {
+    step.fits(first_rows.size, second_rows.size, result.scratch_strips, answer_rows.size)
+  }
+
+  claim result.scratch_strips <= (1 << 48) + 1
   claim stand_for(result.steps, program, first_rows, second_rows, answer_rows)
 
   (gates, answer) = follow_copies(program, answer_rows)
@@ -110,10 +133,17 @@ pub fn translate(
   }
 
   prove every signal in answer { signal.is_from(inputs) }
-  var translator = Translator { first_rows, second_rows, last_reads: find_last_reads(gates) }
+  var translator = Translator {
+    first_rows,
+    second_rows,
+    answer_width: proof_only(answer_rows.size),
+    last_reads: find_last_reads(gates),
+  }
+
   spec last_reads = translator.last_reads
   var bits_of = List.filled(gates.size, List<Size>())
   for bit, signal in answer {
+    invariant translator.answer_width == answer_rows.size
     invariant translator.is_for(first_rows, second_rows, 0)
       and bits_of.size == gates.size
       and translator.last_reads == last_reads
@@ -139,6 +169,7 @@ pub fn translate(
   }
 
   for index, gate in gates {
+    invariant translator.answer_width == answer_rows.size
     invariant translator.is_for(first_rows, second_rows, index)
       and translator.last_reads == last_reads
       and translator.keeps_needed(index)
@@ -153,6 +184,7 @@ pub fn translate(
 
     translator.add_majority(index, gate)
     for done, bit in bits_of[index] {
+      invariant translator.answer_width == answer_rows.size
       invariant translator.is_for(first_rows, second_rows, index + 1)
         and translator.last_reads == last_reads
         and translator.keeps_needed(index + 1)
@@ -281,6 +313,7 @@ fn find_last_reads(gates: [Gate]) -> List<Size?> {
 type Translator {
   first_rows: [RowIndex],
   second_rows: [RowIndex],
+  answer_width: ProofOnly<Size>,
   last_reads: List<Size?>,
 
   // For each gate so far, whether the host holds the opposite of its value, and the scratch strip
@@ -303,10 +336,14 @@ type Translator {
     }
   }
 
-  claim @saved_in.size <= @is_inverted.size
+  claim @saved_in.size <= @is_inverted.size and @scratch_strips <= @saved_in.size + 1
+  claim every step in @steps {
+    step.fits(@first_rows.size, @second_rows.size, @scratch_strips, @answer_width)
+  }
+  claim every method { @answer_width == old @answer_width }
 
 fn Translator.emit_row(edit self, signal: Signal, bit: Size) {
-  proved require @saved_in.is_empty(), @can_read(signal)
+  proved require @saved_in.is_empty(), @can_read(signal), bit < @answer_width
 
   claim identical(self, Translator { ..old self, was_read: @was_read, steps: @steps })
   claim every wires: Wires {
@@ -439,6 +476,7 @@ fn Translator.input(edit self, signal: Signal, wants_opposite: Bool = false) -> 
   proved require @can_read(signal)
 
   claim identical(self, Translator { ..old self, was_read: @was_read })
+  claim result.fits(@first_rows.size, @second_rows.size, @scratch_strips)
   claim every wires: Wires {
     if @has_saved(wires) and not wires.is_high(circuit.zero) {
       flipped(@held(wires, result.place()), result.flip)

@@ -168,3 +168,16 @@ proof fn one_more_section(
     one_more_section(words, program[..program.size - 1], added, section)
   }
 }
+
+proof fn rows_exist(layout: Layout, words: [u64], sections: Size, section: Int) {
+  require layout.allows_all(sections, words)
+
+  spec words_per_row = layout.words_per_row()
+  claim every command in for_section(words, section) {
+    execute.has_rows_for(command, layout.rows * words_per_row, words_per_row)
+  }
+
+  if words.size > 0 {
+    rows_exist(layout, words[..words.size - 1], sections, section)
+  }
+}

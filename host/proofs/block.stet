@@ -84,12 +84,16 @@ pub proof fn cells_of_strip(tiles: [Line], strip: [Line], width: Size, tile: Siz
 spec fn nonzero_count(tiles: [Line], width: Int, from: Int, to: Int) -> Int {
   decreases to - from
 
+  claim 0 <= result <= max(0, to - from)
+
   if to <= from { return 0 }
   nonzero_count(tiles, width, from, to - 1)
     + Int(any bit in 0..width { cell(tiles, width, to - 1, bit) })
 }
 
 spec fn ones_before(strip: Strip, column: Int) -> Int {
+  claim 0 <= result <= max(0, column)
+
   if column <= 0 {
     0
   } else {

@@ -137,3 +137,10 @@ proof fn more_tiles(
     }
   }
 }
+
+proof fn later_tiles(operand: Tiles, tile: Size, count: Int) {
+  require operand.has_tiles(count), tile <= count
+
+  claim tile * operand.width * strip_lines <= operand.lines.size
+  claim every fewer in 0..=count - tile { operand.from(tile).has_tiles(fewer) }
+}
