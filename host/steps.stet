@@ -88,6 +88,8 @@ pub spec fn Input.fits(self, first: Int, second: Int, scratch: Int) -> Bool {
   }
 }
 
+pub spec fn votes_in(steps: [Step]) -> Int { steps.count(step => step is :vote(_, _)) }
+
 // Whether the steps give what the commands would leave in the answer's rows, whatever a column
 // holds.
 pub spec fn stand_for(
@@ -125,6 +127,9 @@ pub fn translate(
   }
 
   claim result.scratch_strips <= (1 << 48) + 1
+
+  // Every majority is run, even if the answer doesn't depend on it.
+  claim votes_in(result.steps) == program.count(command => command is :majority(_, _, _))
   claim stand_for(result.steps, program, first_rows, second_rows, answer_rows)
 
   (gates, answer) = follow_copies(program, answer_rows)
@@ -227,6 +232,7 @@ pub fn translate(
 // Returns the inputs of each majority command, and what the answer's rows hold at the end.
 fn follow_copies(program: [Command], answer_rows: [RowIndex]) -> (List<Gate>, List<Signal>) {
   claim circuit.reads_only_earlier(result.0)
+  claim result.0.size == program.count(command => command is :majority(_, _, _))
   claim every bit, signal in result.1 { signal.row() == column.origin(program, answer_rows[bit]) }
   claim every inputs: List<RowIndex> {
     if column.votes_only_on(program, inputs) {
@@ -340,6 +346,7 @@ type Translator {
   claim every step in @steps {
     step.fits(@first_rows.size, @second_rows.size, @scratch_strips, @answer_width)
   }
+  claim votes_in(@steps) == @is_inverted.size
   claim every method { @answer_width == old @answer_width }
 
 fn Translator.emit_row(edit self, signal: Signal, bit: Size) {
