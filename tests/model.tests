@@ -106,8 +106,56 @@ test "no series of calls changes numbers that haven't been freed" (
   expect memory.free_row_count() == 300 - 1 - compute_rows
 }
 
+fn Operation.width(self) -> Width {
+  match self {
+    :add(width) | :subtract(width) => width
+    :compare(_) => 1
+  }
+}
+
+// The proofs would let every operation be refused for lack of rows, so this pins down when one is.
+test "an operation is only refused if it lacks rows for its answer and two saved values" {
+  set_time_limit(120s)
+  compute_rows = each(3, 4, 5)
+  spare_rows = each(-1..=2)
+  var rng = random.new(1)
+  var operations = Comparison.all.map(comparison => Operation.compare(comparison))
+  for width in [1, 2, 9, 13, 64] { operations.extend([:add(width), :subtract(width)]) }
+  for operation in operations {
+    free_rows = operation.width() + spare_rows
+    var memory = Memory.new(70, Layout {
+      columns: 64,
+      rows: 1 + compute_rows + 9 + 12 + free_rows,
+      compute_rows,
+    })
+
+    operands = [
+      store(edit memory, awkward_values(70, 9, edit rng), 9),
+      store(edit memory, awkward_values(70, 12, edit rng), 12),
+      Tracked { numbers: rowmem.constant(0x5a3), values: List.filled(70, 0x5a3) },
+    ]
+
+    for a in operands {
+      for b in operands {
+        answer = apply(edit memory, operation, a, b) catch :out_of_rows {
+          expect spare_rows < if compute_rows < 5 { 2 } else { 0 }
+          expect memory.free_row_count() == free_rows
+          continue
+        }
+
+        expect spare_rows >= 0
+        expect_intact(memory, answer)
+        memory.free(answer.numbers)
+      }
+    }
+
+    for operand in operands { expect_intact(memory, operand) }
+  }
+}
+
 // Runs the commands of an answer on a bare machine, whose first data rows hold the two operands and
-// then the answer. That carries out every copy on real rows, in every section.
+// then the answer. That carries out every copy on real rows, in every section. The other rows start
+// out with junk, and the operands have to be there at the end.
 test "an answer's commands give the same numbers and activations on a bare machine" (
   operation: Operation,
   compute_rows: ComputeRows,
@@ -118,16 +166,26 @@ test "an answer's commands give the same numbers and activations on a bare machi
   var bare = Machine.new(layout, Int(count).ceil_div(64))
   a = store(edit memory, awkward_values(count, 9, edit rng), 9)
   b = store(edit memory, awkward_values(count, 7, edit rng), 7)
+  for section in 0..bare.section_count() {
+    for index in 1..layout.rows { bare.write_row(Row { section, index }, [rng.next()]) }
+  }
+
   write_plainly(edit bare, layout.first_data_row(), a)
   write_plainly(edit bare, layout.first_data_row() + 9, b)
 
   answer = compute(edit memory, operation, a.numbers, b.numbers)
   expect bare.run(answer.commands) == answer.activations
-  for column, value in memory.load(answer.numbers) {
-    for bit in 0..answer.numbers.width {
-      row = Row { section: column / 64, index: layout.first_data_row() + 9 + 7 + bit }
-      expect (bare.read_row(row)[0] >> (column % 64)) & 1 == (value >> bit) & 1
+
+  var first_row = layout.first_data_row()
+  for numbers in [a.numbers, b.numbers, answer.numbers] {
+    for column, value in memory.load(numbers) {
+      for bit in 0..numbers.width {
+        row = Row { section: column / 64, index: first_row + bit }
+        expect (bare.read_row(row)[0] >> (column % 64)) & 1 == (value >> bit) & 1
+      }
     }
+
+    first_row += numbers.width
   }
 }
 
