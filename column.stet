@@ -104,11 +104,4 @@ internal proof fn sections_are_alike(
 ) {
   claim cell_after(program.map(command => command.in_section(section)), column, row)
     == cell_after(program, column, row)
-
-  prove every n in 0..=program.size {
-    every other: RowIndex {
-      cell_after(program[..n].map(command => command.in_section(section)), column, other)
-        == cell_after(program[..n], column, other)
-    }
-  }
 }

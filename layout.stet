@@ -36,9 +36,7 @@ pub fn Layout.is_compute_row(self, index: RowIndex) -> Bool { zero_row < index <
 pub spec fn Layout.is_data_row(self, index: Int) -> Bool { @compute_rows < index < @rows }
 
 pub fn Layout.compute_row_indexes(self) -> List<RowIndex> {
-  claim every index: RowIndex { result.has(index) == @is_compute_row(index) } by {
-    prove if @is_compute_row(index) { result[index - 1] == index }
-  }
+  claim every index: RowIndex { result.has(index) == @is_compute_row(index) }
 
   List.filled_by(@compute_rows, i => 1 + i)
 }

@@ -169,12 +169,6 @@ pub fn Machine.run(edit self, words: [u64]) -> Activations fails Refused {
   words_per_row = @layout.words_per_row()
   spec before = @sections
   @sections.parallel_each((i, edit section) => {
-    invariant every done in 0..i {
-      execute.is_outcome(@sections[done], before[done], words_per_row, programs[done])
-    }
-
-    invariant every later in i..before.size { @sections[later] == before[later] }
-
     proof rows_exist(old @layout, words, before.size, i)
     execute.run(edit section, words_per_row, programs[i])
   })

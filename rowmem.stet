@@ -154,10 +154,6 @@ pub fn Memory.store(edit self, values: [u64], width: Width) -> Numbers fails Pro
   var cells = @pool.get(width)
   if not transpose.write(edit cells, values) {
     @pool.put(cells)
-    prove every value in values { (value.bit_width() > width) == (value >= 1 << width) } by {
-      transpose.width_of_bits(value, width)
-    }
-
     fail :too_wide(values.find_where(value => value.bit_width() > width) else never)
   }
 

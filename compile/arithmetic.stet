@@ -120,7 +120,6 @@ fn ripple_add(edit circuit: Circuit, a: [Signal], b: [Signal], carry_in: Signal)
 
   var sum = List<Signal>(), carry = carry_in
   for i in 0..a.size {
-    invariant circuit.extends(old circuit) and circuit.has_all(sum) and circuit.has(carry)
     invariant every wires: Wires {
       if wires.obey(circuit.gates) {
         wires.number(sum) + (if wires.is_high(carry) { 1 << i } else { 0 })
@@ -155,7 +154,6 @@ fn exceeds(edit circuit: Circuit, a: [Signal], b: [Signal], on_tie: Signal) -> S
   // A bit in which they differ overrules all of the lower ones.
   var verdict = on_tie
   for i in 0..a.size {
-    invariant circuit.extends(old circuit) and circuit.has(verdict)
     invariant every wires: Wires {
       if wires.obey(circuit.gates) {
         wires.obey(old circuit.gates)

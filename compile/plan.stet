@@ -77,7 +77,6 @@ pub fn plan(
   bits = operation.build(edit built, a.signals(), b.signals())
   answer_rows = try free_rows.slice(0, bits.size)
   outputs = List.filled_by(bits.size, i => Output { signal: bits[i], row: answer_rows[i] })
-  prove outputs.map(output => output.row) + free_rows[bits.size..] == free_rows
   program = try schedule.schedule(layout, built, outputs, free_rows[bits.size..])
 
   prove every cells: List<Bool> {

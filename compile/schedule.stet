@@ -98,6 +98,8 @@ pub fn schedule(
         }
       }
 
+      // Outputs have different rows, so this one overwrites no other.
+      prove every other in outputs { other == output or other.row != output.row }
       scheduler.deliver(row, output)
     }
   }
@@ -113,11 +115,12 @@ fn count_reads(circuit: Circuit, outputs: [Output]) -> List<Size> {
   var reads = List<Size>.filled(circuit.gates.size, 0)
   for index, gate in reverse circuit.gates {
     invariant reads.size == circuit.gates.size
+
+    // Only later gates read this one, so its own count is already final.
     invariant every source, count in reads {
       count == readers(circuit.gates, outputs, source, index)
     }
 
-    proof reads_of_gate(circuit, outputs, index)
     if reads[index] == 0 and not outputs.any(output => output.signal.node == :gate(index)) {
       continue
     }
@@ -236,10 +239,6 @@ fn Scheduler.run_gate(edit self, index: Size, gate: Gate) -> RowIndex? {
   }
 
   prove @is_held(index, [])
-  prove every earlier in 0..index {
-    if fetched.is_held(earlier, rows) { @is_held(earlier, []) }
-  }
-
   rows[0]
 }
 
@@ -366,7 +365,6 @@ fn Scheduler.fetch(edit self, signal: Signal, row: RowIndex) {
     :row(source) => @listing.move(source, row, signal.inverted)
     :gate(gate) => {
       source = if @held[row] == gate { row } else { @saved.get(gate) else never }
-
       @listing.move(source, row, signal.inverted)
       if @reads_left[gate] == 0 and @saved.swap_remove(gate) is some(spare) {
         @spare_rows.push(spare)

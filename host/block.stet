@@ -108,8 +108,6 @@ fn Block.count_in_piece(self, piece: Size, count: Size) -> Int {
   claim result
     == nonzero_count(@lines, @width, piece * piece_columns, min(count, (piece + 1) * piece_columns))
 
-  prove piece * piece_tiles < count.ceil_div(strip_columns)
-  prove piece * piece_tiles * tile_lines(@width) <= @lines.size
   tiles = @lines.chunk_up_to(piece, piece_tiles * tile_lines(@width))
   columns = min(piece_columns, count - piece * piece_columns)
   proof cells_of_tiles(@lines, tiles, @width, piece * piece_tiles, columns.ceil_div(strip_columns))
@@ -202,10 +200,6 @@ fn first_columns(count: Size) -> Strip {
 
   var strip = zeros
   for line in 0..strip_lines {
-    invariant every column in 0..strip_columns {
-      strip_cell(strip, column) == (column < count and column / line_columns < line)
-    }
-
     for lane in 0..lanes {
       invariant every column in 0..strip_columns {
         strip_cell(strip, column)

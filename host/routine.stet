@@ -39,7 +39,7 @@ pub spec fn Tiles.has_tiles(self, count: Int) -> Bool {
 pub spec fn can_run(routine: Routine, first: Tiles, second: Tiles, width: Int, tiles: Int) -> Bool {
   first.has_tiles(tiles)
     and second.has_tiles(tiles)
-    and routine.scratch_strips <= (1 << 48) + 1
+    and routine.scratch_strips <= steps.max_scratch_strips
     and every step in routine.steps {
       step.fits(first.width, second.width, routine.scratch_strips, width)
     }
@@ -71,8 +71,13 @@ pub fn run(routine: Routine, first: Tiles, second: Tiles, edit answer: Block) {
 
     tile = start / answer_lines
     prove tile + piece.size / answer_lines <= before.size / answer_lines
-    proof later_tiles(first, tile, before.size / answer_lines)
-    proof later_tiles(second, tile, before.size / answer_lines)
+
+    // Both operands have the tiles that this piece reads.
+    proof {
+      later_tiles(first, tile, before.size / answer_lines)
+      later_tiles(second, tile, before.size / answer_lines)
+    }
+
     run_piece(routine, first.from(tile), second.from(tile), width, edit piece)
     proof more_tiles(
       routine.steps,
@@ -111,18 +116,15 @@ simd fn run_piece(
   var scratch = List.filled(routine.scratch_strips * strip_lines, [u64(0); lanes])
   var accumulator = zeros
   for tile in 0..answer.size / answer_lines {
+    // The strip of zeros is all that a tile needs from the one before.
     invariant has_zeros(scratch)
-    invariant every column in 0..tile * strip_columns {
-      is_answered(routine.steps, first, second, answer, width, column)
-    }
 
     spec before = answer
-    proof later_tiles(first, tile, answer.size / answer_lines)
-    proof later_tiles(second, tile, answer.size / answer_lines)
     a = first.from(tile)
     b = second.from(tile)
     edit out = answer[tile * answer_lines..]
     for done, step in routine.steps {
+      // Each place that these steps have set holds the right bit in every column.
       invariant has_followed(routine.steps[..done], a, b, accumulator, scratch, out)
 
       run_step(

@@ -33,6 +33,10 @@ pub type Step =
 
 pub data Routine { steps: List<Step>, scratch_strips: Size }
 
+// A loose limit, which only shows that sizes can't overflow: a strip for each gate that a list has
+// room for, and the one of zeros.
+pub const max_scratch_strips = (1 << 48) + 1
+
 pub spec type Place = accumulator | strip(Area, Int) | answer(Int)
 
 // What the steps leave in one column of a place, given the operands' bits in that column. It's none
@@ -109,8 +113,7 @@ pub spec fn stand_for(
   }
 }
 
-// Each list of rows has
-// the lowest bit first.
+// Each list of rows has the lowest bit first.
 pub fn translate(
   program: [Command],
   first_rows: [RowIndex],
@@ -126,7 +129,7 @@ pub fn translate(
     step.fits(first_rows.size, second_rows.size, result.scratch_strips, answer_rows.size)
   }
 
-  claim result.scratch_strips <= (1 << 48) + 1
+  claim result.scratch_strips <= max_scratch_strips
 
   // Every majority is run, even if the answer doesn't depend on it.
   claim votes_in(result.steps) == program.count(command => command is :majority(_, _, _))
@@ -258,14 +261,6 @@ fn follow_copies(program: [Command], answer_rows: [RowIndex]) -> (List<Gate>, Li
       row < max_rows and signal.row() == column.origin(program[..done], row)
     }
 
-    invariant every inputs: List<RowIndex> {
-      if column.votes_only_on(program[..done], inputs) {
-        every gate in gates {
-          every input in gate { input.is_from(inputs) }
-        }
-      }
-    }
-
     invariant held.size == max_rows
       and circuit.reads_only_earlier(gates)
       and every signal in held { signal.is_before(gates.size) }
@@ -304,9 +299,6 @@ fn find_last_reads(gates: [Gate]) -> List<Size?> {
 
   var last_reads = List<Size?>.filled(gates.size, none)
   for index, gate in gates {
-    invariant last_reads.size == gates.size
-      and every earlier in 0..index { are_covered(last_reads, earlier, gates[earlier]) }
-
     accumulated = accumulated_input(index, gate)
     for position, input in gate {
       if input.node is :gate(source) and accumulated != position { last_reads[source] = index }

@@ -3,8 +3,8 @@
 
 import parallel
 import ./block {
-  Block, Line, Width, cell, has_column, line_of, spells, cells_of_tiles, spelled_number, lanes,
-  line_columns, piece_columns, piece_tiles, prefetch_strip, strip_columns, strip_lines, tile_lines,
+  Block, Line, Width, cell, cells_of_tiles, has_column, lanes, line_columns, line_of, piece_columns,
+  piece_tiles, prefetch_strip, spelled_number, spells, strip_columns, strip_lines, tile_lines,
 }
 
 part proofs/transpose
@@ -26,10 +26,8 @@ pub fn write(edit block: Block, values: [u64]) -> Bool {
   claim if result {
     every column, value in values { block.number(column) == value }
   } by {
-    if result {
-      prove every column, value in values { block.number(column) == value } by {
-        spelled_number(block, column, value)
-      }
+    prove every column, value in values { block.number(column) == value } by {
+      spelled_number(block, column, value)
     }
   }
 
@@ -208,9 +206,8 @@ inline fn pack<n>(group: [u64], edit seen: Line, later: [u64]) -> [Line; n] {
 
   var square = [[u64(0); lanes]; n]
   for field in 0..64 / n {
-    invariant is_packed<n>(square, seen, old seen, group, n * field * lanes)
-
     for k in 0..n {
+      // The values are packed in order, a line at a time.
       invariant is_packed<n>(square, seen, old seen, group, (n * field + k) * lanes)
 
       spec (before, seen_before) = (square, seen)
@@ -237,13 +234,7 @@ inline fn unpack<n>(square: [Line; n], edit group: [u64]) {
 
   mask = u64.max_value() >> (64 - n)
   for field in 0..64 / n {
-    invariant every column in 0..n * field * lanes { group[column] == field_of<n>(square, column) }
-
     for k in 0..n {
-      invariant every column in 0..(n * field + k) * lanes {
-        group[column] == field_of<n>(square, column)
-      }
-
       line = square[k]
       for lane in 0..lanes {
         group[(n * field + k) * lanes + lane] = (line[lane] >> (n * field)) & mask

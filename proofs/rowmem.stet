@@ -74,14 +74,6 @@ proof fn block_holds_plan(
   } by {
     operand_in_column(memory, a, first, item)
     operand_in_column(memory, b, second, item)
-    prove routine.is_answered(
-      work,
-      memory.tiles(a),
-      memory.tiles(b),
-      answer.lines,
-      answer.width,
-      item,
-    )
   }
 }
 

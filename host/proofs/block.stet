@@ -23,9 +23,7 @@ proof fn number_of_bits(bits: [Bool], value: u64) {
 
   claim number_of(bits) == value
 
-  if bits.size == 0 {
-    prove value == 0 by bits
-  } else {
+  if bits.size > 0 {
     spec top = bits.size - 1
     spec rest = value & ~(u64(1) << top)
     clearing_a_bit(value, top)
@@ -53,12 +51,6 @@ pub proof fn cells_of_tiles(lines: [Line], tiles: [Line], width: Width, first: I
     every bit in 0..width {
       cell(lines, width, column, bit) == cell(tiles, width, column - first * strip_columns, bit)
     }
-  } by {
-    spec group = (column - first * strip_columns) / line_columns
-    prove 0 <= group / strip_lines < count
-    prove 0 <= line_of(width, group, bit) < count * tile_lines(width)
-    prove line_of(width, column / line_columns, bit)
-      == first * tile_lines(width) + line_of(width, group, bit)
   }
 }
 
@@ -74,9 +66,6 @@ pub proof fn cells_of_strip(tiles: [Line], strip: [Line], width: Size, tile: Siz
 
   claim every column in 0..strip_columns {
     strip_cell(strip, column) == cell(tiles, width, tile * strip_columns + column, bit)
-  } by {
-    spec group = (tile * strip_columns + column) / line_columns
-    prove group / strip_lines == tile and group % strip_lines == column / line_columns
   }
 }
 
@@ -141,7 +130,6 @@ proof fn ones_in_lanes(strip: Strip, line: Int, k: Int, count: Int) {
   if count > 0 {
     ones_in_lanes(strip, line, k, count - 1)
     one_more_bit(strip[line][count - 1], k)
-    prove strip_cell(strip, start + count - 1) == has_bit(strip[line][count - 1], k)
   }
 }
 
@@ -194,8 +182,6 @@ proof fn nonzero_numbers(block: Block, from: Int, to: Int) {
     nonzero_numbers(block, from, to - 1)
     spec bits = cells(block.lines, block.width, to - 1)
     prove every bit in 0..block.width { bits[bit] == cell(block.lines, block.width, to - 1, bit) }
-    prove (block.number(to - 1) != 0)
-      == any bit in 0..block.width { cell(block.lines, block.width, to - 1, bit) }
   }
 }
 

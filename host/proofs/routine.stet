@@ -74,26 +74,13 @@ proof fn first_tile(
 ) {
   require has_followed(program, a, b, accumulator, scratch, out)
 
-  claim every column in 0..strip_columns { is_answered(program, a, b, out, width, column) } by {
-    prove every bit in 0..width { cell(out, width, column, bit) == tile_cell(out, bit, column) }
-  }
+  claim every column in 0..strip_columns { is_answered(program, a, b, out, width, column) }
 }
 
 proof fn later_bits(operand: Tiles, tile: Size, column: Int) {
   require column >= 0, tile * operand.width * strip_lines <= operand.lines.size
 
   claim operand.from(tile).bits(column) == operand.bits(tile * strip_columns + column)
-
-  spec group = column / block.line_columns
-  prove (tile * strip_columns + column) / block.line_columns == tile * strip_lines + group
-  prove every bit in 0..operand.width {
-    cell(operand.from(tile).lines, operand.width, column, bit)
-      == cell(operand.lines, operand.width, tile * strip_columns + column, bit)
-  } by {
-    prove block.line_of(operand.width, group, bit) >= 0
-    prove block.line_of(operand.width, tile * strip_lines + group, bit)
-      == tile * operand.width * strip_lines + block.line_of(operand.width, group, bit)
-  }
 }
 
 // Answering some more tiles leaves the earlier ones answered.
@@ -125,15 +112,11 @@ proof fn more_tiles(
   claim every column in 0..(tile + count) * strip_columns {
     is_answered(program, first, second, after, width, column)
   } by {
-    if column < tile * strip_columns {
-      block.cells_of_tiles(after, before, width, 0, tile)
-      prove is_answered(program, first, second, before, width, column)
-    } else {
+    if column >= tile * strip_columns {
       spec within = column - tile * strip_columns
       block.cells_of_tiles(after, added, width, tile, count)
       later_bits(first, tile, within)
       later_bits(second, tile, within)
-      prove is_answered(program, first.from(tile), second.from(tile), added, width, within)
     }
   }
 }

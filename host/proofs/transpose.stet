@@ -124,7 +124,6 @@ proof fn field_is_column<n>(rows: [Line; n], packed: [Line; n], column: Int) {
     if bit < n {
       spec at = j / n * n + bit
       prove at % n == bit and at / n * n + j % n == j
-      prove has_bit(packed[j % n][column % lanes], at) == has_bit(rows[bit][column % lanes], j)
     }
   }
 }
@@ -149,23 +148,16 @@ proof fn unpacked_group<n>(
     spells(tiles, width, column, field_of<n>(packed, column - group * line_columns))
   } by {
     field_is_column<n>(rows, packed, column - group * line_columns)
-    prove column / line_columns == group and column % line_columns == column - group * line_columns
   }
 }
 
-pub proof fn width_of_bits(bits: u64, width: Width) {
+proof fn width_of_bits(bits: u64, width: Width) {
   claim (bits.bit_width() <= width) == (bits < 1 << width)
 }
 
 proof fn union_fits(a: u64, b: u64) {
   claim every width in 1..=64 {
     ((a | b) < 1 << width) == (a < 1 << width and b < 1 << width)
-  } by bits
-}
-
-proof fn high_bits_are_clear(value: u64, width: Width) {
-  claim every bit in 0..64 {
-    if value < 1 << width and bit >= width { not has_bit(value, bit) }
   } by bits
 }
 
@@ -225,7 +217,6 @@ proof fn one_more_line<n>(
       fields_are_apart<n>(before[k][lane], group[count + lane], field, column / lanes / n)
       prove (count <= column < count + lanes)
         == (column / lanes % n == k and column / lanes / n == field)
-      prove field_of<n>(before, column) == if column < count { group[column] } else { 0 }
     }
   }
 
@@ -241,12 +232,6 @@ proof fn lanes_fit(a: [u64], b: [u64], union: [u64], width: Width) {
   require a.size == b.size == union.size, every i in 0..a.size { union[i] == a[i] | b[i] }
 
   claim all_fit(union, width) == (all_fit(a, width) and all_fit(b, width))
-
-  prove every i in 0..a.size {
-    (union[i] < 1 << width) == (a[i] < 1 << width and b[i] < 1 << width)
-  } by {
-    union_fits(a[i], b[i])
-  }
 }
 
 proof fn earlier_groups_are_kept(before: [Line], after: [Line], width: Width, group: Size) {
@@ -261,10 +246,6 @@ proof fn earlier_groups_are_kept(before: [Line], after: [Line], width: Width, gr
     every bit in 0..width {
       cell(after, width, column, bit) == cell(before, width, column, bit)
     }
-  } by {
-    spec earlier = column / line_columns
-    prove line_of(width, earlier, bit) % strip_lines == earlier % strip_lines
-    prove if earlier / strip_lines < group / strip_lines { line_of(width, earlier, bit) < start }
   }
 }
 
@@ -283,7 +264,5 @@ proof fn packed_group<n>(
     value >= 1 << width or spells(tiles, width, column, value)
   } by {
     field_is_column<n>(rows, packed, column - group * line_columns)
-    high_bits_are_clear(field_of<n>(packed, column - group * line_columns), width)
-    prove column / line_columns == group and column % line_columns == column - group * line_columns
   }
 }
