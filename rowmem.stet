@@ -107,6 +107,7 @@ type Stored { rows: List<RowIndex>, cells: Block }
 
 // The same number for every item. It takes no rows, and can be used with any Memory.
 pub fn constant(value: u64) -> Numbers {
+  claim never panics
   claim every memory: Memory {
     memory.has(result)
       and every item in 0..memory.item_count { memory.value(result, item) == value }
@@ -120,7 +121,10 @@ pub fn Memory.new(item_count: Size, layout: Layout = Layout {}) -> Memory fails 
   claim never panics
   claim fails == (item_count > max_sections * layout.columns)
   claim if succeeds {
-    result.item_count == item_count and result.layout == layout and result.unstored_rows() == 0
+    result.item_count == item_count
+      and result.layout == layout
+      and result.stored.is_empty()
+      and result.unstored_rows() == 0
   }
 
   sections = item_count.ceil_div(layout.columns)

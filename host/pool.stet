@@ -17,7 +17,11 @@ pub type Pool {
   claim every method { @most_in_use == max(old @most_in_use, @rows_in_use) }
   claim every method { @item_count == old @item_count }
 
-pub fn Pool.new(item_count: Size) -> Pool { Pool { item_count } }
+pub fn Pool.new(item_count: Size) -> Pool {
+  claim result.item_count == item_count and result.most_in_use == 0
+
+  Pool { item_count }
+}
 
 // The block may hold anything.
 pub fn Pool.get(edit self, width: Width) -> Block {
