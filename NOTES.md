@@ -18,6 +18,7 @@
 - A row's length is a multiple of 64 columns, and a section has at least three compute rows.
 - The host's own reads and writes (`store`, `load` and `count`) aren't commands, and count no activations.
 - Commands open whole rows, so a section that's partly full costs as many activations as a full one.
-- With fewer than five compute rows, an operation may need a few free rows beyond its answer's while it runs.
+- With fewer than five compute rows, an operation may need up to two free rows beyond its answer's while it runs.
+- A `store` that's refused with `:too_wide` takes no rows, but the `Memory` keeps the host's memory that it tried, for later numbers.
 - Numbers that were freed are refused with `:freed`, even by `free`. Freeing a constant does nothing.
 - `Machine.read_row` and `write_row` panic on a row that doesn't exist, and `write_row` on the row of zeros or words of the wrong length.

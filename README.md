@@ -76,18 +76,30 @@ These are the best of five rounds of bench/main.stet for ten million items, on f
 bench/parcels.stet stores, weighs and reads out 50 batches of 20 million parcels, and spends about 1.1 s in the package. Seven tenths of that is `store` and `load`, which wait for the host's memory. Each row in use takes one bit of that memory for each item. Freed rows are kept for later numbers of the same width, but a `Memory` never holds more than twice the rows that were once in use together.
 
 ## What's proved
-- Every item's sum, difference or comparison is the one that ordinary arithmetic gives, for all numbers, widths and layouts.
-- The machine accepts a batch exactly when the layout allows every command in it, and never one that combines rows from different sections. A refused batch, addition, subtraction or comparison changes nothing, and a refused `store` leaves all stored numbers and free rows as they were.
-- After a batch, each cell of a bare `Machine` holds what its section's commands leave there when they're run one by one. A majority leaves all three rows holding the majority of each column, a row that no command overwrites doesn't change, and the row of zeros stays zeros. `read_row` and `write_row` read and write just their own row.
-- The counts of copies, inversions and majorities are those of the commands in the batch.
-- The layout allows every one of an answer's `commands`, in every section, and its `activations` are the counts of those commands. Run one by one, they would leave the answer in its rows, and every other stored row as it was.
-- `load` returns the numbers that were stored, and `count` is the number of items whose number isn't zero, whatever a reused row or a column past the last item holds. `store` succeeds exactly when it has one value for each item, each fits the width, and enough rows are free.
-- No call changes stored numbers, apart from freeing the ones that it's given, and numbers that were freed never come back.
-- The scheduler never panics, and always keeps a value that it still needs. Its commands leave the right answer in any column, and change nothing but the compute rows and free rows.
+For a `Memory`, with any items, widths and layout:
+- Every item's sum, difference or comparison is the one that ordinary arithmetic gives. That's proved from the values that you store to those that you load, through the scheduler and the faster way of running commands.
+- `load` returns the numbers that were stored, and `count` is the number of items whose number isn't zero, whatever a reused row or a column past the last item holds.
+- `store` succeeds exactly when it has one value for each item, each fits the width, and enough rows are free. `:too_wide` names the first value that doesn't fit.
+- No call changes stored numbers, except that `free` takes away the ones that it's given. Those are refused from then on, whatever takes their rows.
+- A refused `add`, `subtract`, `compare` or `free` changes nothing, and a refused `store` leaves all stored numbers and free rows as they were.
+- The layout allows every one of an answer's `commands`, in every section, and its `activations` are the counts of those commands. Run one by one, they would leave the answer in its rows and every other stored row as it was, so no majority destroys a row that's still needed.
 - No row is given to two `Numbers` at once, and none is given a compute row or the row of zeros.
-- A `Memory` never holds more than twice the rows that were once in use together.
+- It never holds more than twice the rows that were once in use together. The rows that a `store` tried count as in use, even if it was then refused with `:too_wide`.
+- The scheduler never panics. Nor does the rest of any call, apart from three helpers that aren't covered because their counters aren't proved to fit: `Pool.get`, `Memory.keep` and `Activations.times`.
+
+For a bare `Machine`:
+- It accepts a batch exactly when the layout allows every command in it, and never one that combines rows from different sections. A refused batch changes nothing, and no batch makes it panic.
+- After a batch, each cell holds what its section's commands leave there when they're run one by one. A majority leaves all three rows holding the majority of each column, a row that no command overwrites doesn't change, and the row of zeros stays zeros.
+- `read_row` returns what a row holds, and `write_row` sets that row and no other.
+- The counts of copies, inversions and majorities are those of the commands in the batch.
 - Decoding a command undoes encoding it, and no other word decodes to that command.
 
+What a command means is defined once, by `cell_after` in column.stet, for both. The proofs are about the source. They assume that a parallel loop gives a plain loop's result, and don't cover running out of the host's memory. None of these rules depends on a check at run time.
+
 ## What's only tested
-- That the scheduler fails only for lack of rows.
-- The whole package against plain arithmetic: every operation at every width, generated series of calls, and every column of a sum and a comparison of 67,108,864 items.
+- That `add`, `subtract` and `compare` succeed when there's room for the answer and two more rows, or just for the answer with five compute rows. The proofs would let any of them fail with `:out_of_rows`.
+- Which reason a refusal gives, apart from `:freed` for an operation and `:different_sections`, and the position of a refused command.
+- Which bits of a word hold each part of a command, that `rows()` counts two activations for a copy or an inversion and three for a majority, and the numbers of commands under Speed.
+- The optimized build, with its vector code and threads, on every column of a sum and a comparison of 67,108,864 items.
+
+The tests also compare the whole package with plain arithmetic, a `Memory` with a bare `Machine`, and that with a version that works a cell at a time. They use none of the claims' definitions, so they guard against a slip in those.
