@@ -94,7 +94,7 @@ For a bare `Machine`:
 - The counts of copies, inversions and majorities are those of the commands in the batch.
 - Decoding a command undoes encoding it, and no other word decodes to that command.
 
-What a command means is defined once, by `cell_after` in column.stet, for both. The proofs are about the source. They assume that a parallel loop gives a plain loop's result, and don't cover running out of the host's memory. None of these rules depends on a check at run time.
+What a command means is defined once, by `cell_after` in column.stet, for both. The proofs are about the source. They assume that a parallel loop gives a plain loop's result, and don't cover running out of the host's memory. None of these rules depends on a check at run time. The first `stet prove` of a program that imports the package proves some of these claims again, which takes about 40 s on four cores.
 
 ## What's only tested
 - That `add`, `subtract` and `compare` succeed when there's room for the answer and two more rows, or just for the answer with five compute rows. The proofs would let any of them fail with `:out_of_rows`.
