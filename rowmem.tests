@@ -30,6 +30,17 @@ test "a store that's refused takes no rows, and harms no other numbers" {
   expect memory.free_row_count() == 8 and memory.load(kept) == List.filled(100, u64(15))
 }
 
+test "a store that's refused keeps none of the host's memory" {
+  var memory = Memory.new(2)
+  _ = memory.store([1, 0], 1)
+  before = copy memory
+  for width in 1..64 {
+    expect memory.store([1, u64.max_value()], width) fails :too_wide(1)
+  }
+
+  expect memory == before
+}
+
 test "freed numbers aren't mistaken for those that take their rows" {
   var memory = Memory.new(2, small)
   first = memory.store([1, 2], 12)
