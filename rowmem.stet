@@ -89,6 +89,15 @@ pub type Memory {
   // No block is lost on its way between the pool and the stored numbers.
   claim every pub method { @unstored_rows() == (old self).unstored_rows() }
 
+  // Only numbers that were really stored raise the limit on the host's memory, and a call that's
+  // refused never leaves more of it held.
+  claim every pub method {
+    @pool.most_in_use == max(old @pool.most_in_use, @pool.rows_in_use)
+  }
+  claim every pub method {
+    if fails { @pool.idle_rows() <= (old @pool).idle_rows() }
+  }
+
   // Only `free` takes numbers away, and no call changes them.
   claim every pub method except [free] {
     every numbers: Numbers { @keeps(numbers, old self) }

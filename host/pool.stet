@@ -7,13 +7,13 @@ pub type Pool {
   pub readonly item_count: Size,
   idle: List<Block> = [],  // The oldest is first.
   pub readonly rows_in_use: Size = 0,
-  most_in_use: Size = 0,
+  pub readonly most_in_use: Size = 0,
 }
   claim every idle in @idle { idle.is_for(@item_count) }
   claim @rows_in_use <= @most_in_use
 
   // It never holds more than twice the rows that were once in use together.
-  claim @rows_in_use + @idle.sum(idle => Int(idle.width)) <= 2 * @most_in_use
+  claim @rows_in_use + @idle_rows() <= 2 * @most_in_use
   claim every method { @most_in_use == max(old @most_in_use, @rows_in_use) }
   claim every method { @item_count == old @item_count }
 
@@ -22,6 +22,8 @@ pub fn Pool.new(item_count: Size) -> Pool {
 
   Pool { item_count }
 }
+
+pub fn Pool.idle_rows(self) -> Int { @idle.sum(idle => Int(idle.width)) }
 
 // The block may hold anything.
 pub fn Pool.get(edit self, width: Width) -> Block {
@@ -36,7 +38,7 @@ pub fn Pool.get(edit self, width: Width) -> Block {
 
   // Blocks of widths that are no longer wanted mustn't pile up. With no slack, though, a caller who
   // took turns between two widths would get a new block every time.
-  while @rows_in_use + @idle.sum(idle => Int(idle.width)) > 2 * @most_in_use { @idle.remove(0) }
+  while @rows_in_use + @idle_rows() > 2 * @most_in_use { @idle.remove(0) }
   Block.new(width, @item_count)
 }
 
