@@ -19,6 +19,6 @@
 - The host's own reads and writes (`store`, `load` and `count`) aren't commands, and count no activations.
 - Commands open whole rows, so a section that's partly full costs as many activations as a full one.
 - With fewer than five compute rows, an operation may need up to two free rows beyond its answer's while it runs.
-- A `store` that's refused with `:too_wide` takes no rows, but the `Memory` keeps the host's memory that it tried, for later numbers.
+- A `store` finds a value that's too wide as it writes, so while it runs it needs the host's memory for its rows even if it's then refused.
 - Numbers that were freed are refused with `:freed`, even by `free`. Freeing a constant does nothing.
 - `Machine.read_row` and `write_row` panic on a row that doesn't exist, and `write_row` on the row of zeros or words of the wrong length.

@@ -73,7 +73,7 @@ These are the best of five rounds of bench/main.stet for ten million items, on f
 | 16 bits | 1.3 ms | 0.9 ms | 0.3 ms | 0.02 ms | 2 ms |
 | 64 bits | 3.5 ms | 3.5 ms | 2 ms | 0.05 ms | 4 ms |
 
-bench/parcels.stet stores, weighs and reads out 50 batches of 20 million parcels, and spends about 1.1 s in the package. Seven tenths of that is `store` and `load`, which wait for the host's memory. Each row in use takes one bit of that memory for each item. Freed rows are kept for later numbers of the same width, but a `Memory` never holds more than twice the rows that were once in use together.
+bench/parcels.stet stores, weighs and reads out 50 batches of 20 million parcels, and spends about 1.1 s in the package. Seven tenths of that is `store` and `load`, which wait for the host's memory. Each row in use takes one bit of that memory for each item. Freed rows are kept for later numbers of the same width, but between calls a `Memory` never holds more than twice the rows that were once in use together.
 
 ## What's proved
 For a `Memory`, with any items, widths and layout:
@@ -84,8 +84,8 @@ For a `Memory`, with any items, widths and layout:
 - A refused `add`, `subtract`, `compare` or `free` changes nothing, and a refused `store` leaves all stored numbers and free rows as they were.
 - The layout allows every one of an answer's `commands`, in every section, and its `activations` are the counts of those commands. Run one by one, they would leave the answer in its rows and every other stored row as it was, so no majority destroys a row that's still needed.
 - No row is given to two `Numbers` at once, and none is given a compute row or the row of zeros.
-- It never holds more than twice the rows that were once in use together. The rows that a `store` tried count as in use, even if it was then refused with `:too_wide`.
-- The scheduler never panics. Nor does the rest of any call, apart from three helpers that aren't covered because their counters aren't proved to fit: `Pool.get`, `Memory.keep` and `Activations.times`.
+- Between calls, it never holds the host's memory for more than twice the rows that were once in use together, and a refused call never leaves it holding more than before.
+- The scheduler never panics. Nor does the rest of any call, apart from two helpers that aren't covered because their counters aren't proved to fit: `Memory.keep` and `Activations.times`.
 
 For a bare `Machine`:
 - It accepts a batch exactly when the layout allows every command in it, and never one that combines rows from different sections. A refused batch changes nothing, and no batch makes it panic.

@@ -73,7 +73,8 @@ pub type Memory {
     held.cells.width == held.rows.size and held.cells.is_for(@item_count)
   }
 
-  claim @pool.rows_in_use >= @stored.values().sum(held => Int(held.cells.width))
+  // No block is lost on its way between the pool and the stored numbers.
+  claim @pool.rows_in_use == @stored.values().sum(held => Int(held.cells.width))
   claim @sections == @item_count.ceil_div(@layout.columns)
 
   // No row is given to two Numbers at once, or to two bits of one.
@@ -85,9 +86,6 @@ pub type Memory {
   }
 
   claim every pub method { @item_count == old @item_count and @layout == old @layout }
-
-  // No block is lost on its way between the pool and the stored numbers.
-  claim every pub method { @unstored_rows() == (old self).unstored_rows() }
 
   // Only numbers that were really stored raise the limit on the host's memory, and a call that's
   // refused never leaves more of it held.
@@ -133,7 +131,7 @@ pub fn Memory.new(item_count: Size, layout: Layout = Layout {}) -> Memory fails 
     result.item_count == item_count
       and result.layout == layout
       and result.stored.is_empty()
-      and result.unstored_rows() == 0
+      and result.pool.most_in_use == 0
   }
 
   sections = item_count.ceil_div(layout.columns)
@@ -143,7 +141,7 @@ pub fn Memory.new(item_count: Size, layout: Layout = Layout {}) -> Memory fails 
 
 // Stores one value for each item, in `width` rows.
 pub fn Memory.store(edit self, values: [u64], width: Width) -> Numbers fails Problem {
-  claim never panics except [Pool.get, Memory.keep]
+  claim never panics except [Memory.keep]
 
   // A value that doesn't fit is always refused, and so is never cut short.
   claim succeeds
@@ -157,7 +155,7 @@ pub fn Memory.store(edit self, values: [u64], width: Width) -> Numbers fails Pro
       and every item, value in values { @value(result, item) == value }
   }
 
-  // A store that's refused may only change which idle blocks are kept.
+  // A store that's refused may only let go of idle blocks.
   claim if fails { identical(self, Memory { ..old self, pool: @pool }) }
   claim if fails { @free_row_count() == (old self).free_row_count() }
 
@@ -166,7 +164,6 @@ pub fn Memory.store(edit self, values: [u64], width: Width) -> Numbers fails Pro
   rows = free.slice(0, width) else fail :out_of_rows
   var cells = @pool.get(width)
   if not transpose.write(edit cells, values) {
-    @pool.put(cells)
     fail :too_wide(values.find_where(value => value.bit_width() > width) else never)
   }
 
@@ -212,7 +209,7 @@ pub fn Memory.add(edit self, a: Numbers, b: Numbers, width: Width) -> Answer fai
 
   claim if succeeds { @accounts_for(result, old self) } else { identical(self, old self) }
   claim (fails :freed) == not ((old self).has(a) and (old self).has(b))
-  claim never panics except [Pool.get, Memory.keep, Activations.times]
+  claim never panics except [Memory.keep, Activations.times]
 
   @compute(:add(width), a, b)
 }
@@ -227,7 +224,7 @@ pub fn Memory.subtract(edit self, a: Numbers, b: Numbers, width: Width) -> Answe
 
   claim if succeeds { @accounts_for(result, old self) } else { identical(self, old self) }
   claim (fails :freed) == not ((old self).has(a) and (old self).has(b))
-  claim never panics except [Pool.get, Memory.keep, Activations.times]
+  claim never panics except [Memory.keep, Activations.times]
 
   @compute(:subtract(width), a, b)
 }
@@ -243,7 +240,7 @@ pub fn Memory.compare(edit self, a: Numbers, comparison: Comparison, b: Numbers)
 
   claim if succeeds { @accounts_for(result, old self) } else { identical(self, old self) }
   claim (fails :freed) == not ((old self).has(a) and (old self).has(b))
-  claim never panics except [Pool.get, Memory.keep, Activations.times]
+  claim never panics except [Memory.keep, Activations.times]
 
   @compute(:compare(comparison), a, b)
 }
@@ -272,7 +269,7 @@ pub fn Memory.free_row_count(self) -> Size {
 fn Memory.compute(edit self, operation: Operation, a: Numbers, b: Numbers) -> Answer fails Problem {
   proved require 1 <= operation.width() <= 64
 
-  claim never panics except [Pool.get, Memory.keep, Activations.times]
+  claim never panics except [Memory.keep, Activations.times]
   claim if succeeds {
     result.numbers.width == operation.width() and every item in 0..@item_count {
       @value(result.numbers, item)
@@ -287,7 +284,7 @@ fn Memory.compute(edit self, operation: Operation, a: Numbers, b: Numbers) -> An
     if (old self).has_freed(numbers) { @has_freed(numbers) }
   }
 
-  claim @unstored_rows() == (old self).unstored_rows()
+  claim @pool.most_in_use == max(old @pool.most_in_use, @pool.rows_in_use)
 
   first = @operand(a)
   second = @operand(b)
@@ -370,8 +367,9 @@ fn Memory.find(self, id: Size) -> read Stored fails Problem { @stored.get(id) el
 fn Memory.keep(edit self, rows: [RowIndex], take cells: Block) -> Numbers {
   proved require rows.all_distinct(row => row) and every row in rows { @is_free(row) }
   proved require cells.width == rows.size and cells.is_for(@item_count),
-    cells.width <= @unstored_rows()
+    @pool.has_room_for(cells.width)
 
+  @pool.count_in_use(cells.width)
   id = @next_id
   @stored[id] = Stored { rows: copy rows, cells }
   @next_id += 1

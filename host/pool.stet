@@ -25,21 +25,35 @@ pub fn Pool.new(item_count: Size) -> Pool {
 
 pub fn Pool.idle_rows(self) -> Int { @idle.sum(idle => Int(idle.width)) }
 
-// The block may hold anything.
+// The block may hold anything. It isn't in use until `count_in_use` says so, and until then it can
+// just be dropped.
 pub fn Pool.get(edit self, width: Width) -> Block {
   claim result.width == width and result.is_for(@item_count)
-  claim @rows_in_use == old @rows_in_use + width
+  claim @has_room_for(width)
+  claim @rows_in_use == old @rows_in_use and @idle_rows() <= (old self).idle_rows()
 
-  @rows_in_use += width
-  @most_in_use = max(@most_in_use, @rows_in_use)
   if @idle.find_last_where(idle => idle.width == width) is some(position) {
     return @idle.remove(position)
   }
 
-  // Blocks of widths that are no longer wanted mustn't pile up. With no slack, though, a caller who
-  // took turns between two widths would get a new block every time.
-  while @rows_in_use + @idle_rows() > 2 * @most_in_use { @idle.remove(0) }
+  // Blocks of widths that are no longer wanted mustn't pile up.
+  while not @has_room_for(width) { @idle.remove(0) }
   Block.new(width, @item_count)
+}
+
+pub fn Pool.count_in_use(edit self, width: Width) {
+  proved require @has_room_for(width)
+
+  claim @rows_in_use == old @rows_in_use + width
+
+  @rows_in_use += width
+  @most_in_use = max(@most_in_use, @rows_in_use)
+}
+
+// Whether it would keep to its limit with one more block in use. If the limit had no slack, a
+// caller who took turns between two widths would get a new block every time.
+pub fn Pool.has_room_for(self, width: Width) -> Bool {
+  @rows_in_use + width + @idle_rows() <= 2 * max(@most_in_use, @rows_in_use + width)
 }
 
 pub fn Pool.put(edit self, take freed: Block) {

@@ -1,23 +1,30 @@
+fn Pool.use(edit self, width: Width) -> Block {
+  got = @get(width)
+  @count_in_use(width)
+  got
+}
+
 test "a freed block is used again for numbers of its width" {
-  var pool = Pool.new(1), marked = pool.get(3)
+  var pool = Pool.new(1), marked = pool.use(3)
   marked.lines[0][0] = 7
   pool.put(marked)
-  pool.put(pool.get(4))
-  expect pool.get(3).lines[0][0] == 7
+  pool.put(pool.use(4))
+  expect pool.use(3).lines[0][0] == 7
 }
 
 // A u8 picks one of the blocks that are in use.
-type Call = get(Width) | put(u8)
+type Call = use(Width) | drop(Width) | put(u8)
 
 test "it holds at most twice the rows that were once in use together" (calls: List<Call>) {
   var pool = Pool.new(1), used = List<Block>(), most = 0
   for call in calls {
     match call {
-      :get(width) => {
-        got = pool.get(width)
+      :use(width) => {
+        got = pool.use(width)
         expect got.width == width and got.lines.size == block.tile_lines(width)
         used.push(got)
       }
+      :drop(width) => expect pool.get(width).width == width
       :put(pick) => if not used.is_empty() { pool.put(used.remove(Int(pick) % used.size)) }
     }
 

@@ -143,8 +143,3 @@ proof fn commands_give_rows(before: Memory, after: Memory, made: plan.Plan, answ
     if id != before.next_id { stored_cell(before, id, bit, item) }
   }
 }
-
-// The rows that the pool has handed out, and that no stored numbers have.
-spec fn Memory.unstored_rows(self) -> Int {
-  @pool.rows_in_use - @stored.values().sum(held => Int(held.cells.width))
-}
