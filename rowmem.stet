@@ -150,7 +150,7 @@ pub fn Memory.store(edit self, values: [u64], width: Width) -> Numbers fails Pro
       and every value in values { value < 1 << width })
   claim if fails :too_wide(position) { values.find_where(value => value >= 1 << width) == position }
   claim if succeeds {
-    @has(result)
+    @gained_only(result, old self)
       and result.width == width
       and every item, value in values { @value(result, item) == value }
   }
@@ -252,6 +252,7 @@ pub fn Memory.free(edit self, numbers: Numbers) fails Problem {
   claim if fails { identical(self, old self) }
   claim if succeeds and numbers.source is :stored(_) { @has_freed(numbers) }
   claim every other: Numbers { other.source == numbers.source or @keeps(other, old self) }
+  claim every id, held in @stored { (old @stored).get(id) == held }
 
   :stored(id) = numbers.source else return
   freed = @stored.swap_remove(id) else fail :freed
@@ -402,6 +403,16 @@ pub spec fn Memory.keeps(self, numbers: Numbers, earlier: Memory) -> Bool {
       and every item in 0..@item_count { @value(numbers, item) == earlier.value(numbers, item) })
 }
 
+// Whether the numbers are new, so that freeing them takes no others away, and are all that was
+// added to an earlier state of the memory. They take one row for each bit.
+pub spec fn Memory.gained_only(self, numbers: Numbers, earlier: Memory) -> Bool {
+  numbers.source is :stored(id)
+    and not earlier.has(numbers)
+    and @has(numbers)
+    and @stored[id].rows.size == numbers.width
+    and every other, held in @stored { other == id or earlier.stored.get(other) == held }
+}
+
 // What each row holds in the item's column. A row that holds no numbers counts as false.
 pub spec fn Memory.column(self, item: Int) -> List<Bool> {
   claim result.size == commands.max_rows
@@ -417,7 +428,7 @@ spec fn Memory.cell(self, row: RowIndex, item: Int) -> Bool {
 
 // Whether the answer's commands are what took the memory here from an earlier state.
 pub spec fn Memory.accounts_for(self, answer: Answer, earlier: Memory) -> Bool {
-  @has(answer.numbers)
+  @gained_only(answer.numbers, earlier)
     and @layout.allows_all(@sections, answer.commands)
     and answer.activations.are_those_of(answer.commands)
     and @is_outcome_of(answer.commands, earlier)
