@@ -413,11 +413,17 @@ pub spec fn Memory.gained_only(self, numbers: Numbers, earlier: Memory) -> Bool 
     and every other, held in @stored { other == id or earlier.stored.get(other) == held }
 }
 
-// What each row holds in the item's column. A row that holds no numbers counts as false.
-pub spec fn Memory.column(self, item: Int) -> List<Bool> {
+// What each row holds in the item's column. The compute rows and the free ones hold whatever
+// earlier work left there.
+pub spec fn Memory.column(self, item: Int, leftovers: [Bool]) -> List<Bool> {
   claim result.size == commands.max_rows
 
-  range_list(0, commands.max_rows).map(row => @cell(row, item))
+  range_list(0, commands.max_rows)
+    .map(row => if @is_unused(row) { leftovers.get(row) == true } else { @cell(row, item) })
+}
+
+spec fn Memory.is_unused(self, row: RowIndex) -> Bool {
+  row != layout.zero_row and every _, held in @stored { not held.rows.has(row) }
 }
 
 spec fn Memory.cell(self, row: RowIndex, item: Int) -> Bool {
@@ -440,8 +446,13 @@ spec fn Memory.is_outcome_of(self, words: [u64], earlier: Memory) -> Bool {
   every item in 0..@item_count {
     every _, held in @stored {
       every row in held.rows {
-        cell_after(for_section(words, item / @layout.columns), earlier.column(item), row)
-          == @cell(row, item)
+        every leftovers: List<Bool> {
+          cell_after(
+            for_section(words, item / @layout.columns),
+            earlier.column(item, leftovers),
+            row,
+          ) == @cell(row, item)
+        }
       }
     }
   }

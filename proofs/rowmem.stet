@@ -18,10 +18,16 @@ proof fn stored_cell(memory: Memory, id: Size, bit: Int, item: Int) {
   prove held.rows.find(held.rows[bit]) == bit
 }
 
-proof fn operand_in_column(memory: Memory, numbers: Numbers, operand: Operand, item: Int) {
+proof fn operand_in_column(
+  memory: Memory,
+  numbers: Numbers,
+  operand: Operand,
+  item: Int,
+  leftovers: [Bool],
+) {
   require memory.is_operand(numbers, operand)
 
-  spec cells = memory.column(item)
+  spec cells = memory.column(item, leftovers)
   claim not cell_after([], cells, layout.zero_row)
   claim bits_in(cells, operand.row_list()) == memory.tiles(numbers).bits(item)
   claim operand.value(cells) == memory.value(numbers, item)
@@ -41,8 +47,10 @@ proof fn operand_in_column(memory: Memory, numbers: Numbers, operand: Operand, i
 spec fn Memory.is_planned(self, made: plan.Plan, answer: Block) -> Bool {
   answer.width == made.answer_rows.size and every item in 0..@item_count {
     every bit, row in made.answer_rows {
-      block.cell(answer.lines, answer.width, item, bit)
-        == cell_after(made.program, @column(item), row)
+      every leftovers: List<Bool> {
+        block.cell(answer.lines, answer.width, item, bit)
+          == cell_after(made.program, @column(item, leftovers), row)
+      }
     }
   }
 }
@@ -68,12 +76,14 @@ proof fn block_holds_plan(
 
   prove every item in 0..memory.item_count {
     every bit, row in made.answer_rows {
-      block.cell(answer.lines, answer.width, item, bit)
-        == cell_after(made.program, memory.column(item), row)
+      every leftovers: List<Bool> {
+        block.cell(answer.lines, answer.width, item, bit)
+          == cell_after(made.program, memory.column(item, leftovers), row)
+      }
     }
   } by {
-    operand_in_column(memory, a, first, item)
-    operand_in_column(memory, b, second, item)
+    operand_in_column(memory, a, first, item, leftovers)
+    operand_in_column(memory, b, second, item, leftovers)
   }
 }
 
@@ -93,11 +103,11 @@ proof fn plan_gives_answer(
   claim every item in 0..memory.item_count {
     answer.number(item) == operation.answer(memory.value(a, item), memory.value(b, item))
   } by {
-    operand_in_column(memory, a, first, item)
-    operand_in_column(memory, b, second, item)
+    operand_in_column(memory, a, first, item, [])
+    operand_in_column(memory, b, second, item, [])
     column.same_cells_same_number(
       made.program,
-      memory.column(item),
+      memory.column(item, []),
       made.answer_rows,
       block.cells(answer.lines, answer.width, item),
     )
@@ -130,15 +140,20 @@ proof fn commands_give_rows(before: Memory, after: Memory, made: plan.Plan, answ
   prove every item in 0..after.item_count {
     every id, held in after.stored {
       every bit, row in held.rows {
-        cell_after(for_section(words, item / after.layout.columns), before.column(item), row)
-          == after.cell(row, item)
+        every leftovers: List<Bool> {
+          cell_after(
+            for_section(words, item / after.layout.columns),
+            before.column(item, leftovers),
+            row,
+          ) == after.cell(row, item)
+        }
       }
     }
   } by {
     spec section = item / after.layout.columns
     prove section < after.sections
     machine.section_of_repeated_batch(made.program, after.sections, section)
-    column.sections_are_alike(made.program, section, before.column(item), row)
+    column.sections_are_alike(made.program, section, before.column(item, leftovers), row)
     stored_cell(after, id, bit, item)
     if id != before.next_id { stored_cell(before, id, bit, item) }
   }
