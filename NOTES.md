@@ -1,6 +1,7 @@
 # Notes
 
 ## Open questions
+- **Should a `Memory` refuse another memory's `Numbers`?** Taken as no, so it's up to the caller not to mix them. It may mistake them for its own without warning: `load`, `count` and the operations then use the wrong numbers, and `free` takes the wrong ones away. A copy of a memory does the same with numbers that were made after the two parted. Giving each `Numbers` a random id would stop both, but every program that imports the package would then have to grant it `may use Random`.
 - **Is a copy between sections "combining" rows?** Taken as yes. Sections share no wires, so a copy or an inversion across two of them is refused, as a majority is.
 - **Are numbers signed?** Taken as no, since they're weights. They have 1 to 64 bits, and a sum or a difference is reduced modulo 2 to the power of its width.
 - **What is one activation?** Taken as the opening of one row: two for a copy or an inversion, and three for a majority. The commands of each kind are reported too, for anyone who counts another way.

@@ -28,12 +28,14 @@ fn main() {
 | `Memory.new(item_count, layout)` | Makes a memory with a column for each item. The layout is optional. |
 | `store(values, width)` | Stores one unsigned number for each item, in 1 to 64 bits. It refuses a value that doesn't fit. |
 | `constant(value)` | Stands for the same number in every column, and takes no rows. |
-| `add(a, b, width)`, `subtract(a, b, width)` | Work modulo 2 to the power of `width`. |
+| `add(a, b, width)`, `subtract(a, b, width)` | Work modulo 2 to the power of `width`, which is from 1 to 64. |
 | `compare(a, comparison, b)` | Gives 1 or 0 for `:less`, `:at_most`, `:equal`, `:not_equal`, `:at_least` or `:greater`. |
 | `load(numbers)`, `count(numbers)` | Read the numbers out, or only count those that aren't zero. |
 | `free(numbers)`, `free_row_count()` | Give rows back, and say how many are free. |
 
-An operation returns an `Answer`, with its `numbers`, its `activations` and the binary `commands` that ran. Operands may have different widths. Answers take up rows until you free them, and a call that finds too few fails with `:out_of_rows`. Use a `Numbers` only with the memory that it came from, since another can't tell it from one of its own.
+An operation returns an `Answer`, with its `numbers`, its `activations` and the binary `commands` that ran. Operands may have different widths. Answers take up rows until you free them, and a call that finds too few fails with `:out_of_rows`.
+
+**Use a `Numbers` only with the memory that it came from.** Another memory can't tell it from one of its own, and may answer from the wrong numbers, or free them, without warning. A copy of a memory only knows the numbers that were made before it was copied.
 
 demo/main.stet checks five million parcels. Run it with `stet build demo/main.stet -o tmp/demo && tmp/demo`.
 
@@ -76,14 +78,14 @@ These are the best of five rounds of bench/main.stet for ten million items, on f
 bench/parcels.stet stores, weighs and reads out 50 batches of 20 million parcels, and spends about 1.1 s in the package. Seven tenths of that is `store` and `load`, which wait for the host's memory. Each row in use takes one bit of that memory for each item. Freed rows are kept for later numbers of the same width, but between calls a `Memory` never holds more than twice the rows that were once in use together.
 
 ## What's proved
-For a `Memory`, with any items, widths and layout:
+For a `Memory` that's given its own `Numbers`, with any items, widths and layout:
 - Every item's sum, difference or comparison is the one that ordinary arithmetic gives. That's proved from the values that you store to those that you load, through the scheduler and the faster way of running commands.
 - `load` returns the numbers that were stored, and `count` is the number of items whose number isn't zero, whatever a reused row or a column past the last item holds.
 - `store` succeeds exactly when it has one value for each item, each fits the width, and enough rows are free. `:too_wide` names the first value that doesn't fit.
 - No call changes stored numbers, except that `free` takes away the ones that it's given. Those are refused from then on, whatever takes their rows.
 - A refused `add`, `subtract`, `compare` or `free` changes nothing, and a refused `store` leaves all stored numbers and free rows as they were.
-- The layout allows every one of an answer's `commands`, in every section, and its `activations` are the counts of those commands. Run one by one, they would leave the answer in its rows and every other stored row as it was, so no majority destroys a row that's still needed.
-- No row is given to two `Numbers` at once, and none is given a compute row or the row of zeros.
+- The layout allows every one of an answer's `commands`, in every section, and its `activations` are the counts of those commands. Run one by one, they would leave the answer in its rows and every other stored row as it was, whatever the other rows held. So no majority destroys a row that's still needed.
+- Each `store` or answer gets one free row for each bit, and keeps no others. No row is given to two `Numbers` at once, and none is given a compute row or the row of zeros.
 - Between calls, it never holds the host's memory for more than twice the rows that were once in use together, and a refused call never leaves it holding more than before.
 - The scheduler never panics. Nor does the rest of any call, apart from two helpers that aren't covered because their counters aren't proved to fit: `Memory.keep` and `Activations.times`.
 

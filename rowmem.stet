@@ -199,7 +199,7 @@ pub fn Memory.count(self, numbers: Numbers) -> Int fails Problem {
 }
 
 // Works out a + b for each item, modulo 2 to the power of `width`. One bit more than the wider of
-// the two is enough for any sum.
+// the two is enough for any sum, but a width can't be more than 64.
 pub fn Memory.add(edit self, a: Numbers, b: Numbers, width: Width) -> Answer fails Problem {
   claim if succeeds {
     result.numbers.width == width and every item in 0..@item_count {
