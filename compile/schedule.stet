@@ -72,6 +72,8 @@ pub fn schedule(
   for done, output in outputs {
     invariant scheduler.is_for(job, spare_rows, outputs)
     invariant scheduler.is_ready(outputs, 0)
+
+    // The outputs that need no gate are delivered first.
     invariant every earlier in outputs[..done] {
       earlier.signal.node is :gate(_) or scheduler.has_output(earlier)
     }
@@ -114,8 +116,6 @@ fn count_reads(circuit: Circuit, outputs: [Output]) -> List<Size> {
 
   var reads = List<Size>.filled(circuit.gates.size, 0)
   for index, gate in reverse circuit.gates {
-    invariant reads.size == circuit.gates.size
-
     // Only later gates read this one, so its own count is already final.
     invariant every source, count in reads {
       count == readers(circuit.gates, outputs, source, index)
@@ -221,7 +221,6 @@ fn Scheduler.run_gate(edit self, index: Size, gate: Gate) -> RowIndex? {
   }
 
   for i, input in gate {
-    invariant @keeps_outputs(old self) and @reads_left == reads_left
     invariant @keeps_needed(index, rows, [])
     invariant every k in i..3 { @can_fetch(gate[k], rows[k]) }
     invariant every k in 0..i {

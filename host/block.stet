@@ -110,7 +110,6 @@ fn Block.count_in_piece(self, piece: Size, count: Size) -> Int {
 
   tiles = @lines.chunk_up_to(piece, piece_tiles * tile_lines(@width))
   columns = min(piece_columns, count - piece * piece_columns)
-  proof cells_of_tiles(@lines, tiles, @width, piece * piece_tiles, columns.ceil_div(strip_columns))
   proof same_cells_same_count(@lines, tiles, @width, piece * piece_columns, columns)
   count_in_tiles(tiles, @width, columns)
 }

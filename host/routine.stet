@@ -70,7 +70,6 @@ pub fn run(routine: Routine, first: Tiles, second: Tiles, edit answer: Block) {
     }
 
     tile = start / answer_lines
-    prove tile + piece.size / answer_lines <= before.size / answer_lines
 
     // Both operands have the tiles that this piece reads.
     proof {

@@ -14,8 +14,6 @@ proof fn stored_cell(memory: Memory, id: Size, bit: Int, item: Int) {
   spec held = memory.stored[id]
   claim memory.cell(held.rows[bit], item)
     == block.cell(held.cells.lines, held.cells.width, item, bit)
-
-  prove held.rows.find(held.rows[bit]) == bit
 }
 
 proof fn operand_in_column(

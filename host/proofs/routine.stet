@@ -114,7 +114,6 @@ proof fn more_tiles(
   } by {
     if column >= tile * strip_columns {
       spec within = column - tile * strip_columns
-      block.cells_of_tiles(after, added, width, tile, count)
       later_bits(first, tile, within)
       later_bits(second, tile, within)
     }
