@@ -23,7 +23,7 @@ pub fn Pool.new(item_count: Size) -> Pool {
   Pool { item_count }
 }
 
-pub fn Pool.idle_rows(self) -> Int { @idle.sum(idle => Int(idle.width)) }
+pub spec fn Pool.idle_rows(self) -> Int { @idle.sum(idle => Int(idle.width)) }
 
 // The block may hold anything. It isn't in use until `count_in_use` says so, and until then it can
 // just be dropped.
@@ -53,7 +53,8 @@ pub fn Pool.count_in_use(edit self, width: Width) {
 // Whether it would keep to its limit with one more block in use. If the limit had no slack, a
 // caller who took turns between two widths would get a new block every time.
 pub fn Pool.has_room_for(self, width: Width) -> Bool {
-  @rows_in_use + width + @idle_rows() <= 2 * max(@most_in_use, @rows_in_use + width)
+  in_use = @rows_in_use + width
+  in_use + @idle.sum(idle => Int(idle.width)) <= 2 * max(@most_in_use, in_use)
 }
 
 pub fn Pool.put(edit self, take freed: Block) {
