@@ -2,20 +2,19 @@
 
 ## Open questions
 - **Should a `Memory` refuse another memory's `Numbers`?** Taken as no, so it's up to the caller not to mix them. It may mistake them for its own without warning: `load`, `count` and the operations then use the wrong numbers, and `free` takes the wrong ones away. A copy of a memory does the same with numbers that were made after the two parted. Giving each `Numbers` a random id would stop both, but every program that imports the package would then have to grant it `may use Random`.
-- **Is a copy between sections "combining" rows?** Taken as yes. Sections share no wires, so a copy or an inversion across two of them is refused, as a majority is.
-- **Are numbers signed?** Taken as no, since they're weights. They have 1 to 64 bits, and a sum or a difference is reduced modulo 2 to the power of its width.
-- **What is one activation?** Taken as the opening of one row: two for a copy or an inversion, and three for a majority. The commands of each kind are reported too, for anyone who counts another way.
-- **Does a copy have to move the host's words?** Taken as no, for a `Memory`, whose compute rows no caller can read. Every majority is run on every item's column, even if nobody reads the answer, but a copy or an inversion is carried out by having the majority read from the source. A bare `Machine` moves every word.
 
 ## Rules that must always hold
 1. Every column's answer is the one that ordinary integer arithmetic gives at its width.
 2. A row that's still needed is copied before a majority destroys it, so computing never changes a number that I stored.
-3. A command that combines rows from different sections is refused, and so is a majority outside the compute rows.
+3. A command that combines rows from different sections is refused, even a copy or an inversion, and so is a majority outside the compute rows.
 4. A call that's refused changes nothing.
 5. The numbers that I read back are the ones that I stored. One that doesn't fit is refused, and never cut short.
-6. The activation counts are those of the commands that really ran.
+6. An answer's commands, run on a bare machine, give the same numbers and the same counts.
 
 ## Other rules
+- Numbers are unsigned, have 1 to 64 bits, and wrap at the given width.
+- An activation is the opening of one row, so a copy or an inversion takes two, and a majority three.
+- A `Memory` may carry out a copy or an inversion by reading from its source. A bare `Machine` moves every word.
 - A row's length is a multiple of 64 columns, and a section has at least three compute rows.
 - The host's own reads and writes (`store`, `load` and `count`) aren't commands, and count no activations.
 - Commands open whole rows, so a section that's partly full costs as many activations as a full one.
