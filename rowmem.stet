@@ -42,6 +42,7 @@ pub type Problem =
   | too_wide(Size)        // Holds the position of the first value that doesn't fit.
   | out_of_rows
   | freed
+  | other_memory
 
 Problem is Shown {
   fn text(self) -> Text {
@@ -51,6 +52,7 @@ Problem is Shown {
       :too_wide(position) => "value {position} has more bits than the width allows"
       :out_of_rows => "too few rows are free, so free some numbers or give the layout more rows"
       :freed => "those numbers have been freed"
+      :other_memory => "those numbers belong to another memory"
     }
   }
 }
