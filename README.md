@@ -35,7 +35,9 @@ fn main() {
 
 An operation returns an `Answer`, with its `numbers`, its `activations` and the binary `commands` that ran. Operands may have different widths. Answers take up rows until you free them, and a call that finds too few fails with `:out_of_rows`.
 
-**Use a `Numbers` only with the memory that it came from.** Another memory can't tell it from one of its own, and may answer from the wrong numbers, or free them, without warning. A copy of a memory only knows the numbers that were made before it was copied.
+A memory only accepts constants and its own `Numbers`. Every call, even `free`, refuses another memory's with `:other_memory`, and its own freed ones with `:freed`. If both operands are at fault, the first gives the reason, and either reason comes before `:out_of_rows`.
+
+A copy of a memory and its original both know the numbers that were made before they parted, and freeing those in one leaves them in the other. Numbers made afterward are refused by the one that didn't make them, with either reason.
 
 demo/main.stet checks five million parcels. Run it with `stet build demo/main.stet -o tmp/demo && tmp/demo`.
 

@@ -5,6 +5,7 @@
 
 pub module
 
+import clock { random_id }
 import ./column { bits_in, cell_after }
 import ./commands { Command, RowIndex, for_section, max_sections }
 import ./compile/arithmetic
@@ -26,11 +27,21 @@ pub type Comparison = arithmetic.Comparison
 // The number of bits in each number.
 pub type Width = block.Width
 
-// Refers to one unsigned number for each item. Nothing ties it to the Memory that it came from, so
-// use it with no other.
+// Refers to one unsigned number for each item. Unless it's a constant, only the Memory that made it
+// accepts it, along with any copies of that Memory that were taken afterward.
 pub type Numbers { source: Source, pub readonly width: Width }
 
-type Source = stored(Size) | constant(u64)
+type Source = stored(Id) | constant(u64)
+
+// A memory never uses a serial again, so a Numbers that was freed can't lead to whatever took its
+// rows. Copies of a memory have the same tag and go on to use the same serials, so each Numbers has
+// a tag of its own too.
+type Id { memory_tag: Tag, serial: Size, tag: Tag }
+
+// A random number, which tells apart things that are otherwise alike.
+type Tag = Int where 0 <= it < tag_count
+
+const tag_count = 1 << 62
 
 // The numbers stay in the memory until they're freed. The commands are all those that were run to
 // work them out, in every section.
@@ -61,14 +72,15 @@ pub type Memory {
   layout: Layout,
   sections: SectionCount,
   pub readonly item_count: Size,
-
-  // An id is never used again, so a Numbers that was freed can't lead to whatever took its rows.
-  stored: Map<Size, Stored> = Map(),
-  next_id: Size = 0,
+  tag: Tag,
+  stored: Map<Id, Stored> = Map(),
+  next_serial: Size = 0,
   pool: Pool,
 }
   claim every id, held in @stored {
-    id < @next_id and every row in held.rows { @layout.is_data_row(row) }
+    id.memory_tag == @tag
+      and id.serial < @next_serial
+      and every row in held.rows { @layout.is_data_row(row) }
   }
 
   claim @pool.item_count == @item_count and every _, held in @stored {
@@ -87,7 +99,9 @@ pub type Memory {
     }
   }
 
-  claim every pub method { @item_count == old @item_count and @layout == old @layout }
+  claim every pub method {
+    @item_count == old @item_count and @layout == old @layout and @tag == old @tag
+  }
 
   // Only numbers that were really stored raise the limit on the host's memory, and a call that's
   // refused never leaves more of it held.
@@ -126,7 +140,8 @@ pub fn constant(value: u64) -> Numbers {
 }
 
 // Makes a memory with as many sections as it takes to give each item a column.
-pub fn Memory.new(item_count: Size, layout: Layout = Layout {}) -> Memory fails Problem {
+pub fn Memory.new(item_count: Size, layout: Layout = Layout {}) -> Memory fails Problem
+    uses Random.bytes {
   claim never panics
   claim fails == (item_count > max_sections * layout.columns)
   claim if succeeds {
@@ -138,11 +153,12 @@ pub fn Memory.new(item_count: Size, layout: Layout = Layout {}) -> Memory fails 
 
   sections = item_count.ceil_div(layout.columns)
   if sections > max_sections { fail :too_many_items(max_sections * layout.columns) }
-  Memory { layout, sections, item_count, pool: Pool.new(item_count) }
+  Memory { layout, sections, item_count, tag: new_tag(), pool: Pool.new(item_count) }
 }
 
 // Stores one value for each item, in `width` rows.
-pub fn Memory.store(edit self, values: [u64], width: Width) -> Numbers fails Problem {
+pub fn Memory.store(edit self, values: [u64], width: Width) -> Numbers fails Problem
+    uses Random.bytes {
   claim never panics except [Memory.keep]
 
   // A value that doesn't fit is always refused, and so is never cut short.
@@ -202,7 +218,8 @@ pub fn Memory.count(self, numbers: Numbers) -> Int fails Problem {
 
 // Works out a + b for each item, modulo 2 to the power of `width`. One bit more than the wider of
 // the two is enough for any sum, but a width can't be more than 64.
-pub fn Memory.add(edit self, a: Numbers, b: Numbers, width: Width) -> Answer fails Problem {
+pub fn Memory.add(edit self, a: Numbers, b: Numbers, width: Width) -> Answer fails Problem
+    uses Random.bytes {
   claim if succeeds {
     result.numbers.width == width and every item in 0..@item_count {
       @value(result.numbers, item) == (@value(a, item) + @value(b, item)) % (1 << width)
@@ -210,14 +227,16 @@ pub fn Memory.add(edit self, a: Numbers, b: Numbers, width: Width) -> Answer fai
   }
 
   claim if succeeds { @accounts_for(result, old self) } else { identical(self, old self) }
-  claim (fails :freed) == not ((old self).has(a) and (old self).has(b))
+  claim (fails :freed) == (old self).has_freed((old self).first_at_fault(a, b))
+  claim (fails :other_memory) == (old self).is_foreign((old self).first_at_fault(a, b))
   claim never panics except [Memory.keep, Activations.times]
 
   @compute(:add(width), a, b)
 }
 
 // Works out a - b for each item, modulo 2 to the power of `width`, so it wraps where b is greater.
-pub fn Memory.subtract(edit self, a: Numbers, b: Numbers, width: Width) -> Answer fails Problem {
+pub fn Memory.subtract(edit self, a: Numbers, b: Numbers, width: Width) -> Answer fails Problem
+    uses Random.bytes {
   claim if succeeds {
     result.numbers.width == width and every item in 0..@item_count {
       @value(result.numbers, item) == (@value(a, item) - @value(b, item)).floor_mod(1 << width)
@@ -225,7 +244,8 @@ pub fn Memory.subtract(edit self, a: Numbers, b: Numbers, width: Width) -> Answe
   }
 
   claim if succeeds { @accounts_for(result, old self) } else { identical(self, old self) }
-  claim (fails :freed) == not ((old self).has(a) and (old self).has(b))
+  claim (fails :freed) == (old self).has_freed((old self).first_at_fault(a, b))
+  claim (fails :other_memory) == (old self).is_foreign((old self).first_at_fault(a, b))
   claim never panics except [Memory.keep, Activations.times]
 
   @compute(:subtract(width), a, b)
@@ -233,7 +253,7 @@ pub fn Memory.subtract(edit self, a: Numbers, b: Numbers, width: Width) -> Answe
 
 // Gives each item one bit, which is 1 if the comparison holds. The widths of a and b may differ.
 pub fn Memory.compare(edit self, a: Numbers, comparison: Comparison, b: Numbers) -> Answer
-    fails Problem {
+    fails Problem uses Random.bytes {
   claim if succeeds {
     result.numbers.width == 1 and every item in 0..@item_count {
       @value(result.numbers, item) == Int(comparison.holds(@value(a, item), @value(b, item)))
@@ -241,7 +261,8 @@ pub fn Memory.compare(edit self, a: Numbers, comparison: Comparison, b: Numbers)
   }
 
   claim if succeeds { @accounts_for(result, old self) } else { identical(self, old self) }
-  claim (fails :freed) == not ((old self).has(a) and (old self).has(b))
+  claim (fails :freed) == (old self).has_freed((old self).first_at_fault(a, b))
+  claim (fails :other_memory) == (old self).is_foreign((old self).first_at_fault(a, b))
   claim never panics except [Memory.keep, Activations.times]
 
   @compute(:compare(comparison), a, b)
@@ -257,7 +278,7 @@ pub fn Memory.free(edit self, numbers: Numbers) fails Problem {
   claim every id, held in @stored { (old @stored).get(id) == held }
 
   :stored(id) = numbers.source else return
-  freed = @stored.swap_remove(id) else fail :freed
+  freed = @stored.swap_remove(id) else fail @refusal(id)
   @pool.put(take freed.cells)
 }
 
@@ -281,7 +302,8 @@ fn Memory.compute(edit self, operation: Operation, a: Numbers, b: Numbers) -> An
   }
 
   claim if succeeds { @accounts_for(result, old self) } else { identical(self, old self) }
-  claim (fails :freed) == not ((old self).has(a) and (old self).has(b))
+  claim (fails :freed) == (old self).has_freed((old self).first_at_fault(a, b))
+  claim (fails :other_memory) == (old self).is_foreign((old self).first_at_fault(a, b))
   claim every numbers: Numbers { @keeps(numbers, old self) }
   claim every numbers: Numbers {
     if (old self).has_freed(numbers) { @has_freed(numbers) }
@@ -306,7 +328,7 @@ fn Memory.compute(edit self, operation: Operation, a: Numbers, b: Numbers) -> An
   proof block_holds_plan(old self, a, b, first, second, made, work.steps, cells)
   proof plan_gives_answer(old self, a, b, first, second, made, operation, cells)
   numbers = @keep(made.answer_rows, cells)
-  proof commands_give_rows(old self, self, made, @stored[old @next_id].cells)
+  proof if numbers.source is :stored(id) { commands_give_rows(old self, self, made, id) }
 
   Answer {
     numbers,
@@ -316,7 +338,8 @@ fn Memory.compute(edit self, operation: Operation, a: Numbers, b: Numbers) -> An
 }
 
 fn Memory.operand(self, numbers: Numbers) -> Operand fails Problem {
-  claim if @has(numbers) { succeeds and @is_operand(numbers, result) } else { fails :freed }
+  claim if @has(numbers) { succeeds and @is_operand(numbers, result) } else { fails }
+  claim (fails :freed) == @has_freed(numbers) and (fails :other_memory) == @is_foreign(numbers)
 
   match numbers.source {
     :stored(id) => :rows(copy @find(id).rows)
@@ -337,6 +360,7 @@ fn Memory.free_rows(self) -> List<RowIndex> {
   claim result.size == range_list(0, @layout.rows).count(row => @is_free(row))
 
   var is_used = [false; commands.max_rows], free = List<RowIndex>()
+  free.reserve(@layout.rows)
   for _, held in @stored {
     invariant every id, done in @stored {
       _rest.has(id) or every row in done.rows { is_used[row] }
@@ -365,7 +389,13 @@ spec fn Memory.is_free(self, row: Int) -> Bool {
   @layout.is_data_row(row) and every _, held in @stored { not held.rows.has(row) }
 }
 
-fn Memory.find(self, id: Size) -> read Stored fails Problem { @stored.get(id) else fail :freed }
+fn Memory.find(self, id: Id) -> read Stored fails Problem { @stored.get(id) else fail @refusal(id) }
+
+// Says why the id isn't among those that are stored. Nothing is kept of freed numbers, so those of
+// a copy count as freed once this memory has used their serial.
+fn Memory.refusal(self, id: Id) -> Problem {
+  if id.memory_tag == @tag and id.serial < @next_serial { :freed } else { :other_memory }
+}
 
 fn Memory.keep(edit self, rows: [RowIndex], take cells: Block) -> Numbers {
   proved require rows.all_distinct(row => row) and every row in rows { @is_free(row) }
@@ -373,11 +403,14 @@ fn Memory.keep(edit self, rows: [RowIndex], take cells: Block) -> Numbers {
     @pool.has_room_for(cells.width)
 
   @pool.count_in_use(cells.width)
-  id = @next_id
+  id = Id { memory_tag: @tag, serial: @next_serial, tag: new_tag() }
   @stored[id] = Stored { rows: copy rows, cells }
-  @next_id += 1
+  @next_serial += 1
   Numbers { source: :stored(id), width: rows.size }
 }
+
+// `Random.below` is quicker, but it often repeats itself in a caller's tests with generated inputs.
+fn new_tag() -> Tag { random_id(tag_count) }
 
 // The rest is only for claims.
 
@@ -387,7 +420,20 @@ pub spec fn Memory.has(self, numbers: Numbers) -> Bool {
 }
 
 pub spec fn Memory.has_freed(self, numbers: Numbers) -> Bool {
-  numbers.source is :stored(id) and id < @next_id and not @stored.has(id)
+  numbers.source is :stored(id)
+    and id.memory_tag == @tag
+    and id.serial < @next_serial
+    and not @stored.has(id)
+}
+
+// Whether the memory can tell that it never held the numbers.
+pub spec fn Memory.is_foreign(self, numbers: Numbers) -> Bool {
+  not @has(numbers) and not @has_freed(numbers)
+}
+
+// The operand that an operation is refused for, if it's refused for either.
+pub spec fn Memory.first_at_fault(self, a: Numbers, b: Numbers) -> Numbers {
+  if @has(a) { b } else { a }
 }
 
 // The item's number, which is what `load` returns for it.

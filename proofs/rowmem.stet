@@ -8,7 +8,7 @@ spec fn Memory.is_operand(self, numbers: Numbers, operand: Operand) -> Bool {
   }
 }
 
-proof fn stored_cell(memory: Memory, id: Size, bit: Int, item: Int) {
+proof fn stored_cell(memory: Memory, id: Id, bit: Int, item: Int) {
   require memory.stored.has(id), 0 <= bit < memory.stored[id].rows.size
 
   spec held = memory.stored[id]
@@ -112,16 +112,12 @@ proof fn plan_gives_answer(
   }
 }
 
-proof fn commands_give_rows(before: Memory, after: Memory, made: plan.Plan, answer: Block) {
+proof fn commands_give_rows(before: Memory, after: Memory, made: plan.Plan, answer_id: Id) {
   require before.layout == after.layout, before.item_count == after.item_count
   require every command in made.program { before.layout.allows(1, command) }
-  require before.is_planned(made, answer)
+  require after.stored.get(answer_id) is some(answer) and before.is_planned(made, answer.cells)
   require every id, held in after.stored {
-    if id == before.next_id {
-      held.rows == made.answer_rows and held.cells == answer
-    } else {
-      before.stored.get(id) == held
-    }
+    if id == answer_id { held.rows == made.answer_rows } else { before.stored.get(id) == held }
   }
 
   require every cells: List<Bool> {
@@ -153,6 +149,6 @@ proof fn commands_give_rows(before: Memory, after: Memory, made: plan.Plan, answ
     machine.section_of_repeated_batch(made.program, after.sections, section)
     column.sections_are_alike(made.program, section, before.column(item, leftovers), row)
     stored_cell(after, id, bit, item)
-    if id != before.next_id { stored_cell(before, id, bit, item) }
+    if id != answer_id { stored_cell(before, id, bit, item) }
   }
 }
