@@ -124,6 +124,26 @@ pub type Memory {
     }
   }
 
+  // Its own numbers never become another's.
+  claim every pub method {
+    every numbers: Numbers {
+      if @is_foreign(numbers) { (old self).is_foreign(numbers) }
+    }
+  }
+
+  // It only comes to accept an id by drawing that id's tag, and it has one draw for each serial.
+  // That's what limits the chance of mistaking a given Numbers, however many calls are made.
+  claim every pub method { @next_serial >= old @next_serial }
+  claim every pub method {
+    every id, _ in @stored {
+      (old @stored).has(id)
+        or (id.serial == old @next_serial
+          and last random_id(limit) returned drawn
+          and limit >= 1 << 62
+          and id.tag == drawn)
+    }
+  }
+
 // The rows have the lowest bit first, and are the same in every section. The block is what they
 // hold.
 type Stored { rows: List<RowIndex>, cells: Block }
@@ -149,6 +169,10 @@ pub fn Memory.new(item_count: Size, layout: Layout = Layout {}) -> Memory fails 
       and result.layout == layout
       and result.stored.is_empty()
       and result.pool.most_in_use == 0
+  }
+
+  claim if succeeds {
+    last random_id(limit) returned drawn and limit >= 1 << 62 and result.tag == drawn
   }
 
   sections = item_count.ceil_div(layout.columns)
@@ -192,6 +216,7 @@ pub fn Memory.store(edit self, values: [u64], width: Width) -> Numbers fails Pro
 pub fn Memory.load(self, numbers: Numbers) -> List<u64> fails Problem {
   claim never panics
   claim succeeds == @has(numbers)
+  claim (fails :freed) == @has_freed(numbers) and (fails :other_memory) == @is_foreign(numbers)
   claim if succeeds {
     result.size == @item_count and every item, value in result { value == @value(numbers, item) }
   }
@@ -206,6 +231,7 @@ pub fn Memory.load(self, numbers: Numbers) -> List<u64> fails Problem {
 pub fn Memory.count(self, numbers: Numbers) -> Int fails Problem {
   claim never panics
   claim succeeds == @has(numbers)
+  claim (fails :freed) == @has_freed(numbers) and (fails :other_memory) == @is_foreign(numbers)
   claim if succeeds {
     result == range_list(0, @item_count).count(item => @value(numbers, item) != 0)
   }
@@ -272,6 +298,8 @@ pub fn Memory.compare(edit self, a: Numbers, comparison: Comparison, b: Numbers)
 pub fn Memory.free(edit self, numbers: Numbers) fails Problem {
   claim never panics
   claim succeeds == (old self).has(numbers)
+  claim (fails :freed) == (old self).has_freed(numbers)
+  claim (fails :other_memory) == (old self).is_foreign(numbers)
   claim if fails { identical(self, old self) }
   claim if succeeds and numbers.source is :stored(_) { @has_freed(numbers) }
   claim every other: Numbers { other.source == numbers.source or @keeps(other, old self) }
@@ -413,6 +441,13 @@ fn Memory.keep(edit self, rows: [RowIndex], take cells: Block) -> Numbers {
 fn new_tag() -> Tag { random_id(tag_count) }
 
 // The rest is only for claims.
+
+// Whatever the two memories hold, and whether or not the owner has freed the numbers.
+pub proof fn others_numbers_are_foreign(owner: Memory, other: Memory, numbers: Numbers) {
+  claim if owner.tag != other.tag and numbers.source is :stored(_) {
+    owner.is_foreign(numbers) or other.is_foreign(numbers)
+  }
+}
 
 pub spec fn Memory.has(self, numbers: Numbers) -> Bool {
   :stored(id) = numbers.source else return true
