@@ -4,7 +4,12 @@ A simulated memory that computes inside its own rows, so that millions of number
 Each item, such as a parcel, gets one column, and its numbers go down that column with a bit in each row. The package turns an operation into binary row commands, finds room for it in the few rows where a majority is allowed, runs the commands on the host's 64-bit words, and returns the answer with its activation counts.
 
 ## Use it
-Add this folder to a program with `stet add DIR local/rowmem`.
+Add this folder to a program with `stet add DIR local/rowmem`. Then grant it random numbers, below the entry that this adds to package.stet:
+
+```
+package local/rowmem sha384:…
+  may use Random
+```
 
 ```stet
 import local/rowmem { Memory, constant }
@@ -38,6 +43,8 @@ An operation returns an `Answer`, with its `numbers`, its `activations` and the 
 A memory only accepts constants and its own `Numbers`. Every call, even `free`, refuses another memory's with `:other_memory`, and its own freed ones with `:freed`. If both operands are at fault, the first gives the reason, and either reason comes before `:out_of_rows`.
 
 A copy of a memory and its original both know the numbers that were made before they parted, and freeing those in one leaves them in the other. Numbers made afterward are refused by the one that didn't make them, with either reason.
+
+Numbers are told apart by random tags, so **the chance that a memory mistakes a given `Numbers` is at most 1 in 2 to the power of 62**, however often it's asked. The tags have no effect on answers, commands or activation counts. A fake `Random` that repeats itself, such as two with the same seed, gives equal tags. The calls that draw tags (`Memory.new`, `store` and the operations) aren't pure, so to run several memories at once, use `cores.map` and not `parallel.map`.
 
 demo/main.stet checks five million parcels. Run it with `stet build demo/main.stet -o tmp/demo && tmp/demo`.
 
@@ -80,16 +87,21 @@ These are the best of five rounds of bench/main.stet for ten million items, on f
 bench/parcels.stet stores, weighs and reads out 50 batches of 20 million parcels, and spends about 1.1 s in the package. Seven tenths of that is `store` and `load`, which wait for the host's memory. Each row in use takes one bit of that memory for each item. Freed rows are kept for later numbers of the same width, but between calls a `Memory` never holds more than twice the rows that were once in use together.
 
 ## What's proved
-For a `Memory` that's given its own `Numbers`, with any items, widths and layout:
+For a `Memory` that's given its own `Numbers`, with any items, widths and layout, and whatever tags are drawn:
 - Every item's sum, difference or comparison is the one that ordinary arithmetic gives. That's proved from the values that you store to those that you load, through the scheduler and the faster way of running commands.
 - `load` returns the numbers that were stored, and `count` is the number of items whose number isn't zero, whatever a reused row or a column past the last item holds.
 - `store` succeeds exactly when it has one value for each item, each fits the width, and enough rows are free. `:too_wide` names the first value that doesn't fit.
-- No call changes stored numbers, except that `free` takes away the ones that it's given. Those are refused from then on, whatever takes their rows.
+- No call changes stored numbers, except that `free` takes away the ones that it's given. Those are refused with `:freed` from then on, whatever takes their rows. Its own numbers are never refused as another memory's.
 - A refused `add`, `subtract`, `compare` or `free` changes nothing, and a refused `store` leaves all stored numbers and free rows as they were.
 - The layout allows every one of an answer's `commands`, in every section, and its `activations` are the counts of those commands. Run one by one, they would leave the answer in its rows and every other stored row as it was, whatever the other rows held. So no majority destroys a row that's still needed.
 - Each `store` or answer gets one free row for each bit, and keeps no others. No row is given to two `Numbers` at once, and none is given a compute row or the row of zeros.
 - Between calls, it never holds the host's memory for more than twice the rows that were once in use together, and a refused call never leaves it holding more than before.
-- The scheduler never panics. Nor does the rest of any call, apart from two helpers that aren't covered because their counters aren't proved to fit: `Memory.keep` and `Activations.times`.
+- The scheduler never panics. Nor does the rest of any call, apart from two helpers that aren't covered because their counters aren't proved to fit: `Memory.keep` and `Activations.times`. That assumes that the provider of `Random` doesn't panic.
+
+For other `Numbers`, despite the chance:
+- If two memories have different tags, each refuses the other's numbers with `:other_memory`, whatever their sizes, layouts and values, and whether or not the numbers were freed.
+- A memory's tag never changes, and each `store` or answer gets a serial that the memory hasn't used, and a tag of its own. Every tag is a fresh draw from 2 to the power of 62. A memory only accepts numbers whose serial and both tags are those of numbers that it holds, so even a copy can only be wrong if two draws were equal. That the draws are fair is assumed.
+- An operation's first operand that's at fault gives the reason, ahead of `:out_of_rows`, and what's proved above about refused calls holds for these too.
 
 For a bare `Machine`:
 - It accepts a batch exactly when the layout allows every command in it, and never one that combines rows from different sections. A refused batch changes nothing, and no batch makes it panic.
@@ -102,8 +114,8 @@ What a command means is defined once, by `cell_after` in column.stet, for both. 
 
 ## What's only tested
 - That `add`, `subtract` and `compare` succeed when there's room for the answer and two more rows, or just for the answer with five compute rows. The proofs would let any of them fail with `:out_of_rows`.
-- Which reason a refusal gives, apart from `:freed` for an operation and `:different_sections`, and the position of a refused command.
+- Which reason a refusal gives, apart from `:freed`, `:other_memory` and `:different_sections`, and the position of a refused command.
 - Which bits of a word hold each part of a command, that `rows()` counts two activations for a copy or an inversion and three for a majority, and the numbers of commands under Speed.
 - The optimized build, with its vector code and threads, on every column of a sum and a comparison of 67,108,864 items.
 
-The tests also compare the whole package with plain arithmetic, a `Memory` with a bare `Machine`, and that with a version that works a cell at a time. They use none of the claims' definitions, so they guard against a slip in those.
+The tests also compare the whole package with plain arithmetic, a `Memory` with a bare `Machine`, that with a version that works a cell at a time, and several memories and their copies with a record of who holds what. They use none of the claims' definitions, so they guard against a slip in those.

@@ -134,3 +134,13 @@ test "freed numbers can't be computed with" {
   expect memory.subtract(constant(1), gone, 2) fails :freed
   expect memory.compare(gone, :equal, gone) fails :freed
 }
+
+test "a memory keeps nothing of the numbers that it has freed, but their count" {
+  var memory = Memory.new(2, small)
+  first = memory.store([1, 2], 4)
+  memory.free(first)
+  before = copy memory
+  for _ in 0..1000 { memory.free(memory.store([1, 2], 4)) }
+  expect memory == Memory { ..before, next_serial: 1001 }
+  expect memory.load(first) fails :freed
+}

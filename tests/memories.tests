@@ -1,4 +1,5 @@
 // Gives numbers to memories that didn't make them.
+import cores
 import rowmem { Layout, Memory, Numbers, Problem, constant }
 
 fn depot(weights: [u64]) -> (Memory, Numbers) {
@@ -94,4 +95,20 @@ test "one constant works with every memory" {
   in_north = north.compare(n, :greater, two)
   in_south = south.compare(s, :greater, two)
   expect north.load(in_north.numbers) == [1, 1, 1] and south.load(in_south.numbers) == [0, 0, 1]
+}
+
+test "copies that work at the same time refuse each other's answers" {
+  (north, n) = depot(north_weights)
+  workers = cores.map([u64(1), 2, 3, 4], extra => {
+    var memory = copy north
+    sum = memory.add(n, constant(extra), 16).numbers
+    (memory, sum)
+  })
+
+  for i, (memory, own) in workers {
+    expect memory.load(own) == north_weights.map(grams => grams + u64(i) + 1)
+    for j, (_, other) in workers {
+      if i != j { expect memory.load(other) fails :other_memory | :freed }
+    }
+  }
 }
