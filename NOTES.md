@@ -4,7 +4,7 @@
 None.
 
 ## Rules that must always hold
-1. Every column's answer is the one that ordinary integer arithmetic gives at its width.
+1. Every column's answer is the one that ordinary integer arithmetic gives at its width, or that ordinary logic gives.
 2. A row that's still needed is copied before a majority destroys it, so computing never changes a number that I stored.
 3. A command that combines rows from different sections is refused, even a copy or an inversion, and so is a majority outside the compute rows.
 4. A call that's refused changes nothing, in any memory.
@@ -14,15 +14,21 @@ None.
 8. A memory never refuses its own unfreed numbers as another's.
 9. Answers, commands and activation counts are the same on every run.
 10. A memory doesn't grow with how many numbers it has freed.
+11. A report covers every item that its test picks, exactly once, and nothing else.
 
 ## Other rules
 - Numbers are unsigned, have 1 to 64 bits, and wrap at the given width.
 - An activation is the opening of one row, so a copy or an inversion takes two, and a majority three.
 - A `Memory` may carry out a copy or an inversion by reading from its source. A bare `Machine` moves every word.
 - A row's length is a multiple of 64 columns, and a section has at least three compute rows.
-- The host's own reads and writes (`store`, `load` and `count`) aren't commands, and count no activations.
+- The host's own reads and writes (`store`, `load`, `count` and the reports) aren't commands, and count no activations.
 - Commands open whole rows, so a section that's partly full costs as many activations as a full one.
-- With fewer than five compute rows, an operation may need up to two free rows beyond its answer's while it runs.
+- With fewer than five compute rows, a sum, a difference or a comparison may need up to two free rows beyond its answer's while it runs. In any layout, `both`, `either`, `opposite` and `choose` may need up to three.
+- With the default layout and one-bit tests, `both`, `either` and `opposite` take at most 5 commands in each section, and `choose` at most 12 for each bit.
+- A constant is as wide as its value needs, and 0 has one bit. That's the width that `choose` goes by.
+- Freed numbers and another memory's are refused even where the test means that they wouldn't be needed.
+- A report doesn't read the numbers out. Beyond the list of positions, it uses at most two bits of the host's memory for each item, plus a few megabytes.
+- On 20 million 15-bit numbers with one in a thousand picked, a report takes at most a third as long as reading them out and scanning them.
 - A `store` finds a value that's too wide as it writes, so while it runs it needs the host's memory for its rows even if it's then refused.
 - Freeing a constant does nothing.
 - `Machine.read_row` and `write_row` panic on a row that doesn't exist, and `write_row` on the row of zeros or words of the wrong length.
