@@ -2,6 +2,8 @@
 //
 // A Memory gives each item, such as a parcel, one column. A number goes down its column with one
 // bit in each row, so a single row command works on one bit of every number at once.
+//
+// Any numbers can serve as a test, which picks each item whose number isn't zero.
 
 pub module
 
@@ -294,6 +296,54 @@ pub fn Memory.compare(edit self, a: Numbers, comparison: Comparison, b: Numbers)
   @compute(:compare(comparison), a, b)
 }
 
+// Gives each item one bit, which is 1 if both tests pick it.
+pub fn Memory.both(edit self, a: Numbers, b: Numbers) -> Answer fails Problem uses Random.bytes {
+  claim if succeeds {
+    result.numbers.width == 1 and every item in 0..@item_count {
+      @value(result.numbers, item) == Int(@picks(a, item) and @picks(b, item))
+    }
+  }
+
+  claim if succeeds { @accounts_for(result, old self) } else { identical(self, old self) }
+  claim (fails :freed) == (old self).has_freed((old self).first_at_fault(a, b))
+  claim (fails :other_memory) == (old self).is_foreign((old self).first_at_fault(a, b))
+  claim never panics except [Memory.keep, Activations.times]
+
+  @compute(:both, a, b)
+}
+
+// Gives each item one bit, which is 1 if at least one of the tests picks it.
+pub fn Memory.either(edit self, a: Numbers, b: Numbers) -> Answer fails Problem uses Random.bytes {
+  claim if succeeds {
+    result.numbers.width == 1 and every item in 0..@item_count {
+      @value(result.numbers, item) == Int(@picks(a, item) or @picks(b, item))
+    }
+  }
+
+  claim if succeeds { @accounts_for(result, old self) } else { identical(self, old self) }
+  claim (fails :freed) == (old self).has_freed((old self).first_at_fault(a, b))
+  claim (fails :other_memory) == (old self).is_foreign((old self).first_at_fault(a, b))
+  claim never panics except [Memory.keep, Activations.times]
+
+  @compute(:either, a, b)
+}
+
+// Gives each item one bit, which is 1 if the test doesn't pick it.
+pub fn Memory.opposite(edit self, test: Numbers) -> Answer fails Problem uses Random.bytes {
+  claim if succeeds {
+    result.numbers.width == 1 and every item in 0..@item_count {
+      @value(result.numbers, item) == Int(not @picks(test, item))
+    }
+  }
+
+  claim if succeeds { @accounts_for(result, old self) } else { identical(self, old self) }
+  claim (fails :freed) == (old self).has_freed(test)
+  claim (fails :other_memory) == (old self).is_foreign(test)
+  claim never panics except [Memory.keep, Activations.times]
+
+  @compute(:opposite, test, constant(0))
+}
+
 // Gives the numbers' rows back, for later calls to use. A constant has none, and stays usable.
 pub fn Memory.free(edit self, numbers: Numbers) fails Problem {
   claim never panics
@@ -478,6 +528,8 @@ pub spec fn Memory.value(self, numbers: Numbers, item: Int) -> Int {
     :constant(value) => Int(value)
   }
 }
+
+pub spec fn Memory.picks(self, test: Numbers, item: Int) -> Bool { @value(test, item) != 0 }
 
 // Whether the numbers are as they were in an earlier state of the memory, if that had them.
 pub spec fn Memory.keeps(self, numbers: Numbers, earlier: Memory) -> Bool {

@@ -5,12 +5,13 @@ import ../commands { Command, RowIndex }
 import ../layout { Layout, zero_row }
 import ./arithmetic { Comparison }
 import ./circuit { Circuit, Gate, Signal, Wires, one, settled, settled_wires_obey, zero }
+import ./logic
 import ./schedule { Output }
 
 part proofs/plan
 
-// A sum or a difference has the width of its answer.
-pub type Operation = add(Size) | subtract(Size) | compare(Comparison)
+// A sum or a difference has the width of its answer. An opposite ignores its second operand.
+pub type Operation = add(Size) | subtract(Size) | compare(Comparison) | both | either | opposite
 
 // The rows hold a number's bits, lowest first.
 pub type Operand = rows(List<RowIndex>) | constant(u64)
@@ -106,6 +107,9 @@ fn Operation.build(self, edit built: Circuit, a: [Signal], b: [Signal]) -> List<
     :add(width) => arithmetic.add(edit built, a, b, width)
     :subtract(width) => arithmetic.subtract(edit built, a, b, width)
     :compare(comparison) => [arithmetic.compare(edit built, a, comparison, b)]
+    :both => [logic.both(edit built, a, b)]
+    :either => [logic.either(edit built, a, b)]
+    :opposite => [logic.picks(edit built, a).opposite()]
   }
 }
 
@@ -150,7 +154,7 @@ fn constant_bits(value: u64) -> List<Signal> {
 pub spec fn Operation.width(self) -> Int {
   match self {
     :add(width) | :subtract(width) => width
-    :compare(_) => 1
+    :compare(_) | :both | :either | :opposite => 1
   }
 }
 
@@ -159,6 +163,9 @@ pub spec fn Operation.answer(self, a: Int, b: Int) -> Int {
     :add(width) => (a + b).floor_mod(1 << width)
     :subtract(width) => (a - b).floor_mod(1 << width)
     :compare(comparison) => Int(comparison.holds(a, b))
+    :both => Int(a != 0 and b != 0)
+    :either => Int(a != 0 or b != 0)
+    :opposite => Int(a == 0)
   }
 }
 

@@ -4,7 +4,7 @@ import rowmem { Answer, Comparison, Layout, Memory, Numbers, Width }
 import rowmem/commands { Row }
 import rowmem/machine { Machine }
 
-type Operation = add(Width) | subtract(Width) | compare(Comparison)
+type Operation = add(Width) | subtract(Width) | compare(Comparison) | both | either | opposite
 
 fn Operation.plainly(self, a: u64, b: u64) -> u64 {
   match self {
@@ -16,7 +16,15 @@ fn Operation.plainly(self, a: u64, b: u64) -> u64 {
     :compare(:not_equal) => u64(a != b)
     :compare(:at_least) => u64(a >= b)
     :compare(:greater) => u64(a > b)
+    :both => u64(a != 0 and b != 0)
+    :either => u64(a != 0 or b != 0)
+    :opposite => u64(a == 0)
   }
+}
+
+fn one_bit_operations() -> List<Operation> {
+  logic: List<Operation> = [:both, :either, :opposite]
+  Comparison.all.map(comparison => Operation.compare(comparison)) + logic
 }
 
 fn largest(width: Width) -> u64 { u64.max_value() >> (64 - width) }
@@ -33,6 +41,9 @@ fn compute(edit memory: Memory, operation: Operation, a: Numbers, b: Numbers) ->
     :add(width) => memory.add(a, b, width)
     :subtract(width) => memory.subtract(a, b, width)
     :compare(comparison) => memory.compare(a, comparison, b)
+    :both => memory.both(a, b)
+    :either => memory.either(a, b)
+    :opposite => memory.opposite(a)
   }
 }
 
@@ -63,7 +74,7 @@ test "every operation is exact at every width, with few compute rows or many" {
     a = store(edit memory, awkward_values(100, width, edit rng), width)
     b = store(edit memory, awkward_values(100, width, edit rng), width)
     sums: List<Operation> = [:add(width), :add(min(64, width + 1)), :subtract(width)]
-    for operation in sums + Comparison.all.map(comparison => Operation.compare(comparison)) {
+    for operation in sums + one_bit_operations() {
       answer = apply(edit memory, operation, a, b)
       expect_intact(memory, answer)
       memory.free(answer.numbers)
@@ -109,7 +120,7 @@ test "no series of calls changes numbers that haven't been freed" (
 fn Operation.width(self) -> Width {
   match self {
     :add(width) | :subtract(width) => width
-    :compare(_) => 1
+    :compare(_) | :both | :either | :opposite => 1
   }
 }
 
@@ -119,7 +130,7 @@ test "an operation is only refused if it lacks rows for its answer and two saved
   compute_rows = each(3, 4, 5)
   spare_rows = each(-1..=2)
   var rng = random.new(1)
-  var operations = Comparison.all.map(comparison => Operation.compare(comparison))
+  var operations = one_bit_operations()
   for width in [1, 2, 9, 13, 64] { operations.extend([:add(width), :subtract(width)]) }
   for operation in operations {
     free_rows = operation.width() + spare_rows

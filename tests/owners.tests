@@ -94,6 +94,9 @@ fn World.expect_refused(edit self, at: Int, which: Int) {
     refusal(() => { _ = memory.add(numbers, constant(1), 8) }),
     refusal(() => { _ = memory.subtract(constant(1), numbers, 8) }),
     refusal(() => { _ = memory.compare(numbers, :less, constant(1)) }),
+    refusal(() => { _ = memory.both(constant(0), numbers) }),
+    refusal(() => { _ = memory.either(constant(1), numbers) }),
+    refusal(() => { _ = memory.opposite(numbers) }),
   ] {
     expect given is some(reason) and reasons.has(reason)
   }

@@ -1,0 +1,50 @@
+// Builds circuits that join tests, and choose by them. A test is any number, and picks the columns
+// in which it isn't zero.
+
+import ./circuit { Circuit, Signal, Wires, one, zero }
+
+pub fn both(edit circuit: Circuit, a: [Signal], b: [Signal]) -> Signal {
+  proved require circuit.has_all(a), circuit.has_all(b)
+
+  claim circuit.extends(old circuit) and circuit.has(result)
+  claim every wires: Wires {
+    if wires.obey(circuit.gates) {
+      wires.is_high(result) == (wires.number(a) != 0 and wires.number(b) != 0)
+    }
+  }
+
+  left = picks(edit circuit, a)
+  right = picks(edit circuit, b)
+  circuit.majority(left, right, zero)
+}
+
+pub fn either(edit circuit: Circuit, a: [Signal], b: [Signal]) -> Signal {
+  proved require circuit.has_all(a), circuit.has_all(b)
+
+  claim circuit.extends(old circuit) and circuit.has(result)
+  claim every wires: Wires {
+    if wires.obey(circuit.gates) {
+      wires.is_high(result) == (wires.number(a) != 0 or wires.number(b) != 0)
+    }
+  }
+
+  left = picks(edit circuit, a)
+  right = picks(edit circuit, b)
+  circuit.majority(left, right, one)
+}
+
+// Says whether any of the bits is set. That takes no gate for a single bit or a constant.
+pub fn picks(edit circuit: Circuit, bits: [Signal]) -> Signal {
+  proved require circuit.has_all(bits)
+
+  claim circuit.extends(old circuit) and circuit.has(result)
+  claim every wires: Wires {
+    if wires.obey(circuit.gates) {
+      wires.obey(old circuit.gates) and wires.is_high(result) == (wires.number(bits) != 0)
+    }
+  }
+
+  var is_picked = zero
+  for bit in bits { is_picked = circuit.majority(is_picked, bit, one) }
+  is_picked
+}

@@ -1,0 +1,47 @@
+// Works with the parcels that a test picks out.
+import rowmem { Layout, Memory, Numbers, constant }
+
+data Parcels { weight: Numbers, volumetric: Numbers, zone: Numbers, over: Numbers }
+
+fn six_parcels() -> (Memory, Parcels) {
+  var memory = Memory.new(6)
+  weight = memory.store([29_900, 1_290, 30_550, 31_000, 500, 31_000], 15)
+  volumetric = memory.store([12_000, 4_000, 40_000, 31_000, 0, 9_000], 16)
+  zone = memory.store([2, 0, 4, 1, 0, 6], 3)
+  over = memory.compare(weight, :greater, constant(30_000)).numbers
+  (memory, Parcels { weight, volumetric, zone, over })
+}
+
+test "two tests are joined in one row, by at most five commands" {
+  var (memory, parcels) = six_parcels()
+  heavy_enough = memory.compare(parcels.weight, :at_least, constant(1_000)).numbers
+  light_enough = memory.compare(parcels.weight, :at_most, constant(30_000)).numbers
+  free_rows = memory.free_row_count()
+  both = memory.both(heavy_enough, light_enough)
+  opposite = memory.opposite(both.numbers)
+  either = memory.either(heavy_enough, light_enough)
+  expect memory.load(both.numbers) == [1, 1, 0, 0, 0, 0]
+  expect memory.load(opposite.numbers) == [0, 0, 1, 1, 1, 1]
+  expect memory.load(either.numbers) == [1, 1, 1, 1, 1, 1]
+  expect memory.free_row_count() == free_rows - 3
+  for answer in [both, opposite, either] {
+    expect answer.numbers.width == 1 and answer.commands.size <= 5
+  }
+}
+
+test "numbers of any width serve as a test, even if they have no bit in common" {
+  var (memory, parcels) = six_parcels()
+  with_volume = memory.both(parcels.zone, parcels.volumetric).numbers
+  with_eight = memory.both(parcels.zone, constant(8)).numbers
+  unzoned = memory.opposite(parcels.zone).numbers
+  expect memory.load(with_volume) == [1, 0, 1, 1, 0, 1]
+  expect memory.load(with_eight) == [1, 0, 1, 1, 0, 1]
+  expect memory.load(unzoned) == [0, 1, 0, 0, 1, 0]
+}
+
+test "a full memory has no room for an opposite" {
+  var memory = Memory.new(3, Layout { columns: 64, rows: 16, compute_rows: 5 })
+  numbers = memory.store([5, 0, 1023], 10)
+  expect memory.free_row_count() == 0
+  expect memory.opposite(numbers) fails :out_of_rows
+}
