@@ -14,8 +14,8 @@ import ./compile/arithmetic
 import ./compile/plan { Operand, Operation }
 import ./host/block { Block }
 import ./host/pool { Pool }
-import ./host/routine { Tiles }
-import ./host/steps
+import ./host/routine { Operands, Tiles }
+import ./host/steps { OperandRows }
 import ./host/transpose
 import ./layout
 import ./machine { SectionCount }
@@ -399,9 +399,10 @@ fn Memory.compute(edit self, operation: Operation, a: Numbers, b: Numbers) -> An
   proof machine.repeated_batch(@layout, made.program, batch.activations, @sections)
   proof machine.encoded_program(@layout, made.program)
 
-  work = steps.translate(batch.programs[0], first.row_list(), second.row_list(), made.answer_rows)
+  rows = OperandRows { first: first.row_list(), second: second.row_list(), third: [] }
+  work = steps.translate(batch.programs[0], rows, made.answer_rows)
   var cells = @pool.get(made.answer_rows.size)
-  routine.run(work, @tiles(a), @tiles(b), edit cells)
+  routine.run(work, Operands { first: @tiles(a), second: @tiles(b), third: Tiles {} }, edit cells)
 
   proof block_holds_plan(old self, a, b, first, second, made, work.steps, cells)
   proof plan_gives_answer(old self, a, b, first, second, made, operation, cells)

@@ -5,7 +5,7 @@ import ./block {
   strip_lines, tile_lines, zeros,
 }
 import ./execute { majority }
-import ./steps { Flip, Input, Routine, Step, bit_after }
+import ./steps { Flip, Input, OperandBits, OperandWidths, Routine, Step, bit_after }
 
 part proofs/routine
 
@@ -14,18 +14,31 @@ pub data Tiles { width: Size = 0, lines: [Line] = [] }
 
 pub spec fn Tiles.bits(self, column: Int) -> List<Bool> { cells(@lines, @width, column) }
 
+pub data Operands { first: Tiles, second: Tiles, third: Tiles }
+
+pub spec fn Operands.bits(self, column: Int) -> OperandBits {
+  OperandBits {
+    first: @first.bits(column),
+    second: @second.bits(column),
+    third: @third.bits(column),
+  }
+}
+
+spec fn Operands.widths(self) -> OperandWidths {
+  OperandWidths { first: @first.width, second: @second.width, third: @third.width }
+}
+
 // Whether a column of the answer holds each bit that the steps work out for it.
 pub spec fn is_answered(
   program: [Step],
-  first: Tiles,
-  second: Tiles,
+  operands: Operands,
   answer: [Line],
   width: Int,
   column: Int,
 ) -> Bool {
   every bit in 0..width {
     agrees(
-      bit_after(program, first.bits(column), second.bits(column), :answer(bit)),
+      bit_after(program, operands.bits(column), :answer(bit)),
       cell(answer, width, column, bit),
     )
   }
@@ -35,21 +48,21 @@ pub spec fn Tiles.has_tiles(self, count: Int) -> Bool {
   @width <= 64 and @lines.size >= count * @width * strip_lines
 }
 
-// Whether the operands have this many tiles, and every strip that the routine names exists.
-pub spec fn can_run(routine: Routine, first: Tiles, second: Tiles, width: Int, tiles: Int) -> Bool {
-  first.has_tiles(tiles)
-    and second.has_tiles(tiles)
-    and routine.scratch_strips <= steps.max_scratch_strips
-    and every step in routine.steps {
-      step.fits(first.width, second.width, routine.scratch_strips, width)
-    }
+spec fn Operands.have_tiles(self, count: Int) -> Bool {
+  @first.has_tiles(count) and @second.has_tiles(count) and @third.has_tiles(count)
 }
 
-pub fn run(routine: Routine, first: Tiles, second: Tiles, edit answer: Block) {
+// Whether the operands have this many tiles, and every strip that the routine names exists.
+pub spec fn can_run(routine: Routine, operands: Operands, width: Int, tiles: Int) -> Bool {
+  operands.have_tiles(tiles)
+    and routine.scratch_strips <= steps.max_scratch_strips
+    and every step in routine.steps { step.fits(operands.widths(), routine.scratch_strips, width) }
+}
+
+pub fn run(routine: Routine, operands: Operands, edit answer: Block) {
   proved require can_run(
     routine,
-    first,
-    second,
+    operands,
     answer.width,
     answer.lines.size / tile_lines(answer.width),
   )
@@ -57,7 +70,7 @@ pub fn run(routine: Routine, first: Tiles, second: Tiles, edit answer: Block) {
   claim never panics
   claim answer.width == old answer.width and answer.lines.size == old answer.lines.size
   claim every column in 0..answer.lines.size / tile_lines(answer.width) * strip_columns {
-    is_answered(routine.steps, first, second, answer.lines, answer.width, column)
+    is_answered(routine.steps, operands, answer.lines, answer.width, column)
   }
 
   width = answer.width
@@ -66,22 +79,22 @@ pub fn run(routine: Routine, first: Tiles, second: Tiles, edit answer: Block) {
   answer.lines.parallel_chunks(piece_tiles * answer_lines, (start, edit piece) => {
     invariant before == answer.lines
     invariant every column in 0..min(start, answer.lines.size) / answer_lines * strip_columns {
-      is_answered(routine.steps, first, second, answer.lines, width, column)
+      is_answered(routine.steps, operands, answer.lines, width, column)
     }
 
     tile = start / answer_lines
 
-    // Both operands have the tiles that this piece reads.
+    // All the operands have the tiles that this piece reads.
     proof {
-      later_tiles(first, tile, before.size / answer_lines)
-      later_tiles(second, tile, before.size / answer_lines)
+      later_tiles(operands.first, tile, before.size / answer_lines)
+      later_tiles(operands.second, tile, before.size / answer_lines)
+      later_tiles(operands.third, tile, before.size / answer_lines)
     }
 
-    run_piece(routine, first.from(tile), second.from(tile), width, edit piece)
+    run_piece(routine, operands.from(tile), width, edit piece)
     proof more_tiles(
       routine.steps,
-      first,
-      second,
+      operands,
       before,
       answer.lines,
       piece,
@@ -97,18 +110,16 @@ fn Tiles.from(self, tile: Size) -> Tiles {
   Tiles { width: @width, lines: @lines[tile * @width * strip_lines..] }
 }
 
-simd fn run_piece(
-  routine: Routine,
-  first: Tiles,
-  second: Tiles,
-  width: block.Width,
-  edit answer: [Line],
-) {
-  proved require can_run(routine, first, second, width, answer.size / tile_lines(width))
+inline fn Operands.from(self, tile: Size) -> Operands {
+  Operands { first: @first.from(tile), second: @second.from(tile), third: @third.from(tile) }
+}
+
+simd fn run_piece(routine: Routine, operands: Operands, width: block.Width, edit answer: [Line]) {
+  proved require can_run(routine, operands, width, answer.size / tile_lines(width))
 
   claim never panics
   claim every column in 0..answer.size / tile_lines(width) * strip_columns {
-    is_answered(routine.steps, first, second, answer, width, column)
+    is_answered(routine.steps, operands, answer, width, column)
   }
 
   answer_lines = tile_lines(width)
@@ -119,17 +130,15 @@ simd fn run_piece(
     invariant has_zeros(scratch)
 
     spec before = answer
-    a = first.from(tile)
-    b = second.from(tile)
+    tiles = operands.from(tile)
     edit out = answer[tile * answer_lines..]
     for done, step in routine.steps {
       // Each place that these steps have set holds the right bit in every column.
-      invariant has_followed(routine.steps[..done], a, b, accumulator, scratch, out)
+      invariant has_followed(routine.steps[..done], tiles, accumulator, scratch, out)
 
       run_step(
         step,
-        a,
-        b,
+        tiles,
         edit accumulator,
         edit scratch,
         edit out,
@@ -138,35 +147,34 @@ simd fn run_piece(
       )
     }
 
-    proof first_tile(routine.steps, a, b, accumulator, scratch, out, width)
-    proof more_tiles(routine.steps, first, second, before, answer, out, width, tile, 1)
+    proof first_tile(routine.steps, tiles, accumulator, scratch, out, width)
+    proof more_tiles(routine.steps, operands, before, answer, out, width, tile, 1)
   }
 }
 
 inline fn run_step(
   step: Step,
-  a: Tiles,
-  b: Tiles,
+  tiles: Operands,
   edit accumulator: Strip,
   edit scratch: [Line],
   edit out: [Line],
   answer_lines: Size,
   done: ProofOnly<List<Step>>,
 ) {
-  proved require has_followed(done, a, b, accumulator, scratch, out)
-  proved require a.has_tiles(1), b.has_tiles(1), answer_lines <= min(out.size, tile_lines(64))
-  proved require step.fits(a.width, b.width, scratch.size / strip_lines, answer_lines / strip_lines)
+  proved require has_followed(done, tiles, accumulator, scratch, out)
+  proved require tiles.have_tiles(1), answer_lines <= min(out.size, tile_lines(64))
+  proved require step.fits(tiles.widths(), scratch.size / strip_lines, answer_lines / strip_lines)
 
   claim never panics
-  claim has_followed(done + [step], a, b, accumulator, scratch, out)
+  claim has_followed(done + [step], tiles, accumulator, scratch, out)
 
   match step {
-    :load(input) => put(strip_of(input, a, b, scratch), input.flip, edit accumulator)
+    :load(input) => put(strip_of(input, tiles, scratch), input.flip, edit accumulator)
     :vote(left, right) => vote(
       edit accumulator,
-      strip_of(left, a, b, scratch),
+      strip_of(left, tiles, scratch),
       left.flip,
-      strip_of(right, a, b, scratch),
+      strip_of(right, tiles, scratch),
       right.flip,
     )
     :save(strip) => put(accumulator, 0, edit scratch.chunk(strip, strip_lines))
@@ -177,24 +185,28 @@ inline fn run_step(
   }
 
   proof if step is :load(input) {
-    input_is_known(done, a, b, old accumulator, old scratch, old out, input)
+    input_is_known(done, tiles, old accumulator, old scratch, old out, input)
   }
 
   proof if step is :vote(left, right) {
-    input_is_known(done, a, b, old accumulator, old scratch, old out, left)
-    input_is_known(done, a, b, old accumulator, old scratch, old out, right)
+    input_is_known(done, tiles, old accumulator, old scratch, old out, left)
+    input_is_known(done, tiles, old accumulator, old scratch, old out, right)
   }
 }
 
-inline fn strip_of(input: Input, first: Tiles, second: Tiles, scratch: [Line]) -> [Line] {
+inline fn strip_of(input: Input, operands: Operands, scratch: [Line]) -> [Line] {
   claim result.size == strip_lines
   claim every column in 0..strip_columns {
-    strip_cell(result, column)
-      == tile_cell(area_of(input, first, second, scratch), input.strip, column)
+    strip_cell(result, column) == tile_cell(area_of(input, operands, scratch), input.strip, column)
   }
 
-  if input.area is :scratch { return scratch.chunk(input.strip, strip_lines) }
-  operand = if input.area is :first { first } else { second }
+  operand = match input.area {
+    :first => operands.first
+    :second => operands.second
+    :third => operands.third
+    :scratch => return scratch.chunk(input.strip, strip_lines)
+  }
+
   if input.is_first_read {
     prefetch_strip(operand.lines, (operand.width + input.strip) * strip_lines)
   }

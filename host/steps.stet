@@ -12,8 +12,30 @@ import ../layout { zero_row }
 
 part proofs/steps
 
-// The strips of the two operands' tiles, or of scratch space. Strip 0 of that always holds zeros.
-pub type Area = first | second | scratch
+// Each list of rows has the lowest bit first. A constant has none, and nor does an operand that the
+// operation doesn't take.
+pub data OperandRows { first: [RowIndex], second: [RowIndex], third: [RowIndex] }
+
+// What those rows hold in one column, and how many there are.
+pub spec data OperandBits { first: List<Bool>, second: List<Bool>, third: List<Bool> }
+pub spec data OperandWidths { first: Int, second: Int, third: Int }
+
+pub spec fn OperandRows.all(self) -> List<RowIndex> { @first + @second + @third }
+
+pub spec fn OperandRows.bits(self, cells: [Bool]) -> OperandBits {
+  OperandBits {
+    first: bits_in(cells, @first),
+    second: bits_in(cells, @second),
+    third: bits_in(cells, @third),
+  }
+}
+
+pub spec fn OperandRows.widths(self) -> OperandWidths {
+  OperandWidths { first: @first.size, second: @second.size, third: @third.size }
+}
+
+// The strips of the operands' tiles, or of scratch space. Strip 0 of that always holds zeros.
+pub type Area = first | second | third | scratch
 
 // A word to XOR with, which inverts either every column or none.
 pub type Flip = u64 where it == 0 or it == u64.max_value()
@@ -41,11 +63,12 @@ pub spec type Place = accumulator | strip(Area, Int) | answer(Int)
 
 // What the steps leave in one column of a place, given the operands' bits in that column. It's none
 // if that depends on anything else, such as what an earlier tile or a freed block left behind.
-pub spec fn bit_after(steps: [Step], first: [Bool], second: [Bool], place: Place) -> Bool? {
+pub spec fn bit_after(steps: [Step], bits: OperandBits, place: Place) -> Bool? {
   last = steps.last() else {
     return match place {
-      :strip(:first, bit) => first.get(bit)
-      :strip(:second, bit) => second.get(bit)
+      :strip(:first, bit) => bits.first.get(bit)
+      :strip(:second, bit) => bits.second.get(bit)
+      :strip(:third, bit) => bits.third.get(bit)
       :strip(:scratch, 0) => false
       else => none
     }
@@ -53,18 +76,16 @@ pub spec fn bit_after(steps: [Step], first: [Bool], second: [Bool], place: Place
 
   earlier = steps[..steps.size - 1]
   match last {
-    :load(x) if place == :accumulator =>
-      flipped(bit_after(earlier, first, second, x.place()), x.flip)
+    :load(x) if place == :accumulator => flipped(bit_after(earlier, bits, x.place()), x.flip)
     :vote(x, y) if place == :accumulator => voted(
-      bit_after(earlier, first, second, :accumulator),
-      flipped(bit_after(earlier, first, second, x.place()), x.flip),
-      flipped(bit_after(earlier, first, second, y.place()), y.flip),
+      bit_after(earlier, bits, :accumulator),
+      flipped(bit_after(earlier, bits, x.place()), x.flip),
+      flipped(bit_after(earlier, bits, y.place()), y.flip),
     )
-    :save(strip) if place == :strip(:scratch, strip) =>
-      bit_after(earlier, first, second, :accumulator)
+    :save(strip) if place == :strip(:scratch, strip) => bit_after(earlier, bits, :accumulator)
     :emit(bit, mask) if place == :answer(bit) =>
-      flipped(bit_after(earlier, first, second, :accumulator), mask)
-    else => bit_after(earlier, first, second, place)
+      flipped(bit_after(earlier, bits, :accumulator), mask)
+    else => bit_after(earlier, bits, place)
   }
 }
 
@@ -74,20 +95,21 @@ pub spec fn flipped(bit: Bool?, mask: Flip) -> Bool? { (try bit) != (mask != 0) 
 
 spec fn voted(a: Bool?, b: Bool?, c: Bool?) -> Bool? { Int(try a) + Int(try b) + Int(try c) >= 2 }
 
-// Whether the step names only strips that the two operands, the scratch space and the answer have.
-pub spec fn Step.fits(self, first: Int, second: Int, scratch: Int, answer: Int) -> Bool {
+// Whether the step names only strips that the operands, the scratch space and the answer have.
+pub spec fn Step.fits(self, widths: OperandWidths, scratch: Int, answer: Int) -> Bool {
   match self {
-    :load(x) => x.fits(first, second, scratch)
-    :vote(x, y) => x.fits(first, second, scratch) and y.fits(first, second, scratch)
+    :load(x) => x.fits(widths, scratch)
+    :vote(x, y) => x.fits(widths, scratch) and y.fits(widths, scratch)
     :save(strip) => strip < scratch
     :emit(bit, _) => bit < answer
   }
 }
 
-pub spec fn Input.fits(self, first: Int, second: Int, scratch: Int) -> Bool {
+pub spec fn Input.fits(self, widths: OperandWidths, scratch: Int) -> Bool {
   @strip < match @area {
-    :first => first
-    :second => second
+    :first => widths.first
+    :second => widths.second
+    :third => widths.third
     :scratch => scratch
   }
 }
@@ -99,41 +121,34 @@ pub spec fn votes_in(steps: [Step]) -> Int { steps.count(step => step is :vote(_
 pub spec fn stand_for(
   steps: [Step],
   program: [Command],
-  first_rows: [RowIndex],
-  second_rows: [RowIndex],
+  operands: OperandRows,
   answer_rows: [RowIndex],
 ) -> Bool {
   every cells: List<Bool> {
     if not cell_after([], cells, zero_row) {
       every bit, row in answer_rows {
-        bit_after(steps, bits_in(cells, first_rows), bits_in(cells, second_rows), :answer(bit))
-          == cell_after(program, cells, row)
+        bit_after(steps, operands.bits(cells), :answer(bit)) == cell_after(program, cells, row)
       }
     }
   }
 }
 
-// Each list of rows has the lowest bit first.
-pub fn translate(
-  program: [Command],
-  first_rows: [RowIndex],
-  second_rows: [RowIndex],
-  answer_rows: [RowIndex],
-) -> Routine {
-  spec inputs = first_rows + second_rows
-  proved require inputs.size <= 2 * max_rows, column.votes_only_on(program, inputs)
+// The answer's rows have the lowest bit first.
+pub fn translate(program: [Command], operands: OperandRows, answer_rows: [RowIndex]) -> Routine {
+  spec inputs = operands.all()
+  proved require inputs.size <= 3 * max_rows, column.votes_only_on(program, inputs)
   proved require every row in answer_rows { column.comes_from(program, row, inputs) }
 
   claim never panics
   claim every step in result.steps {
-    step.fits(first_rows.size, second_rows.size, result.scratch_strips, answer_rows.size)
+    step.fits(operands.widths(), result.scratch_strips, answer_rows.size)
   }
 
   claim result.scratch_strips <= max_scratch_strips
 
   // Every majority is run, even if the answer doesn't depend on it.
   claim votes_in(result.steps) == program.count(command => command is :majority(_, _, _))
-  claim stand_for(result.steps, program, first_rows, second_rows, answer_rows)
+  claim stand_for(result.steps, program, operands, answer_rows)
 
   (gates, answer) = follow_copies(program, answer_rows)
   prove every gate in gates {
@@ -142,8 +157,7 @@ pub fn translate(
 
   prove every signal in answer { signal.is_from(inputs) }
   var translator = Translator {
-    first_rows,
-    second_rows,
+    operands,
     answer_width: proof_only(answer_rows.size),
     last_reads: find_last_reads(gates),
   }
@@ -152,7 +166,7 @@ pub fn translate(
   var bits_of = List.filled(gates.size, List<Size>())
   for bit, signal in answer {
     invariant translator.answer_width == answer_rows.size
-    invariant translator.is_for(first_rows, second_rows, 0)
+    invariant translator.is_for(operands, 0)
       and bits_of.size == gates.size
       and translator.last_reads == last_reads
     invariant every index, bits in bits_of {
@@ -178,7 +192,7 @@ pub fn translate(
 
   for index, gate in gates {
     invariant translator.answer_width == answer_rows.size
-    invariant translator.is_for(first_rows, second_rows, index)
+    invariant translator.is_for(operands, index)
       and translator.last_reads == last_reads
       and translator.keeps_needed(index)
     invariant every wires: Wires {
@@ -193,7 +207,7 @@ pub fn translate(
     translator.add_majority(index, gate)
     for done, bit in bits_of[index] {
       invariant translator.answer_width == answer_rows.size
-      invariant translator.is_for(first_rows, second_rows, index + 1)
+      invariant translator.is_for(operands, index + 1)
         and translator.last_reads == last_reads
         and translator.keeps_needed(index + 1)
       invariant every wires: Wires {
@@ -213,12 +227,8 @@ pub fn translate(
   prove every cells: List<Bool> {
     if not cell_after([], cells, zero_row) {
       every bit, row in answer_rows {
-        bit_after(
-          translator.steps,
-          bits_in(cells, first_rows),
-          bits_in(cells, second_rows),
-          :answer(bit),
-        ) == cell_after(program, cells, row)
+        bit_after(translator.steps, operands.bits(cells), :answer(bit))
+          == cell_after(program, cells, row)
       }
     }
   } by {
@@ -309,8 +319,7 @@ fn find_last_reads(gates: [Gate]) -> List<Size?> {
 }
 
 type Translator {
-  first_rows: [RowIndex],
-  second_rows: [RowIndex],
+  operands: OperandRows,
   answer_width: ProofOnly<Size>,
   last_reads: List<Size?>,
 
@@ -336,7 +345,7 @@ type Translator {
 
   claim @saved_in.size <= @is_inverted.size and @scratch_strips <= @saved_in.size + 1
   claim every step in @steps {
-    step.fits(@first_rows.size, @second_rows.size, @scratch_strips, @answer_width)
+    step.fits(@operands.widths(), @scratch_strips, @answer_width)
   }
   claim votes_in(@steps) == @is_inverted.size
   claim every method { @answer_width == old @answer_width }
@@ -365,7 +374,7 @@ fn Translator.emit_row(edit self, signal: Signal, bit: Size) {
 fn Translator.add_majority(edit self, index: Size, gate: Gate) {
   proved require @is_ready(index, gate)
 
-  claim @is_for(old @first_rows, old @second_rows, index + 1)
+  claim @is_for(old @operands, index + 1)
   claim @last_reads == old @last_reads and @keeps_needed(index + 1)
   claim every wires: Wires {
     if (old self).has_gates(wires)
@@ -448,7 +457,7 @@ fn Translator.release(edit self, index: Size) {
 fn Translator.save(edit self) {
   proved require @saved_in.size + 1 == @is_inverted.size
 
-  claim @is_for(old @first_rows, old @second_rows, old @is_inverted.size)
+  claim @is_for(old @operands, old @is_inverted.size)
   claim @last_reads == old @last_reads
     and (old @saved_in).is_prefix_of(@saved_in)
     and @saved_in[@saved_in.size - 1] is not none
@@ -475,14 +484,14 @@ fn Translator.input(edit self, signal: Signal, wants_opposite: Bool = false) -> 
   proved require @can_read(signal)
 
   claim identical(self, Translator { ..old self, was_read: @was_read })
-  claim result.fits(@first_rows.size, @second_rows.size, @scratch_strips)
+  claim result.fits(@operands.widths(), @scratch_strips)
   claim every wires: Wires {
     if @has_saved(wires) and not wires.is_high(circuit.zero) {
       flipped(@held(wires, result.place()), result.flip)
         == (wires.is_high(signal) != wants_opposite)
     }
   } by {
-    inputs_are_kept(@steps, bits_in(wires.rows, @first_rows), bits_in(wires.rows, @second_rows))
+    inputs_are_kept(@steps, @operands.bits(wires.rows))
   }
 
   inverted = signal.inverted != wants_opposite
@@ -495,12 +504,16 @@ fn Translator.input(edit self, signal: Signal, wants_opposite: Bool = false) -> 
     :row(row) if row == zero_row => Input { area: :scratch, strip: 0, flip: flip(inverted) }
     :row(row) => {
       is_first_read = not replace(edit @was_read[row], true)
-      if @first_rows.find(row) is some(bit) {
+      if @operands.first.find(row) is some(bit) {
         return Input { area: :first, strip: bit, flip: flip(inverted), is_first_read }
       }
 
-      bit = @second_rows.find(row) else never
-      Input { area: :second, strip: bit, flip: flip(inverted), is_first_read }
+      if @operands.second.find(row) is some(bit) {
+        return Input { area: :second, strip: bit, flip: flip(inverted), is_first_read }
+      }
+
+      bit = @operands.third.find(row) else never
+      Input { area: :third, strip: bit, flip: flip(inverted), is_first_read }
     }
   }
 }

@@ -65,9 +65,13 @@ proof fn block_holds_plan(
 ) {
   require memory.is_operand(a, first), memory.is_operand(b, second)
   require answer.width == made.answer_rows.size
-  require steps.stand_for(work, made.program, first.row_list(), second.row_list(), made.answer_rows)
+
+  spec rows = OperandRows { first: first.row_list(), second: second.row_list(), third: [] }
+  spec tiles = Operands { first: memory.tiles(a), second: memory.tiles(b), third: Tiles {} }
+
+  require steps.stand_for(work, made.program, rows, made.answer_rows)
   require every item in 0..memory.item_count {
-    routine.is_answered(work, memory.tiles(a), memory.tiles(b), answer.lines, answer.width, item)
+    routine.is_answered(work, tiles, answer.lines, answer.width, item)
   }
 
   claim memory.is_planned(made, answer)

@@ -9,10 +9,11 @@ spec fn tile_cell(lines: [Line], strip: Int, column: Int) -> Bool {
     and block.has_column(line, column % block.line_columns)
 }
 
-spec fn area_of(input: Input, first: Tiles, second: Tiles, scratch: [Line]) -> [Line] {
+spec fn area_of(input: Input, operands: Operands, scratch: [Line]) -> [Line] {
   match input.area {
-    :first => first.lines
-    :second => second.lines
+    :first => operands.first.lines
+    :second => operands.second.lines
+    :third => operands.third.lines
     :scratch => scratch
   }
 }
@@ -24,57 +25,54 @@ spec fn has_zeros(scratch: [Line]) -> Bool {
 // Whether the host holds all that these steps work out for the first tile.
 spec fn has_followed(
   done: [Step],
-  a: Tiles,
-  b: Tiles,
+  tiles: Operands,
   accumulator: Strip,
   scratch: [Line],
   out: [Line],
 ) -> Bool {
   has_zeros(scratch) and every column in 0..strip_columns {
-    spec (x, y) = (a.bits(column), b.bits(column))
-    agrees(bit_after(done, x, y, :accumulator), strip_cell(accumulator, column))
+    spec bits = tiles.bits(column)
+    agrees(bit_after(done, bits, :accumulator), strip_cell(accumulator, column))
       and (every strip: Size {
-        agrees(bit_after(done, x, y, :strip(:scratch, strip)), tile_cell(scratch, strip, column))
+        agrees(bit_after(done, bits, :strip(:scratch, strip)), tile_cell(scratch, strip, column))
       })
       and every bit: Size {
-        agrees(bit_after(done, x, y, :answer(bit)), tile_cell(out, bit, column))
+        agrees(bit_after(done, bits, :answer(bit)), tile_cell(out, bit, column))
       }
   }
 }
 
 proof fn input_is_known(
   done: [Step],
-  a: Tiles,
-  b: Tiles,
+  tiles: Operands,
   accumulator: Strip,
   scratch: [Line],
   out: [Line],
   input: Input,
 ) {
-  require has_followed(done, a, b, accumulator, scratch, out)
+  require has_followed(done, tiles, accumulator, scratch, out)
 
   claim every column in 0..strip_columns {
     agrees(
-      bit_after(done, a.bits(column), b.bits(column), input.place()),
-      tile_cell(area_of(input, a, b, scratch), input.strip, column),
+      bit_after(done, tiles.bits(column), input.place()),
+      tile_cell(area_of(input, tiles, scratch), input.strip, column),
     )
   } by {
-    steps.inputs_are_kept(done, a.bits(column), b.bits(column))
+    steps.inputs_are_kept(done, tiles.bits(column))
   }
 }
 
 proof fn first_tile(
   program: [Step],
-  a: Tiles,
-  b: Tiles,
+  tiles: Operands,
   accumulator: Strip,
   scratch: [Line],
   out: [Line],
   width: block.Width,
 ) {
-  require has_followed(program, a, b, accumulator, scratch, out)
+  require has_followed(program, tiles, accumulator, scratch, out)
 
-  claim every column in 0..strip_columns { is_answered(program, a, b, out, width, column) }
+  claim every column in 0..strip_columns { is_answered(program, tiles, out, width, column) }
 }
 
 proof fn later_bits(operand: Tiles, tile: Size, column: Int) {
@@ -86,8 +84,7 @@ proof fn later_bits(operand: Tiles, tile: Size, column: Int) {
 // Answering some more tiles leaves the earlier ones answered.
 proof fn more_tiles(
   program: [Step],
-  first: Tiles,
-  second: Tiles,
+  operands: Operands,
   before: [Line],
   after: [Line],
   added: [Line],
@@ -97,25 +94,25 @@ proof fn more_tiles(
 ) {
   spec start = tile * tile_lines(width)
 
-  require tile * first.width * strip_lines <= first.lines.size,
-    tile * second.width * strip_lines <= second.lines.size
+  require operands.have_tiles(tile)
   require added.size >= count * tile_lines(width), before.size == after.size >= start + added.size
   require after[..start] == before[..start], after[start..start + added.size] == added
   require every column in 0..tile * strip_columns {
-    is_answered(program, first, second, before, width, column)
+    is_answered(program, operands, before, width, column)
   }
 
   require every column in 0..count * strip_columns {
-    is_answered(program, first.from(tile), second.from(tile), added, width, column)
+    is_answered(program, operands.from(tile), added, width, column)
   }
 
   claim every column in 0..(tile + count) * strip_columns {
-    is_answered(program, first, second, after, width, column)
+    is_answered(program, operands, after, width, column)
   } by {
     if column >= tile * strip_columns {
       spec within = column - tile * strip_columns
-      later_bits(first, tile, within)
-      later_bits(second, tile, within)
+      later_bits(operands.first, tile, within)
+      later_bits(operands.second, tile, within)
+      later_bits(operands.third, tile, within)
     }
   }
 }

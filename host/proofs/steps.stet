@@ -2,30 +2,24 @@
 part of steps
 
 // Steps never write to an operand, or to the strip of zeros.
-pub proof fn inputs_are_kept(steps: [Step], first: [Bool], second: [Bool]) {
+pub proof fn inputs_are_kept(steps: [Step], bits: OperandBits) {
   claim every bit: Size {
-    bit_after(steps, first, second, :strip(:first, bit)) == first.get(bit)
-      and bit_after(steps, first, second, :strip(:second, bit)) == second.get(bit)
+    bit_after(steps, bits, :strip(:first, bit)) == bits.first.get(bit)
+      and bit_after(steps, bits, :strip(:second, bit)) == bits.second.get(bit)
+      and bit_after(steps, bits, :strip(:third, bit)) == bits.third.get(bit)
   }
 
-  claim bit_after(steps, first, second, :strip(:scratch, 0)) == false
+  claim bit_after(steps, bits, :strip(:scratch, 0)) == false
 
-  if steps.size > 0 { inputs_are_kept(steps[..steps.size - 1], first, second) }
+  if steps.size > 0 { inputs_are_kept(steps[..steps.size - 1], bits) }
 }
 
-spec fn Translator.is_for(
-  self,
-  first_rows: [RowIndex],
-  second_rows: [RowIndex],
-  gates_done: Int,
-) -> Bool {
-  @first_rows == first_rows
-    and @second_rows == second_rows
-    and @is_inverted.size == gates_done == @saved_in.size
+spec fn Translator.is_for(self, operands: OperandRows, gates_done: Int) -> Bool {
+  @operands == operands and @is_inverted.size == gates_done == @saved_in.size
 }
 
 spec fn Translator.held(self, wires: Wires, place: Place) -> Bool? {
-  bit_after(@steps, bits_in(wires.rows, @first_rows), bits_in(wires.rows, @second_rows), place)
+  bit_after(@steps, @operands.bits(wires.rows), place)
 }
 
 spec fn Translator.has_gate(self, wires: Wires, place: Place, index: Int) -> Bool {
@@ -63,17 +57,15 @@ spec fn Translator.keeps_needed(self, index: Size) -> Bool {
 spec fn Translator.can_read(self, signal: Signal) -> Bool {
   match signal.node {
     :gate(index) => index < @saved_in.size and @saved_in[index] is not none
-    :row(_) => signal.is_from(@first_rows + @second_rows)
+    :row(_) => signal.is_from(@operands.all())
   }
 }
 
 // Whether the gate can be the next to be translated.
 spec fn Translator.is_ready(self, index: Size, gate: Gate) -> Bool {
-  @is_for(@first_rows, @second_rows, index)
+  @is_for(@operands, index)
     and index < @last_reads.size
     and @keeps_needed(index)
     and are_covered(@last_reads, index, gate)
-    and every input in gate {
-      input.is_before(index) and input.is_from(@first_rows + @second_rows)
-    }
+    and every input in gate { input.is_before(index) and input.is_from(@operands.all()) }
 }
