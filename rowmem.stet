@@ -341,7 +341,26 @@ pub fn Memory.opposite(edit self, test: Numbers) -> Answer fails Problem uses Ra
   claim (fails :other_memory) == (old self).is_foreign(test)
   claim never panics except [Memory.keep, Activations.times]
 
-  @compute(:opposite, test, constant(0))
+  @compute(:opposite, test)
+}
+
+// Gives each item that the test picks its number from a, and every other item its number from b.
+// The answer is as wide as the wider of a and b.
+pub fn Memory.choose(edit self, test: Numbers, a: Numbers, b: Numbers) -> Answer fails Problem
+    uses Random.bytes {
+  claim if succeeds {
+    result.numbers.width == max(a.width, b.width) and every item in 0..@item_count {
+      @value(result.numbers, item) == @value(if @picks(test, item) { a } else { b }, item)
+    }
+  }
+
+  spec at_fault = (old self).first_at_fault(test, (old self).first_at_fault(a, b))
+  claim if succeeds { @accounts_for(result, old self) } else { identical(self, old self) }
+  claim (fails :freed) == (old self).has_freed(at_fault)
+  claim (fails :other_memory) == (old self).is_foreign(at_fault)
+  claim never panics except [Memory.keep, Activations.times]
+
+  @compute(:choose(max(a.width, b.width)), test, a, b)
 }
 
 // Gives the numbers' rows back, for later calls to use. A constant has none, and stays usable.
@@ -367,21 +386,33 @@ pub fn Memory.free_row_count(self) -> Size {
   @free_rows().size
 }
 
+const no_operand = constant(0)
+
 // Runs the operation's commands in every section, and keeps its answer as new numbers.
-fn Memory.compute(edit self, operation: Operation, a: Numbers, b: Numbers) -> Answer fails Problem {
+fn Memory.compute(
+  edit self,
+  operation: Operation,
+  a: Numbers,
+  b: Numbers = no_operand,
+  c: Numbers = no_operand,
+) -> Answer fails Problem {
   proved require 1 <= operation.width() <= 64
 
   claim never panics except [Memory.keep, Activations.times]
   claim if succeeds {
     result.numbers.width == operation.width() and every item in 0..@item_count {
-      @value(result.numbers, item)
-        == operation.answer((old self).value(a, item), (old self).value(b, item))
+      @value(result.numbers, item) == operation.answer(
+        (old self).value(a, item),
+        (old self).value(b, item),
+        (old self).value(c, item),
+      )
     }
   }
 
+  spec at_fault = (old self).first_at_fault(a, (old self).first_at_fault(b, c))
   claim if succeeds { @accounts_for(result, old self) } else { identical(self, old self) }
-  claim (fails :freed) == (old self).has_freed((old self).first_at_fault(a, b))
-  claim (fails :other_memory) == (old self).is_foreign((old self).first_at_fault(a, b))
+  claim (fails :freed) == (old self).has_freed(at_fault)
+  claim (fails :other_memory) == (old self).is_foreign(at_fault)
   claim every numbers: Numbers { @keeps(numbers, old self) }
   claim every numbers: Numbers {
     if (old self).has_freed(numbers) { @has_freed(numbers) }
@@ -391,7 +422,8 @@ fn Memory.compute(edit self, operation: Operation, a: Numbers, b: Numbers) -> An
 
   first = @operand(a)
   second = @operand(b)
-  made = plan.plan(@layout, operation, first, second, @free_rows()) else fail :out_of_rows
+  third = @operand(c)
+  made = plan.plan(@layout, operation, first, second, third, @free_rows()) else fail :out_of_rows
 
   // Every section gets the same commands, so those of the first are decoded for them all.
   batch = machine.admit(@layout, 1, made.program.map(command => command.encode())) catch _ { never }
@@ -399,13 +431,13 @@ fn Memory.compute(edit self, operation: Operation, a: Numbers, b: Numbers) -> An
   proof machine.repeated_batch(@layout, made.program, batch.activations, @sections)
   proof machine.encoded_program(@layout, made.program)
 
-  rows = OperandRows { first: first.row_list(), second: second.row_list(), third: [] }
+  rows = OperandRows { first: first.row_list(), second: second.row_list(), third: third.row_list() }
   work = steps.translate(batch.programs[0], rows, made.answer_rows)
   var cells = @pool.get(made.answer_rows.size)
-  routine.run(work, Operands { first: @tiles(a), second: @tiles(b), third: Tiles {} }, edit cells)
+  routine.run(work, Operands { first: @tiles(a), second: @tiles(b), third: @tiles(c) }, edit cells)
 
-  proof block_holds_plan(old self, a, b, first, second, made, work.steps, cells)
-  proof plan_gives_answer(old self, a, b, first, second, made, operation, cells)
+  proof block_holds_plan(old self, a, b, c, first, second, third, made, work.steps, cells)
+  proof plan_gives_answer(old self, a, b, c, first, second, third, made, operation, cells)
   numbers = @keep(made.answer_rows, cells)
   proof if numbers.source is :stored(id) { commands_give_rows(old self, self, made, id) }
 

@@ -102,7 +102,28 @@ test "with the default layout, each bit takes ten commands to add and three to c
   expect memory.compare(a, :equal, b).commands.size == 6 * 64 + 6
 }
 
-test "with five compute rows, an operation needs no rows but its answer's" (
+test "with the default layout and one-bit tests, logic takes five commands, or twelve a bit" {
+  var memory = Memory.new(1)
+  tests = [memory.store([1], 1), memory.store([0], 1), constant(0), constant(1)]
+  wide = [memory.store([1], 64), memory.store([2], 64), memory.store([3], 2), constant(0x5a3)]
+  for test in tests {
+    expect memory.opposite(test).commands.size <= 5
+    for other in tests {
+      expect memory.both(test, other).commands.size <= 5
+      expect memory.either(test, other).commands.size <= 5
+    }
+
+    for a in tests[..] + wide {
+      for b in tests[..] + wide {
+        chosen = memory.choose(test, a, b)
+        expect chosen.commands.size <= 12 * chosen.numbers.width
+        memory.free(chosen.numbers)
+      }
+    }
+  }
+}
+
+test "with five compute rows, arithmetic needs no rows but its answer's" (
   value: u16,
   width: Width,
 ) {

@@ -69,7 +69,7 @@ pub fn compare(edit circuit: Circuit, a: [Signal], comparison: Comparison, b: [S
   }
 }
 
-fn resized(bits: [Signal], width: Size) -> List<Signal> {
+pub fn resized(bits: [Signal], width: Size) -> List<Signal> {
   claim result.size == width and every bit in result { bit == zero or bits.has(bit) }
   claim every wires: Wires {
     if not wires.is_high(zero) { wires.number(result) == wires.number(bits) % (1 << width) }

@@ -10,8 +10,16 @@ import ./schedule { Output }
 
 part proofs/plan
 
-// A sum or a difference has the width of its answer. An opposite ignores its second operand.
-pub type Operation = add(Size) | subtract(Size) | compare(Comparison) | both | either | opposite
+// A Size is the width of the answer. An opposite only reads its first operand, and a choice is the
+// only one to read its third.
+pub type Operation =
+  | add(Size)
+  | subtract(Size)
+  | compare(Comparison)
+  | both
+  | either
+  | opposite
+  | choose(Size)
 
 // The rows hold a number's bits, lowest first.
 pub type Operand = rows(List<RowIndex>) | constant(u64)
@@ -26,11 +34,11 @@ pub fn Operand.row_list(self) -> [RowIndex] {
 pub data Plan { program: List<Command>, answer_rows: List<RowIndex> }
 
 // Whatever a column holds, it ends up with the answer of ordinary arithmetic.
-pub spec fn Plan.works_out(self, operation: Operation, a: Operand, b: Operand) -> Bool {
+pub spec fn Plan.works_out(self, operation: Operation, a: Operand, b: Operand, c: Operand) -> Bool {
   every cells: List<Bool> {
     if not cell_after([], cells, zero_row) {
       number_after(@program, cells, @answer_rows)
-        == operation.answer(a.value(cells), b.value(cells))
+        == operation.answer(a.value(cells), b.value(cells), c.value(cells))
     }
   }
 }
@@ -41,18 +49,19 @@ pub fn plan(
   operation: Operation,
   a: Operand,
   b: Operand,
+  c: Operand,
   free_rows: [RowIndex],
 ) -> Plan? {
   proved require free_rows.size <= layout.rows
   proved require free_rows.all_distinct(row => row),
     every row in free_rows { layout.is_data_row(row) }
-  proved require every row in a.row_list() + b.row_list() {
+  proved require every row in a.row_list() + b.row_list() + c.row_list() {
     layout.is_data_row(row) and not free_rows.has(row)
   }
 
   claim never panics
   claim if result is some(made) {
-    made.works_out(operation, a, b) and made.answer_rows.size == operation.width()
+    made.works_out(operation, a, b, c) and made.answer_rows.size == operation.width()
   }
 
   // No row changes, apart from the compute rows and the free ones.
@@ -67,22 +76,23 @@ pub fn plan(
   }
 
   claim if result is some(made) {
-    spec inputs = a.row_list() + b.row_list()
+    spec inputs = a.row_list() + b.row_list() + c.row_list()
     column.votes_only_on(made.program, inputs)
       and every row in made.answer_rows { column.comes_from(made.program, row, inputs) }
   }
 
   claim if result is some(made) { made.answer_rows.is_prefix_of(free_rows) }
 
-  var built = Circuit.new(a.row_list() + b.row_list())
-  bits = operation.build(edit built, a.signals(), b.signals())
+  var built = Circuit.new(a.row_list() + b.row_list() + c.row_list())
+  bits = operation.build(edit built, a.signals(), b.signals(), c.signals())
   answer_rows = try free_rows.slice(0, bits.size)
   outputs = List.filled_by(bits.size, i => Output { signal: bits[i], row: answer_rows[i] })
   program = try schedule.schedule(layout, built, outputs, free_rows[bits.size..])
 
   prove every cells: List<Bool> {
     if not cell_after([], cells, zero_row) {
-      number_after(program, cells, answer_rows) == operation.answer(a.value(cells), b.value(cells))
+      number_after(program, cells, answer_rows)
+        == operation.answer(a.value(cells), b.value(cells), c.value(cells))
     }
   } by {
     spec wires = settled(built.gates, cells)
@@ -93,13 +103,19 @@ pub fn plan(
   Plan { program, answer_rows: copy answer_rows }
 }
 
-fn Operation.build(self, edit built: Circuit, a: [Signal], b: [Signal]) -> List<Signal> {
-  proved require built.has_all(a), built.has_all(b)
+fn Operation.build(
+  self,
+  edit built: Circuit,
+  a: [Signal],
+  b: [Signal],
+  c: [Signal],
+) -> List<Signal> {
+  proved require built.has_all(a), built.has_all(b), built.has_all(c)
 
   claim result.size == @width() and built.extends(old built) and built.has_all(result)
   claim every wires: Wires {
     if wires.obey(built.gates) {
-      wires.number(result) == @answer(wires.number(a), wires.number(b))
+      wires.number(result) == @answer(wires.number(a), wires.number(b), wires.number(c))
     }
   }
 
@@ -110,6 +126,7 @@ fn Operation.build(self, edit built: Circuit, a: [Signal], b: [Signal]) -> List<
     :both => [logic.both(edit built, a, b)]
     :either => [logic.either(edit built, a, b)]
     :opposite => [logic.picks(edit built, a).opposite()]
+    :choose(width) => logic.choose(edit built, a, b, c, width)
   }
 }
 
@@ -153,12 +170,12 @@ fn constant_bits(value: u64) -> List<Signal> {
 
 pub spec fn Operation.width(self) -> Int {
   match self {
-    :add(width) | :subtract(width) => width
+    :add(width) | :subtract(width) | :choose(width) => width
     :compare(_) | :both | :either | :opposite => 1
   }
 }
 
-pub spec fn Operation.answer(self, a: Int, b: Int) -> Int {
+pub spec fn Operation.answer(self, a: Int, b: Int, c: Int) -> Int {
   match self {
     :add(width) => (a + b).floor_mod(1 << width)
     :subtract(width) => (a - b).floor_mod(1 << width)
@@ -166,6 +183,7 @@ pub spec fn Operation.answer(self, a: Int, b: Int) -> Int {
     :both => Int(a != 0 and b != 0)
     :either => Int(a != 0 or b != 0)
     :opposite => Int(a == 0)
+    :choose(width) => (if a != 0 { b } else { c }) % (1 << width)
   }
 }
 

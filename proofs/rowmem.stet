@@ -57,17 +57,24 @@ proof fn block_holds_plan(
   memory: Memory,
   a: Numbers,
   b: Numbers,
+  c: Numbers,
   first: Operand,
   second: Operand,
+  third: Operand,
   made: plan.Plan,
   work: [steps.Step],
   answer: Block,
 ) {
-  require memory.is_operand(a, first), memory.is_operand(b, second)
+  require memory.is_operand(a, first), memory.is_operand(b, second), memory.is_operand(c, third)
   require answer.width == made.answer_rows.size
 
-  spec rows = OperandRows { first: first.row_list(), second: second.row_list(), third: [] }
-  spec tiles = Operands { first: memory.tiles(a), second: memory.tiles(b), third: Tiles {} }
+  spec rows = OperandRows {
+    first: first.row_list(),
+    second: second.row_list(),
+    third: third.row_list(),
+  }
+
+  spec tiles = Operands { first: memory.tiles(a), second: memory.tiles(b), third: memory.tiles(c) }
 
   require steps.stand_for(work, made.program, rows, made.answer_rows)
   require every item in 0..memory.item_count {
@@ -86,6 +93,7 @@ proof fn block_holds_plan(
   } by {
     operand_in_column(memory, a, first, item, leftovers)
     operand_in_column(memory, b, second, item, leftovers)
+    operand_in_column(memory, c, third, item, leftovers)
   }
 }
 
@@ -93,20 +101,24 @@ proof fn plan_gives_answer(
   memory: Memory,
   a: Numbers,
   b: Numbers,
+  c: Numbers,
   first: Operand,
   second: Operand,
+  third: Operand,
   made: plan.Plan,
   operation: Operation,
   answer: Block,
 ) {
-  require memory.is_operand(a, first), memory.is_operand(b, second)
-  require memory.is_planned(made, answer), made.works_out(operation, first, second)
+  require memory.is_operand(a, first), memory.is_operand(b, second), memory.is_operand(c, third)
+  require memory.is_planned(made, answer), made.works_out(operation, first, second, third)
 
   claim every item in 0..memory.item_count {
-    answer.number(item) == operation.answer(memory.value(a, item), memory.value(b, item))
+    answer.number(item)
+      == operation.answer(memory.value(a, item), memory.value(b, item), memory.value(c, item))
   } by {
     operand_in_column(memory, a, first, item, [])
     operand_in_column(memory, b, second, item, [])
+    operand_in_column(memory, c, third, item, [])
     column.same_cells_same_number(
       made.program,
       memory.column(item, []),

@@ -53,6 +53,18 @@ fn apply(edit memory: Memory, operation: Operation, a: Tracked, b: Tracked) -> T
   Tracked { numbers: answer.numbers, values }
 }
 
+fn choose(edit memory: Memory, test: Tracked, a: Tracked, b: Tracked) -> Tracked {
+  answer = memory.choose(test.numbers, a.numbers, b.numbers)
+  expect answer.numbers.width == max(a.numbers.width, b.numbers.width)
+  values =
+    List.filled_by(a.values.size, i => if test.values[i] != 0 { a.values[i] } else { b.values[i] })
+  Tracked { numbers: answer.numbers, values }
+}
+
+fn constant(value: u64, count: Size) -> Tracked {
+  Tracked { numbers: rowmem.constant(value), values: List.filled(count, value) }
+}
+
 fn expect_intact(memory: Memory, tracked: Tracked) {
   expect memory.load(tracked.numbers) == tracked.values
   expect memory.count(tracked.numbers) == tracked.values.count(value => value != 0)
@@ -80,13 +92,15 @@ test "every operation is exact at every width, with few compute rows or many" {
       memory.free(answer.numbers)
     }
 
+    chosen = choose(edit memory, a, b, a)
+    expect_intact(memory, chosen)
     expect_intact(memory, a)
     expect_intact(memory, b)
   }
 }
 
 // A u8 picks one of the numbers that are still in the memory.
-type Step = store(Width) | constant(u64) | apply(Operation, u8, u8) | free(u8)
+type Step = store(Width) | constant(u64) | apply(Operation, u8, u8) | choose(u8, u8, u8) | free(u8)
 type ComputeRows = Int where 3 <= it <= 7
 
 test "no series of calls changes numbers that haven't been freed" (
@@ -103,10 +117,17 @@ test "no series of calls changes numbers that haven't been freed" (
 
     match step {
       :store(width) => live.push(store(edit memory, awkward_values(count, width, edit rng), width))
-      :constant(value) =>
-        live.push(Tracked { numbers: rowmem.constant(value), values: List.filled(count, value) })
+      :constant(value) => live.push(constant(value, count))
       :apply(operation, a, b) =>
         live.push(apply(edit memory, operation, live[Int(a) % live.size], live[Int(b) % live.size]))
+      :choose(test, a, b) => live.push(
+        choose(
+          edit memory,
+          live[Int(test) % live.size],
+          live[Int(a) % live.size],
+          live[Int(b) % live.size],
+        )
+      )
       :free(pick) => if live.size > 1 { memory.free(live.remove(Int(pick) % live.size).numbers) }
     }
 
@@ -143,7 +164,7 @@ test "an operation is only refused if it lacks rows for its answer and two saved
     operands = [
       store(edit memory, awkward_values(70, 9, edit rng), 9),
       store(edit memory, awkward_values(70, 12, edit rng), 12),
-      Tracked { numbers: rowmem.constant(0x5a3), values: List.filled(70, 0x5a3) },
+      constant(0x5a3, 70),
     ]
 
     for a in operands {
@@ -164,9 +185,43 @@ test "an operation is only refused if it lacks rows for its answer and two saved
   }
 }
 
-// Runs the commands of an answer on a bare machine, whose first data rows hold the two operands and
-// then the answer. That carries out every copy on real rows, in every section. The other rows start
-// out with junk, and the operands have to be there at the end.
+test "a choice is only refused if it lacks rows for its answer and three saved values" {
+  set_time_limit(120s)
+  compute_rows = each(3, 4, 5, 6)
+  spare_rows = each(-1..=3)
+  var rng = random.new(1)
+  for width in [1, 3, 11, 12] {
+    free_rows = width + spare_rows
+    var memory = Memory.new(70, Layout {
+      columns: 64,
+      rows: 1 + compute_rows + 1 + 3 + 12 + free_rows,
+      compute_rows,
+    })
+
+    var operands = [u64(0), 1, 0x5a3].map(value => constant(value, 70))
+    for bits in [1, 3, 12] {
+      operands.push(store(edit memory, awkward_values(70, bits, edit rng), bits))
+    }
+
+    for test in operands {
+      for a in operands {
+        for b in operands.filter(b => max(a.numbers.width, b.numbers.width) == width) {
+          answer = choose(edit memory, test, a, b) catch :out_of_rows {
+            expect spare_rows < 3 and memory.free_row_count() == free_rows
+            continue
+          }
+
+          expect spare_rows >= 0
+          expect_intact(memory, answer)
+          memory.free(answer.numbers)
+        }
+      }
+    }
+
+    for operand in operands { expect_intact(memory, operand) }
+  }
+}
+
 test "an answer's commands give the same numbers and activations on a bare machine" (
   operation: Operation,
   compute_rows: ComputeRows,
@@ -174,21 +229,44 @@ test "an answer's commands give the same numbers and activations on a bare machi
 ) {
   layout = Layout { columns: 64, rows: 100, compute_rows }
   var memory = Memory.new(count, layout), rng = random.new(count)
-  var bare = Machine.new(layout, Int(count).ceil_div(64))
   a = store(edit memory, awkward_values(count, 9, edit rng), 9)
   b = store(edit memory, awkward_values(count, 7, edit rng), 7)
+  answer = compute(edit memory, operation, a.numbers, b.numbers)
+  expect_same_when_bare(memory, layout, [a, b], answer)
+}
+
+test "a choice's commands give the same numbers and activations on a bare machine" (
+  widths: [Width; 3],
+  compute_rows: ComputeRows,
+  count: u8,
+) {
+  layout = Layout { columns: 64, rows: 270, compute_rows }
+  var memory = Memory.new(count, layout), rng = random.new(count)
+  operands = widths.map(width => store(edit memory, awkward_values(count, width, edit rng), width))
+  answer = memory.choose(operands[0].numbers, operands[1].numbers, operands[2].numbers)
+  expect_same_when_bare(memory, layout, operands, answer)
+}
+
+// Runs the commands of an answer on a bare machine, whose first data rows hold the operands and
+// then the answer. That carries out every copy on real rows, in every section. The other rows start
+// out with junk, and the operands have to be there at the end.
+fn expect_same_when_bare(memory: Memory, layout: Layout, operands: [Tracked], answer: Answer) {
+  var bare = Machine.new(layout, memory.item_count.ceil_div(64))
+  var rng = random.new(memory.item_count)
   for section in 0..bare.section_count() {
     for index in 1..layout.rows { bare.write_row(Row { section, index }, [rng.next()]) }
   }
 
-  write_plainly(edit bare, layout.first_data_row(), a)
-  write_plainly(edit bare, layout.first_data_row() + 9, b)
+  var first_row = layout.first_data_row()
+  for operand in operands {
+    write_plainly(edit bare, first_row, operand)
+    first_row += operand.numbers.width
+  }
 
-  answer = compute(edit memory, operation, a.numbers, b.numbers)
   expect bare.run(answer.commands) == answer.activations
 
-  var first_row = layout.first_data_row()
-  for numbers in [a.numbers, b.numbers, answer.numbers] {
+  first_row = layout.first_data_row()
+  for numbers in operands.map(operand => operand.numbers) + [answer.numbers] {
     for column, value in memory.load(numbers) {
       for bit in 0..numbers.width {
         row = Row { section: column / 64, index: first_row + bit }

@@ -97,6 +97,9 @@ fn World.expect_refused(edit self, at: Int, which: Int) {
     refusal(() => { _ = memory.both(constant(0), numbers) }),
     refusal(() => { _ = memory.either(constant(1), numbers) }),
     refusal(() => { _ = memory.opposite(numbers) }),
+    refusal(() => { _ = memory.choose(numbers, constant(1), constant(1)) }),
+    refusal(() => { _ = memory.choose(constant(0), numbers, constant(1)) }),
+    refusal(() => { _ = memory.choose(constant(1), constant(1), numbers) }),
   ] {
     expect given is some(reason) and reasons.has(reason)
   }

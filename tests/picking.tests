@@ -39,6 +39,43 @@ test "numbers of any width serve as a test, even if they have no bit in common" 
   expect memory.load(unzoned) == [0, 1, 0, 0, 1, 0]
 }
 
+test "a choice is as wide as its wider numbers, whichever items are picked" {
+  var (memory, parcels) = six_parcels()
+  fee = memory.choose(parcels.zone, constant(700), constant(5)).numbers
+  expect memory.load(fee) == [700, 5, 700, 700, 5, 700] and fee.width == 10
+
+  zone = memory.choose(constant(1), parcels.zone, parcels.weight).numbers
+  memory.free(parcels.zone)
+  expect memory.load(zone) == [2, 0, 4, 1, 0, 6] and zone.width == 15
+}
+
+test "each parcel is billed by the greater of its weights" {
+  var (memory, parcels) = six_parcels()
+  is_dense = memory.compare(parcels.weight, :greater, parcels.volumetric).numbers
+  billed = memory.choose(is_dense, parcels.weight, parcels.volumetric)
+  expect memory.load(billed.numbers) == [29_900, 4_000, 40_000, 31_000, 500, 31_000]
+  expect billed.numbers.width == 16 and billed.commands.size <= 12 * 16
+}
+
+test "only the overweight parcels have an excess" {
+  var (memory, parcels) = six_parcels()
+  difference = memory.subtract(parcels.weight, constant(30_000), 15).numbers
+  excess = memory.choose(parcels.over, difference, constant(0)).numbers
+  expect memory.load(excess) == [0, 0, 550, 1_000, 0, 1_000]
+}
+
+test "the first operand at fault gives the reason, even if it wouldn't be needed" {
+  var (memory, parcels) = six_parcels()
+  (_, elsewhere) = six_parcels()
+  foreign = elsewhere.over
+  memory.free(parcels.volumetric)
+  free_rows = memory.free_row_count()
+  expect memory.choose(constant(1), parcels.weight, parcels.volumetric) fails :freed
+  expect memory.choose(foreign, parcels.volumetric, parcels.weight) fails :other_memory
+  expect memory.choose(constant(0), parcels.volumetric, foreign) fails :freed
+  expect memory.free_row_count() == free_rows
+}
+
 test "a full memory has no room for an opposite" {
   var memory = Memory.new(3, Layout { columns: 64, rows: 16, compute_rows: 5 })
   numbers = memory.store([5, 0, 1023], 10)
