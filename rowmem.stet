@@ -14,6 +14,7 @@ import ./compile/arithmetic
 import ./compile/plan { Operand, Operation }
 import ./host/block { Block }
 import ./host/pool { Pool }
+import ./host/reports
 import ./host/routine { Operands, Tiles }
 import ./host/steps { OperandRows }
 import ./host/transpose
@@ -241,6 +242,21 @@ pub fn Memory.count(self, numbers: Numbers) -> Int fails Problem {
   match numbers.source {
     :stored(id) => @find(id).cells.count_nonzero(@item_count)
     :constant(value) => if value == 0 { 0 } else { @item_count }
+  }
+}
+
+// Lists the items that the test picks, counted from 0, in rising order.
+pub fn Memory.positions(self, test: Numbers) -> List<Size> fails Problem {
+  claim never panics
+  claim succeeds == @has(test)
+  claim (fails :freed) == @has_freed(test) and (fails :other_memory) == @is_foreign(test)
+  claim if succeeds {
+    result == range_list(0, @item_count).filter(item => @picks(test, item))
+  }
+
+  match test.source {
+    :stored(id) => reports.positions(@find(id).cells, @item_count)
+    :constant(value) => if value == 0 { [] } else { List.filled_by(@item_count, item => item) }
   }
 }
 

@@ -124,32 +124,46 @@ simd fn count_in_tiles(tiles: [Line], width: Width, count: Size) -> Int {
   for index in 0..count.ceil_div(strip_columns) {
     invariant totals.sum() == nonzero_count(tiles, width, 0, min(count, index * strip_columns))
 
-    var nonzero = zeros
-    for bit in 0..width {
-      invariant every column in 0..strip_columns {
-        strip_cell(nonzero, column)
-          == any lower in 0..bit { cell(tiles, width, index * strip_columns + column, lower) }
-      }
-
-      strip = tiles.chunk(index * width + bit, strip_lines)
-      proof cells_of_strip(tiles, strip, width, index, bit)
-      unite(edit nonzero, strip)
-    }
-
-    left = count - index * strip_columns
-    if left < strip_columns { intersect(edit nonzero, first_columns(left)) }
+    nonzero = nonzero_columns(tiles, width, index, count)
     add_ones(edit totals, nonzero)
     proof one_more_tile(
       tiles,
       width,
       index * strip_columns,
       nonzero,
-      min(left, strip_columns),
+      min(count - index * strip_columns, strip_columns),
       strip_columns,
     )
   }
 
   Int(totals.sum())
+}
+
+// Marks the columns of one tile whose number isn't zero, among the first `count` of all the tiles.
+pub inline fn nonzero_columns(tiles: [Line], width: Width, index: Size, count: Size) -> Strip {
+  proved require tiles.size >= (index + 1) * tile_lines(width), index * strip_columns < count
+
+  claim every column in 0..strip_columns {
+    strip_cell(result, column)
+      == (index * strip_columns + column < count
+        and any bit in 0..width { cell(tiles, width, index * strip_columns + column, bit) })
+  }
+
+  var nonzero = zeros
+  for bit in 0..width {
+    invariant every column in 0..strip_columns {
+      strip_cell(nonzero, column)
+        == any lower in 0..bit { cell(tiles, width, index * strip_columns + column, lower) }
+    }
+
+    strip = tiles.chunk(index * width + bit, strip_lines)
+    proof cells_of_strip(tiles, strip, width, index, bit)
+    unite(edit nonzero, strip)
+  }
+
+  left = count - index * strip_columns
+  if left < strip_columns { intersect(edit nonzero, first_columns(left)) }
+  nonzero
 }
 
 inline fn unite(edit strip: Strip, other: [Line]) {

@@ -90,6 +90,7 @@ fn World.expect_refused(edit self, at: Int, which: Int) {
   for given in [
     refusal(() => { _ = memory.load(numbers) }),
     refusal(() => { _ = memory.count(numbers) }),
+    refusal(() => { _ = memory.positions(numbers) }),
     refusal(() => memory.free(numbers)),
     refusal(() => { _ = memory.add(numbers, constant(1), 8) }),
     refusal(() => { _ = memory.subtract(constant(1), numbers, 8) }),

@@ -37,6 +37,7 @@ test "numbers of any width serve as a test, even if they have no bit in common" 
   expect memory.load(with_volume) == [1, 0, 1, 1, 0, 1]
   expect memory.load(with_eight) == [1, 0, 1, 1, 0, 1]
   expect memory.load(unzoned) == [0, 1, 0, 0, 1, 0]
+  expect memory.positions(unzoned) == [1, 4]
 }
 
 test "a choice is as wide as its wider numbers, whichever items are picked" {
@@ -76,9 +77,32 @@ test "the first operand at fault gives the reason, even if it wouldn't be needed
   expect memory.free_row_count() == free_rows
 }
 
-test "a full memory has no room for an opposite" {
+test "a full memory has no room for an opposite, but still reports" {
   var memory = Memory.new(3, Layout { columns: 64, rows: 16, compute_rows: 5 })
   numbers = memory.store([5, 0, 1023], 10)
   expect memory.free_row_count() == 0
   expect memory.opposite(numbers) fails :out_of_rows
+  expect memory.positions(numbers) == [0, 2]
+}
+
+test "the reports cover the overweight parcels" {
+  (memory, parcels) = six_parcels()
+  expect memory.positions(parcels.over) == [2, 3, 5]
+}
+
+test "with nothing picked, there's nothing to report" {
+  (memory, _) = six_parcels()
+  expect memory.positions(constant(0)) == []
+
+  empty = Memory.new(0)
+  expect empty.positions(constant(1)) == []
+}
+
+test "the reports reach the one item in a second section" {
+  var memory = Memory.new(65_537)
+  numbers = memory.store(List.filled_by(65_537, i => u64(i + 1)), 17)
+  small = memory.compare(numbers, :less, constant(3)).numbers
+  rest = memory.opposite(small).numbers
+  expect memory.positions(small) == [0, 1]
+  expect memory.positions(rest) == List.filled_by(65_535, i => i + 2)
 }

@@ -1,0 +1,65 @@
+// Compares the reports with plain scans of lists.
+import random
+import rowmem { Memory, Numbers, Width, constant }
+
+// Numbers in the memory, and the values that they should have.
+data Tracked { numbers: Numbers, values: List<u64> }
+
+fn expect_plain_reports(memory: Memory, test: Tracked) {
+  picked = List.filled_by(memory.item_count, i => i).filter(i => test.values[i] != 0)
+  expect memory.positions(test.numbers) == picked
+}
+
+// About one in `rarity` isn't zero. Many are at the edges of the range, which gives ties.
+fn sparse_values(count: Size, width: Width, rarity: Int, edit rng: random.Rng) -> List<u64> {
+  top = u64.max_value() >> (64 - width)
+  edges = [1, top / 2 + 1, top]
+  List.filled_by(count, _ => {
+    if rng.below(rarity) != 0 { 0 } else { edges.get(rng.below(9)) else (rng.next() & top) }
+  })
+}
+
+// A store leaves zeros after the last item. Subtracting the complement from all ones leaves ones.
+fn with_junk(edit memory: Memory, values: [u64], width: Width) -> Tracked {
+  top = u64.max_value() >> (64 - width)
+  complement = memory.store(values.map(value => top - value), width)
+  numbers = memory.subtract(constant(top), complement, width).numbers
+  memory.free(complement)
+  Tracked { numbers, values: copy values }
+}
+
+// The same values stored and computed, and two constants.
+fn of_every_kind(edit memory: Memory, values: [u64], width: Width) -> List<Tracked> {
+  var kinds = [0, u64.max_value() >> (64 - width)].map(value => Tracked {
+    numbers: constant(value),
+    values: List.filled(values.size, value),
+  })
+
+  kinds.push(Tracked { numbers: memory.store(values, width), values: copy values })
+  kinds.push(with_junk(edit memory, values, width))
+  kinds
+}
+
+fn expect_plain_for(count: Size, test_width: Width, rarity: Int, seed: Int) {
+  var rng = random.new(seed), memory = Memory.new(count)
+  tests = of_every_kind(edit memory, sparse_values(count, test_width, rarity, edit rng), test_width)
+  for test in tests { expect_plain_reports(memory, test) }
+}
+
+type Count = Int where 0 <= it <= 1200
+
+test "a report covers just the picked items, at any width" (
+  count: Count,
+  test_width: Width,
+  rarity: u8,
+  seed: u32,
+) {
+  expect_plain_for(count, test_width, 1 + Int(rarity), seed)
+}
+
+// The host works in lines of 512 items, tiles of 4,096 and pieces of 65,536.
+test "a report covers just the picked items, however they fall in the host's memory" {
+  set_time_limit(120s)
+  count = each(511, 512, 513, 4_095, 4_096, 4_097, 65_536, 135_001)
+  expect_plain_for(count, 3, each(2, 9_000), 1)
+}
