@@ -260,6 +260,23 @@ pub fn Memory.positions(self, test: Numbers) -> List<Size> fails Problem {
   }
 }
 
+// Adds up the numbers of the items that the test picks. An i128 has room for any such sum.
+pub fn Memory.total(self, numbers: Numbers, test: Numbers) -> i128 fails Problem {
+  claim never panics
+  claim succeeds == (@has(numbers) and @has(test))
+  claim (fails :freed) == @has_freed(@first_at_fault(numbers, test))
+  claim (fails :other_memory) == @is_foreign(@first_at_fault(numbers, test))
+  claim if succeeds {
+    result == range_list(0, @item_count)
+      .sum(item => if @picks(test, item) { @value(numbers, item) } else { 0 })
+  }
+
+  match numbers.source {
+    :stored(id) => reports.total(@find(id).cells, @as_test(test), @item_count)
+    :constant(value) => i128(value) * @count(test)
+  }
+}
+
 // Works out a + b for each item, modulo 2 to the power of `width`. One bit more than the wider of
 // the two is enough for any sum, but a width can't be more than 64.
 pub fn Memory.add(edit self, a: Numbers, b: Numbers, width: Width) -> Answer fails Problem
@@ -479,6 +496,13 @@ fn Memory.tiles(self, numbers: Numbers) -> Tiles {
 
   :stored(id) = numbers.source else return Tiles {}
   Tiles { width: @stored[id].cells.width, lines: @stored[id].cells.lines }
+}
+
+fn Memory.as_test(self, numbers: Numbers) -> reports.Test fails Problem {
+  match numbers.source {
+    :stored(id) => :stored(@find(id).cells)
+    :constant(value) => :constant(value != 0)
+  }
 }
 
 // Lists the data rows that hold no numbers.

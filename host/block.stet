@@ -194,6 +194,14 @@ inline fn intersect(edit strip: Strip, other: Strip) {
   }
 }
 
+pub inline fn count_ones(strip: Strip) -> Int {
+  claim result == ones_before(strip, strip_columns)
+
+  var totals = [u64(0); lanes]
+  add_ones(edit totals, strip)
+  Int(totals.sum())
+}
+
 inline fn add_ones(edit totals: Line, strip: Strip) {
   proved require totals.sum() <= 1 << 56
 
@@ -208,7 +216,7 @@ inline fn add_ones(edit totals: Line, strip: Strip) {
   }
 }
 
-fn first_columns(count: Size) -> Strip {
+pub fn first_columns(count: Size) -> Strip {
   claim every column in 0..strip_columns { strip_cell(result, column) == (column < count) }
 
   var strip = zeros

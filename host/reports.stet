@@ -1,6 +1,35 @@
 // Reports on the columns that a test picks, a tile at a time and without transposing them.
 
-import ./block { Block, Line, lanes, line_columns, strip_columns, strip_lines }
+import parallel
+import ./block {
+  Block, Line, Strip, lanes, line_columns, piece_columns, piece_tiles, strip_columns, strip_lines,
+  zeros,
+}
+
+// A constant picks every column or none, and a block those whose number isn't zero.
+pub type Test = constant(Bool) | stored(read Block)
+
+pub spec fn Test.is_for(self, count: Int) -> Bool {
+  not (self is :stored(held) and not held.is_for(count))
+}
+
+pub spec fn Test.picks(self, column: Int) -> Bool {
+  match self {
+    :constant(picks_all) => picks_all
+    :stored(held) => held.number(column) != 0
+  }
+}
+
+// Marks the columns of one tile that it picks, among the first `count` of all the tiles.
+inline fn Test.in_tile(self, tile: Size, count: Size) -> Strip {
+  proved require @is_for(count), tile * strip_columns < count
+
+  match self {
+    :constant(true) => block.first_columns(count - tile * strip_columns)
+    :constant(false) => zeros
+    :stored(held) => block.nonzero_columns(held.lines, held.width, tile, count)
+  }
+}
 
 // Lists those of the first `count` columns whose number isn't zero.
 pub fn positions(test: Block, count: Size) -> List<Size> {
@@ -41,4 +70,50 @@ inline fn in_any_lane(line: Line) -> u64 {
   var bits = u64(0)
   for lane in 0..lanes { bits |= line[lane] }
   bits
+}
+
+// Adds up the picked numbers among the first `count` columns.
+pub fn total(numbers: Block, test: Test, count: Size) -> i128 {
+  proved require numbers.is_for(count), test.is_for(count)
+
+  totals = parallel.filled_by(
+    count.ceil_div(piece_columns),
+    piece => total_in_piece(numbers, test, piece, count),
+  )
+  totals.sum()
+}
+
+simd fn total_in_piece(numbers: Block, test: Test, piece: Size, count: Size) -> i128 {
+  proved require numbers.is_for(count), test.is_for(count), piece * piece_columns < count
+
+  var sum: i128 = 0
+  for tile in piece * piece_tiles..min((piece + 1) * piece_tiles, count.ceil_div(strip_columns)) {
+    sum += total_in_tile(numbers, tile, test.in_tile(tile, count))
+  }
+
+  sum
+}
+
+// Counts the picked ones in each row, from the highest bit down.
+inline fn total_in_tile(numbers: Block, tile: Size, picked: Strip) -> i128 {
+  var sum: i128 = 0
+  for bit in reverse 0..numbers.width {
+    sum = 2 * sum + block.count_ones(having_bit(numbers, tile, picked, bit, true))
+  }
+
+  sum
+}
+
+// Marks those of a tile's marked columns in which the bit is set, or else those in which it's
+// clear.
+inline fn having_bit(numbers: Block, tile: Size, marked: Strip, bit: Size, is_set: Bool) -> Strip {
+  block.prefetch_strip(numbers.lines, ((tile + 1) * numbers.width + bit) * strip_lines)
+  strip = numbers.lines.chunk(tile * numbers.width + bit, strip_lines)
+  flip = if is_set { 0 } else { u64.max_value() }
+  var kept = marked
+  for line in 0..strip_lines {
+    for lane in 0..lanes { kept[line][lane] &= strip[line][lane] ^ flip }
+  }
+
+  kept
 }

@@ -55,6 +55,7 @@ test "each parcel is billed by the greater of its weights" {
   is_dense = memory.compare(parcels.weight, :greater, parcels.volumetric).numbers
   billed = memory.choose(is_dense, parcels.weight, parcels.volumetric)
   expect memory.load(billed.numbers) == [29_900, 4_000, 40_000, 31_000, 500, 31_000]
+  expect memory.total(billed.numbers, constant(1)) == 136_400
   expect billed.numbers.width == 16 and billed.commands.size <= 12 * 16
 }
 
@@ -74,6 +75,8 @@ test "the first operand at fault gives the reason, even if it wouldn't be needed
   expect memory.choose(constant(1), parcels.weight, parcels.volumetric) fails :freed
   expect memory.choose(foreign, parcels.volumetric, parcels.weight) fails :other_memory
   expect memory.choose(constant(0), parcels.volumetric, foreign) fails :freed
+  expect memory.total(parcels.volumetric, constant(0)) fails :freed
+  expect memory.total(foreign, parcels.volumetric) fails :other_memory
   expect memory.free_row_count() == free_rows
 }
 
@@ -83,19 +86,24 @@ test "a full memory has no room for an opposite, but still reports" {
   expect memory.free_row_count() == 0
   expect memory.opposite(numbers) fails :out_of_rows
   expect memory.positions(numbers) == [0, 2]
+  expect memory.total(numbers, numbers) == 1_028
 }
 
 test "the reports cover the overweight parcels" {
   (memory, parcels) = six_parcels()
   expect memory.positions(parcels.over) == [2, 3, 5]
+  expect memory.total(parcels.weight, parcels.over) == 92_550
+  expect memory.total(constant(250), parcels.over) == 750
 }
 
 test "with nothing picked, there's nothing to report" {
-  (memory, _) = six_parcels()
+  (memory, parcels) = six_parcels()
   expect memory.positions(constant(0)) == []
+  expect memory.total(parcels.weight, constant(0)) == 0
 
   empty = Memory.new(0)
   expect empty.positions(constant(1)) == []
+  expect empty.total(constant(9), constant(1)) == 0
 }
 
 test "the reports reach the one item in a second section" {
@@ -105,4 +113,18 @@ test "the reports reach the one item in a second section" {
   rest = memory.opposite(small).numbers
   expect memory.positions(small) == [0, 1]
   expect memory.positions(rest) == List.filled_by(65_535, i => i + 2)
+  expect memory.total(numbers, rest) == 2_147_581_950
+}
+
+test "the largest numbers are reported exactly" {
+  var memory = Memory.new(3)
+  numbers = memory.store(List.filled(3, 18_446_744_073_709_551_615), 64)
+  expect memory.total(numbers, constant(1)) == 55_340_232_221_128_654_845
+}
+
+test "constants are reported on at once, however many items there are" {
+  memory = Memory.new(1 << 56, Layout { columns: 1 << 46 })
+  largest = constant(u64.max_value())
+  expect memory.positions(constant(0)) == []
+  expect memory.total(largest, largest) == i128(u64.max_value()) * (1 << 56)
 }

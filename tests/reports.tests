@@ -5,9 +5,10 @@ import rowmem { Memory, Numbers, Width, constant }
 // Numbers in the memory, and the values that they should have.
 data Tracked { numbers: Numbers, values: List<u64> }
 
-fn expect_plain_reports(memory: Memory, test: Tracked) {
+fn expect_plain_reports(memory: Memory, tracked: Tracked, test: Tracked) {
   picked = List.filled_by(memory.item_count, i => i).filter(i => test.values[i] != 0)
   expect memory.positions(test.numbers) == picked
+  expect memory.total(tracked.numbers, test.numbers) == picked.sum(i => i128(tracked.values[i]))
 }
 
 // About one in `rarity` isn't zero. Many are at the edges of the range, which gives ties.
@@ -40,26 +41,33 @@ fn of_every_kind(edit memory: Memory, values: [u64], width: Width) -> List<Track
   kinds
 }
 
-fn expect_plain_for(count: Size, test_width: Width, rarity: Int, seed: Int) {
+fn expect_plain_for(count: Size, width: Width, test_width: Width, rarity: Int, seed: Int) {
   var rng = random.new(seed), memory = Memory.new(count)
   tests = of_every_kind(edit memory, sparse_values(count, test_width, rarity, edit rng), test_width)
-  for test in tests { expect_plain_reports(memory, test) }
+  for tracked in of_every_kind(
+    edit memory,
+    sparse_values(count, width, 1 + rng.below(2), edit rng),
+    width,
+  ) {
+    for test in tests { expect_plain_reports(memory, tracked, test) }
+  }
 }
 
 type Count = Int where 0 <= it <= 1200
 
 test "a report covers just the picked items, at any width" (
   count: Count,
+  width: Width,
   test_width: Width,
   rarity: u8,
   seed: u32,
 ) {
-  expect_plain_for(count, test_width, 1 + Int(rarity), seed)
+  expect_plain_for(count, width, test_width, 1 + Int(rarity), seed)
 }
 
 // The host works in lines of 512 items, tiles of 4,096 and pieces of 65,536.
 test "a report covers just the picked items, however they fall in the host's memory" {
   set_time_limit(120s)
   count = each(511, 512, 513, 4_095, 4_096, 4_097, 65_536, 135_001)
-  expect_plain_for(count, 3, each(2, 9_000), 1)
+  expect_plain_for(count, 17, 3, each(2, 9_000), 1)
 }

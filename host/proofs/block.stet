@@ -80,7 +80,7 @@ spec fn nonzero_count(tiles: [Line], width: Int, from: Int, to: Int) -> Int {
     + Int(any bit in 0..width { cell(tiles, width, to - 1, bit) })
 }
 
-spec fn ones_before(strip: Strip, column: Int) -> Int {
+pub spec fn ones_before(strip: Strip, column: Int) -> Int {
   claim 0 <= result <= max(0, column)
 
   if column <= 0 {
