@@ -26,6 +26,7 @@ part proofs/rowmem
 pub type Layout = layout.Layout
 pub type Activations = machine.Activations
 pub type Comparison = arithmetic.Comparison
+pub type Extreme = reports.Extreme
 
 // The number of bits in each number.
 pub type Width = block.Width
@@ -277,6 +278,50 @@ pub fn Memory.total(self, numbers: Numbers, test: Numbers) -> i128 fails Problem
   }
 }
 
+// Finds the least number among the items that the test picks, or none if it picks none. In a tie,
+// the lowest position wins.
+pub fn Memory.least(self, numbers: Numbers, test: Numbers) -> Extreme? fails Problem {
+  claim never panics
+  claim succeeds == (@has(numbers) and @has(test))
+  claim (fails :freed) == @has_freed(@first_at_fault(numbers, test))
+  claim (fails :other_memory) == @is_foreign(@first_at_fault(numbers, test))
+  claim if succeeds {
+    every item in 0..@item_count {
+      if @picks(test, item) {
+        result is some(found)
+          and (found.value < @value(numbers, item)
+            or (found.value == @value(numbers, item) and found.position <= item))
+      }
+    }
+  }
+
+  claim if succeeds and result is some(found) { @has_picked(found, numbers, test) }
+
+  @extreme(numbers, :least, test)
+}
+
+// Finds the greatest number among the items that the test picks, or none if it picks none. In a
+// tie, the lowest position wins.
+pub fn Memory.greatest(self, numbers: Numbers, test: Numbers) -> Extreme? fails Problem {
+  claim never panics
+  claim succeeds == (@has(numbers) and @has(test))
+  claim (fails :freed) == @has_freed(@first_at_fault(numbers, test))
+  claim (fails :other_memory) == @is_foreign(@first_at_fault(numbers, test))
+  claim if succeeds {
+    every item in 0..@item_count {
+      if @picks(test, item) {
+        result is some(found)
+          and (found.value > @value(numbers, item)
+            or (found.value == @value(numbers, item) and found.position <= item))
+      }
+    }
+  }
+
+  claim if succeeds and result is some(found) { @has_picked(found, numbers, test) }
+
+  @extreme(numbers, :greatest, test)
+}
+
 // Works out a + b for each item, modulo 2 to the power of `width`. One bit more than the wider of
 // the two is enough for any sum, but a width can't be more than 64.
 pub fn Memory.add(edit self, a: Numbers, b: Numbers, width: Width) -> Answer fails Problem
@@ -498,6 +543,15 @@ fn Memory.tiles(self, numbers: Numbers) -> Tiles {
   Tiles { width: @stored[id].cells.width, lines: @stored[id].cells.lines }
 }
 
+fn Memory.extreme(self, numbers: Numbers, end: reports.End, test: Numbers) -> Extreme?
+    fails Problem {
+  match numbers.source {
+    :stored(id) => reports.extreme(@find(id).cells, end, @as_test(test), @item_count)
+    :constant(value) =>
+      reports.first_picked(@as_test(test), @item_count).map(position => Extreme { value, position })
+  }
+}
+
 fn Memory.as_test(self, numbers: Numbers) -> reports.Test fails Problem {
   match numbers.source {
     :stored(id) => :stored(@find(id).cells)
@@ -603,6 +657,13 @@ pub spec fn Memory.value(self, numbers: Numbers, item: Int) -> Int {
 }
 
 pub spec fn Memory.picks(self, test: Numbers, item: Int) -> Bool { @value(test, item) != 0 }
+
+// Whether the test picks an item at that position, which has that value.
+pub spec fn Memory.has_picked(self, found: Extreme, numbers: Numbers, test: Numbers) -> Bool {
+  found.position < @item_count
+    and @picks(test, found.position)
+    and found.value == @value(numbers, found.position)
+}
 
 // Whether the numbers are as they were in an earlier state of the memory, if that had them.
 pub spec fn Memory.keeps(self, numbers: Numbers, earlier: Memory) -> Bool {

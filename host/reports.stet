@@ -104,6 +104,104 @@ inline fn total_in_tile(numbers: Block, tile: Size, picked: Strip) -> i128 {
   sum
 }
 
+// The least or the greatest of some items' numbers, and the lowest position that has it.
+pub data Extreme { value: u64, position: Size }
+
+pub type End = least | greatest
+
+// Returns none if none of the first `count` columns is picked.
+pub fn extreme(numbers: Block, end: End, test: Test, count: Size) -> Extreme? {
+  proved require numbers.is_for(count), test.is_for(count)
+
+  extremes = parallel.filled_by(
+    count.ceil_div(piece_columns),
+    piece => extreme_in_piece(numbers, end, test, piece, count),
+  )
+  var best: Extreme? = none
+  for found in extremes { best = end.better(best, found) }
+  best
+}
+
+simd fn extreme_in_piece(
+  numbers: Block,
+  end: End,
+  test: Test,
+  piece: Size,
+  count: Size,
+) -> Extreme? {
+  proved require numbers.is_for(count), test.is_for(count), piece * piece_columns < count
+
+  var best: Extreme? = none
+  for tile in piece * piece_tiles..min((piece + 1) * piece_tiles, count.ceil_div(strip_columns)) {
+    best = end.better(best, extreme_in_tile(numbers, end, tile, test.in_tile(tile, count)))
+  }
+
+  best
+}
+
+// Each bit, from the highest down, rules out the candidates that it puts behind another.
+inline fn extreme_in_tile(numbers: Block, end: End, tile: Size, picked: Strip) -> Extreme? {
+  if is_blank(picked) { return none }
+  wanted = end is :greatest
+  var candidates = picked, value = u64(0)
+  for bit in reverse 0..numbers.width {
+    ahead = having_bit(numbers, tile, candidates, bit, wanted)
+    if is_blank(ahead) {
+      value = 2 * value + u64(not wanted)
+    } else {
+      value = 2 * value + u64(wanted)
+      candidates = ahead
+    }
+  }
+
+  Extreme { value, position: tile * strip_columns + (first_marked(candidates) else never) }
+}
+
+// In a tie, the earlier one wins.
+inline fn End.better(self, earlier: Extreme?, later: Extreme?) -> Extreme? {
+  first = earlier else return later
+  second = later else return earlier
+  match self {
+    :least => if second.value < first.value { second } else { first }
+    :greatest => if second.value > first.value { second } else { first }
+  }
+}
+
+// Returns the lowest of the first `count` columns that's picked.
+pub simd fn first_picked(test: Test, count: Size) -> Size? {
+  proved require test.is_for(count)
+
+  if test is :constant(false) { return none }
+  for tile in 0..count.ceil_div(strip_columns) {
+    if first_marked(test.in_tile(tile, count)) is some(column) {
+      return tile * strip_columns + column
+    }
+  }
+
+  none
+}
+
+inline fn first_marked(strip: Strip) -> Size? {
+  for line in 0..strip_lines {
+    bits = in_any_lane(strip[line])
+    if bits == 0 { continue }
+    bit = bits.trailing_zeros()
+    lane = strip[line].find_where(word => (word >> bit) & 1 == 1) else never
+    return line * line_columns + bit * lanes + lane
+  }
+
+  none
+}
+
+inline fn is_blank(strip: Strip) -> Bool {
+  var merged = [u64(0); lanes]
+  for line in 0..strip_lines {
+    for lane in 0..lanes { merged[lane] |= strip[line][lane] }
+  }
+
+  in_any_lane(merged) == 0
+}
+
 // Marks those of a tile's marked columns in which the bit is set, or else those in which it's
 // clear.
 inline fn having_bit(numbers: Block, tile: Size, marked: Strip, bit: Size, is_set: Bool) -> Strip {

@@ -93,6 +93,10 @@ fn World.expect_refused(edit self, at: Int, which: Int) {
     refusal(() => { _ = memory.positions(numbers) }),
     refusal(() => { _ = memory.total(numbers, constant(0)) }),
     refusal(() => { _ = memory.total(constant(0), numbers) }),
+    refusal(() => { _ = memory.least(numbers, constant(0)) }),
+    refusal(() => { _ = memory.least(constant(0), numbers) }),
+    refusal(() => { _ = memory.greatest(numbers, constant(0)) }),
+    refusal(() => { _ = memory.greatest(constant(0), numbers) }),
     refusal(() => memory.free(numbers)),
     refusal(() => { _ = memory.add(numbers, constant(1), 8) }),
     refusal(() => { _ = memory.subtract(constant(1), numbers, 8) }),

@@ -1,7 +1,9 @@
 // Works with the parcels that a test picks out.
-import rowmem { Layout, Memory, Numbers, constant }
+import rowmem { Extreme, Layout, Memory, Numbers, constant }
 
 data Parcels { weight: Numbers, volumetric: Numbers, zone: Numbers, over: Numbers }
+
+fn found(value: u64, position: Size) -> Extreme { Extreme { value, position } }
 
 fn six_parcels() -> (Memory, Parcels) {
   var memory = Memory.new(6)
@@ -77,6 +79,8 @@ test "the first operand at fault gives the reason, even if it wouldn't be needed
   expect memory.choose(constant(0), parcels.volumetric, foreign) fails :freed
   expect memory.total(parcels.volumetric, constant(0)) fails :freed
   expect memory.total(foreign, parcels.volumetric) fails :other_memory
+  expect memory.greatest(parcels.volumetric, foreign) fails :freed
+  expect memory.least(foreign, parcels.volumetric) fails :other_memory
   expect memory.free_row_count() == free_rows
 }
 
@@ -87,23 +91,36 @@ test "a full memory has no room for an opposite, but still reports" {
   expect memory.opposite(numbers) fails :out_of_rows
   expect memory.positions(numbers) == [0, 2]
   expect memory.total(numbers, numbers) == 1_028
+  expect memory.least(numbers, numbers) == found(5, 0)
 }
 
 test "the reports cover the overweight parcels" {
   (memory, parcels) = six_parcels()
   expect memory.positions(parcels.over) == [2, 3, 5]
   expect memory.total(parcels.weight, parcels.over) == 92_550
+  expect memory.least(parcels.weight, parcels.over) == found(30_550, 2)
+  expect memory.greatest(parcels.weight, parcels.over) == found(31_000, 3)
   expect memory.total(constant(250), parcels.over) == 750
+  expect memory.least(constant(250), parcels.over) == found(250, 2)
+  expect memory.greatest(constant(250), parcels.over) == found(250, 2)
+}
+
+test "zero can be the least" {
+  (memory, parcels) = six_parcels()
+  expect memory.least(parcels.volumetric, constant(1)) == found(0, 4)
 }
 
 test "with nothing picked, there's nothing to report" {
   (memory, parcels) = six_parcels()
   expect memory.positions(constant(0)) == []
   expect memory.total(parcels.weight, constant(0)) == 0
+  expect memory.least(parcels.weight, constant(0)) is none
+  expect memory.greatest(parcels.weight, constant(0)) is none
 
   empty = Memory.new(0)
   expect empty.positions(constant(1)) == []
   expect empty.total(constant(9), constant(1)) == 0
+  expect empty.greatest(constant(9), constant(1)) is none
 }
 
 test "the reports reach the one item in a second section" {
@@ -114,12 +131,15 @@ test "the reports reach the one item in a second section" {
   expect memory.positions(small) == [0, 1]
   expect memory.positions(rest) == List.filled_by(65_535, i => i + 2)
   expect memory.total(numbers, rest) == 2_147_581_950
+  expect memory.least(numbers, rest) == found(3, 2)
+  expect memory.greatest(numbers, rest) == found(65_537, 65_536)
 }
 
 test "the largest numbers are reported exactly" {
   var memory = Memory.new(3)
   numbers = memory.store(List.filled(3, 18_446_744_073_709_551_615), 64)
   expect memory.total(numbers, constant(1)) == 55_340_232_221_128_654_845
+  expect memory.least(numbers, constant(1)) == found(18_446_744_073_709_551_615, 0)
 }
 
 test "constants are reported on at once, however many items there are" {
@@ -127,4 +147,6 @@ test "constants are reported on at once, however many items there are" {
   largest = constant(u64.max_value())
   expect memory.positions(constant(0)) == []
   expect memory.total(largest, largest) == i128(u64.max_value()) * (1 << 56)
+  expect memory.least(largest, largest) == found(u64.max_value(), 0)
+  expect memory.greatest(largest, constant(0)) is none
 }

@@ -1,6 +1,6 @@
 // Compares the reports with plain scans of lists.
 import random
-import rowmem { Memory, Numbers, Width, constant }
+import rowmem { Extreme, Memory, Numbers, Width, constant }
 
 // Numbers in the memory, and the values that they should have.
 data Tracked { numbers: Numbers, values: List<u64> }
@@ -9,6 +9,16 @@ fn expect_plain_reports(memory: Memory, tracked: Tracked, test: Tracked) {
   picked = List.filled_by(memory.item_count, i => i).filter(i => test.values[i] != 0)
   expect memory.positions(test.numbers) == picked
   expect memory.total(tracked.numbers, test.numbers) == picked.sum(i => i128(tracked.values[i]))
+
+  var least: Extreme? = none, greatest: Extreme? = none
+  for position in picked {
+    here = Extreme { value: tracked.values[position], position }
+    if here.value < (least else here).value or least is none { least = here }
+    if here.value > (greatest else here).value or greatest is none { greatest = here }
+  }
+
+  expect memory.least(tracked.numbers, test.numbers) == least
+  expect memory.greatest(tracked.numbers, test.numbers) == greatest
 }
 
 // About one in `rarity` isn't zero. Many are at the edges of the range, which gives ties.
@@ -70,4 +80,17 @@ test "a report covers just the picked items, however they fall in the host's mem
   set_time_limit(120s)
   count = each(511, 512, 513, 4_095, 4_096, 4_097, 65_536, 135_001)
   expect_plain_for(count, 17, 3, each(2, 9_000), 1)
+}
+
+test "an extreme is found wherever it lies, and a later tie doesn't displace it" {
+  count = 140_000
+  position = each(0, 7, 8, 511, 512, 4_095, 4_096, 65_535, 65_536, count - 3)
+  var memory = Memory.new(count), values = List.filled(count, u64(500))
+  for at in [position, count - 2] { values[at] = 499 }
+  low = memory.store(values, 9)
+  high = memory.subtract(constant(1_000), low, 9).numbers
+  is_low = memory.compare(low, :less, constant(500)).numbers
+  expect memory.least(low, constant(1)) == Extreme { value: 499, position }
+  expect memory.greatest(high, constant(1)) == Extreme { value: 501, position }
+  expect memory.greatest(constant(7), is_low) == Extreme { value: 7, position }
 }
