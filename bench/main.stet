@@ -2,7 +2,7 @@
 // Its arguments are the number of items and their width in bits.
 import random
 import rowmem { Memory, Width }
-import ./stopwatch { Stopwatch, in_ms }
+import ./stopwatch { Stopwatch }
 
 // The first round pays for the host's page faults, so the best of several is shown too.
 const rounds = 5
@@ -41,10 +41,7 @@ fn main() -> u8 {
   }
 
   Console.print("{count.with_commas()} items of {width} bits, all correct")
-  for name, taken in watch.times {
-    Console.print("{name.pad_end(8)} first {in_ms(taken[0])}   best {in_ms(taken.sorted()[0])}")
-  }
-
+  watch.print_first_and_best()
   0
 }
 

@@ -22,6 +22,12 @@ pub fn Stopwatch.print_totals(self) {
   Console.print("in all   {in_ms(total)}")
 }
 
-pub fn in_ms(duration: Duration) -> Text {
+pub fn Stopwatch.print_first_and_best(self) {
+  for name, taken in @times {
+    Console.print("{name.pad_end(9)} first {in_ms(taken[0])}   best {in_ms(taken.sorted()[0])}")
+  }
+}
+
+fn in_ms(duration: Duration) -> Text {
   "{(duration.float_seconds() * 1000.0).to_fixed(2).pad_start(8)} ms"
 }

@@ -15,8 +15,17 @@ done
 stet build bench/parcels.stet -o tmp/full_size_parcels
 tmp/full_size_parcels 3 20000000
 
+# A choice and the reports, with few items picked in a full memory, and then half of them and all.
+stet build bench/reports.stet -o tmp/full_size_reports
+tmp/full_size_reports 67108864 1000
+tmp/full_size_reports 3000001 2
+tmp/full_size_reports 3000001 1
+
 # Most hosts lack AVX-512, and run another version of the vector code.
 stet build bench/main.stet --no-avx512 -o tmp/full_size_avx2
 for width in 7 16 32 64; do
   tmp/full_size_avx2 3000001 "$width"
 done
+
+stet build bench/reports.stet --no-avx512 -o tmp/full_size_reports_avx2
+tmp/full_size_reports_avx2 3000001 1000
