@@ -34,13 +34,18 @@ pub type Width = block.Width
 // Refers to one unsigned number for each item. Unless it's a constant, only the Memory that made it
 // accepts it, along with any copies of that Memory that were taken afterward.
 pub type Numbers { source: Source, pub readonly width: Width }
+  claim match @source {
+    :stored(id) => id.width == @width
+    :constant(value) => value < 1 << @width
+  }
 
 type Source = stored(Id) | constant(u64)
 
 // A memory never uses a serial again, so a Numbers that was freed can't lead to whatever took its
 // rows. Copies of a memory have the same tag and go on to use the same serials, so each Numbers has
-// a tag of its own too.
-type Id { memory_tag: Tag, serial: Size, tag: Tag }
+// a tag of its own too. The width is here so that numbers have the width that they state, whatever
+// tags are drawn.
+type Id { memory_tag: Tag, serial: Size, tag: Tag, width: Width }
 
 // A random number, which tells apart things that are otherwise alike.
 type Tag = Int where 0 <= it < tag_count
@@ -84,6 +89,7 @@ pub type Memory {
   claim every id, held in @stored {
     id.memory_tag == @tag
       and id.serial < @next_serial
+      and id.width == held.cells.width
       and every row in held.rows { @layout.is_data_row(row) }
   }
 
@@ -608,7 +614,7 @@ fn Memory.keep(edit self, rows: [RowIndex], take cells: Block) -> Numbers {
     @pool.has_room_for(cells.width)
 
   @pool.count_in_use(cells.width)
-  id = Id { memory_tag: @tag, serial: @next_serial, tag: new_tag() }
+  id = Id { memory_tag: @tag, serial: @next_serial, tag: new_tag(), width: cells.width }
   @stored[id] = Stored { rows: copy rows, cells }
   @next_serial += 1
   Numbers { source: :stored(id), width: rows.size }

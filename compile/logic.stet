@@ -58,6 +58,19 @@ pub fn choose(
   second = resized(b, width)
   var chosen = List<Signal>()
   for i in 0..width {
+    invariant chosen.size == i
+    invariant every wires: Wires {
+      if wires.obey(circuit.gates) {
+        wires.is_high(is_picked) == (wires.number(test) != 0)
+          and wires.number(chosen)
+            == if wires.is_high(is_picked) {
+              wires.number(first[..i])
+            } else {
+              wires.number(second[..i])
+            }
+      }
+    }
+
     if_picked = circuit.majority(is_picked, first[i], zero)
     otherwise = circuit.majority(is_picked.opposite(), second[i], zero)
     chosen.push(circuit.majority(if_picked, otherwise, one))
