@@ -258,7 +258,9 @@ pub fn Memory.positions(self, test: Numbers) -> List<Size> fails Problem {
   claim succeeds == @has(test)
   claim (fails :freed) == @has_freed(test) and (fails :other_memory) == @is_foreign(test)
   claim if succeeds {
-    result == range_list(0, @item_count).filter(item => @picks(test, item))
+    reports.is_rising(result) and every item: Size {
+      result.has(item) == (item < @item_count and @picks(test, item))
+    }
   }
 
   match test.source {

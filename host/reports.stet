@@ -1,10 +1,13 @@
 // Reports on the columns that a test picks, a tile at a time and without transposing them.
 
+import masks { clear_first_set_bit, first_set_bit }
 import parallel
 import ./block {
-  Block, Line, Strip, lanes, line_columns, piece_columns, piece_tiles, strip_columns, strip_lines,
-  zeros,
+  Block, Line, Strip, cell, has_column, lanes, line_columns, piece_columns, piece_tiles, strip_cell,
+  strip_columns, strip_lines, zeros,
 }
+
+part proofs/reports
 
 // A constant picks every column or none, and a block those whose number isn't zero.
 pub type Test = constant(Bool) | stored(read Block)
@@ -24,16 +27,34 @@ pub spec fn Test.picks(self, column: Int) -> Bool {
 inline fn Test.in_tile(self, tile: Size, count: Size) -> Strip {
   proved require @is_for(count), tile * strip_columns < count
 
+  claim @is_marked_by(result, tile, count)
+
   match self {
     :constant(true) => block.first_columns(count - tile * strip_columns)
     :constant(false) => zeros
-    :stored(held) => block.nonzero_columns(held.lines, held.width, tile, count)
+    :stored(held) => nonzero_in_tile(held, tile, count)
   }
+}
+
+inline fn nonzero_in_tile(numbers: Block, tile: Size, count: Size) -> Strip {
+  proved require numbers.is_for(count), tile * strip_columns < count
+
+  claim every column in 0..strip_columns {
+    strip_cell(result, column)
+      == (tile * strip_columns + column < count
+        and numbers.number(tile * strip_columns + column) != 0)
+  } by {
+    nonzero_has_a_bit(numbers, tile * strip_columns + column)
+  }
+
+  block.nonzero_columns(numbers.lines, numbers.width, tile, count)
 }
 
 // Lists those of the first `count` columns whose number isn't zero.
 pub fn positions(test: Block, count: Size) -> List<Size> {
   proved require test.is_for(count)
+
+  claim lists_nonzero(result, test, count)
 
   // A list that grew as it was filled could take twice the memory that it needs.
   var found = List<Size>()
@@ -43,11 +64,21 @@ pub fn positions(test: Block, count: Size) -> List<Size> {
 }
 
 simd fn add_positions(edit found: List<Size>, test: Block, count: Size) {
-  proved require test.is_for(count)
+  proved require test.is_for(count), found.is_empty()
+
+  claim lists_nonzero(found, test, count)
 
   for tile in 0..count.ceil_div(strip_columns) {
-    picked = block.nonzero_columns(test.lines, test.width, tile, count)
+    invariant lists_nonzero(found, test, min(count, tile * strip_columns))
+
+    picked = nonzero_in_tile(test, tile, count)
     for line in 0..strip_lines {
+      invariant lists_nonzero(found, test, min(count, tile * strip_columns + line * line_columns))
+
+      prove every column in 0..line_columns {
+        has_column(picked[line], column) == strip_cell(picked, line * line_columns + column)
+      }
+
       add_columns(edit found, picked[line], tile * strip_columns + line * line_columns)
     }
   }
@@ -55,18 +86,38 @@ simd fn add_positions(edit found: List<Size>, test: Block, count: Size) {
 
 // Neighboring columns are in different lanes, so rising order goes across the lanes for each bit.
 inline fn add_columns(edit found: List<Size>, line: Line, start: Size) {
+  proved require start + line_columns <= 1 << 56
+  proved require is_rising(found), every column in found { column < start }
+
+  claim is_rising(found) and has_added(found, old found, line, start, line_columns)
+
   var bits_left = in_any_lane(line)
+  spec var bits_done = 0
   while bits_left != 0 {
-    bit = bits_left.trailing_zeros()
+    invariant 0 <= bits_done <= 64 and every k in 0..64 {
+      has_bit(bits_left, k) == (k >= bits_done and has_bit(in_any_lane(line), k))
+    }
+
+    invariant is_rising(found) and has_added(found, old found, line, start, bits_done * lanes)
+    decreases bits_left
+
+    bit = first_set_bit(bits_left)
     for lane in 0..lanes {
+      invariant is_rising(found) and has_added(found, old found, line, start, bit * lanes + lane)
+
       if (line[lane] >> bit) & 1 == 1 { found.push(start + bit * lanes + lane) }
     }
 
-    bits_left &= bits_left - 1
+    bits_left = clear_first_set_bit(bits_left)
+    spec bits_done = bit + 1
   }
 }
 
 inline fn in_any_lane(line: Line) -> u64 {
+  claim every k in 0..64 {
+    has_bit(result, k) == any lane in 0..lanes { has_bit(line[lane], k) }
+  }
+
   var bits = u64(0)
   for lane in 0..lanes { bits |= line[lane] }
   bits
@@ -185,7 +236,7 @@ inline fn first_marked(strip: Strip) -> Size? {
   for line in 0..strip_lines {
     bits = in_any_lane(strip[line])
     if bits == 0 { continue }
-    bit = bits.trailing_zeros()
+    bit = first_set_bit(bits)
     lane = strip[line].find_where(word => (word >> bit) & 1 == 1) else never
     return line * line_columns + bit * lanes + lane
   }
