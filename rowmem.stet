@@ -280,6 +280,10 @@ pub fn Memory.total(self, numbers: Numbers, test: Numbers) -> i128 fails Problem
       .sum(item => if @picks(test, item) { @value(numbers, item) } else { 0 })
   }
 
+  proof if numbers.source is :constant(value) {
+    constant_total(self, numbers, value, test, @item_count)
+  }
+
   match numbers.source {
     :stored(id) => reports.total(@find(id).cells, @as_test(test), @item_count)
     :constant(value) => i128(value) * @count(test)

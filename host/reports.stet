@@ -2,6 +2,7 @@
 
 import masks { clear_first_set_bit, first_set_bit }
 import parallel
+import ../column { number_of }
 import ./block {
   Block, Line, Strip, cell, has_column, lanes, line_columns, piece_columns, piece_tiles, strip_cell,
   strip_columns, strip_lines, zeros,
@@ -127,19 +128,48 @@ inline fn in_any_lane(line: Line) -> u64 {
 pub fn total(numbers: Block, test: Test, count: Size) -> i128 {
   proved require numbers.is_for(count), test.is_for(count)
 
+  claim result == range_list(0, count)
+    .sum(column => if test.picks(column) { numbers.number(column) } else { 0 })
+
   totals = parallel.filled_by(
     count.ceil_div(piece_columns),
     piece => total_in_piece(numbers, test, piece, count),
   )
-  totals.sum()
+  var sum: i128 = 0
+  for piece, subtotal in totals {
+    invariant sum == picked_sum(numbers, test, 0, min(count, piece * piece_columns))
+
+    proof sums_join(numbers, test, piece * piece_columns, min(count, (piece + 1) * piece_columns))
+    sum += subtotal
+  }
+
+  proof sum_over_range(numbers, test, count)
+  sum
 }
 
 simd fn total_in_piece(numbers: Block, test: Test, piece: Size, count: Size) -> i128 {
   proved require numbers.is_for(count), test.is_for(count), piece * piece_columns < count
 
+  claim never panics
+  claim result
+    == picked_sum(numbers, test, piece * piece_columns, min(count, (piece + 1) * piece_columns))
+
   var sum: i128 = 0
   for tile in piece * piece_tiles..min((piece + 1) * piece_tiles, count.ceil_div(strip_columns)) {
-    sum += total_in_tile(numbers, tile, test.in_tile(tile, count))
+    invariant sum
+      == picked_sum(numbers, test, piece * piece_columns, min(count, tile * strip_columns))
+
+    picked = test.in_tile(tile, count)
+    proof sum_of_one_more_tile(
+      numbers,
+      test,
+      picked,
+      piece * piece_columns,
+      tile,
+      count,
+      strip_columns,
+    )
+    sum += total_in_tile(numbers, tile, picked)
   }
 
   sum
@@ -147,9 +177,19 @@ simd fn total_in_piece(numbers: Block, test: Test, piece: Size, count: Size) -> 
 
 // Counts the picked ones in each row, from the highest bit down.
 inline fn total_in_tile(numbers: Block, tile: Size, picked: Strip) -> i128 {
+  proved require has_tile(numbers, tile)
+
+  claim never panics
+  claim result == marked_sum(numbers, tile, picked, 0, strip_columns)
+
   var sum: i128 = 0
+  proof sum_of_no_bits(numbers, tile, picked, strip_columns)
   for bit in reverse 0..numbers.width {
-    sum = 2 * sum + block.count_ones(having_bit(numbers, tile, picked, bit, true))
+    invariant sum == marked_sum(numbers, tile, picked, bit, strip_columns)
+
+    ones = having_bit(numbers, tile, picked, bit, true)
+    proof sum_of_one_more_bit(numbers, tile, picked, ones, bit, strip_columns)
+    sum = 2 * sum + block.count_ones(ones)
   }
 
   sum
@@ -256,11 +296,24 @@ inline fn is_blank(strip: Strip) -> Bool {
 // Marks those of a tile's marked columns in which the bit is set, or else those in which it's
 // clear.
 inline fn having_bit(numbers: Block, tile: Size, marked: Strip, bit: Size, is_set: Bool) -> Strip {
+  proved require has_tile(numbers, tile), bit < numbers.width
+
+  claim never panics
+  claim are_having_bit(result, numbers, tile, marked, bit, is_set)
+
   block.prefetch_strip(numbers.lines, ((tile + 1) * numbers.width + bit) * strip_lines)
   strip = numbers.lines.chunk(tile * numbers.width + bit, strip_lines)
+  proof block.cells_of_strip(numbers.lines, strip, numbers.width, tile, bit)
   flip = if is_set { 0 } else { u64.max_value() }
   var kept = marked
   for line in 0..strip_lines {
+    invariant every k in 0..strip_lines {
+      every lane in 0..lanes {
+        kept[k][lane]
+          == if k < line { marked[k][lane] & (strip[k][lane] ^ flip) } else { marked[k][lane] }
+      }
+    }
+
     for lane in 0..lanes { kept[line][lane] &= strip[line][lane] ^ flip }
   }
 

@@ -168,3 +168,13 @@ proof fn commands_give_rows(before: Memory, after: Memory, made: plan.Plan, answ
     if id != answer_id { stored_cell(before, id, bit, item) }
   }
 }
+
+proof fn constant_total(memory: Memory, numbers: Numbers, value: u64, test: Numbers, count: Size) {
+  require numbers.source == :constant(value)
+
+  claim range_list(0, count)
+      .sum(item => if memory.picks(test, item) { memory.value(numbers, item) } else { 0 })
+    == value * range_list(0, count).count(item => memory.value(test, item) != 0)
+
+  if count > 0 { constant_total(memory, numbers, value, test, count - 1) }
+}

@@ -9,6 +9,10 @@ spec fn Test.is_marked_by(self, strip: Strip, tile: Int, count: Int) -> Bool {
   }
 }
 
+spec fn has_tile(numbers: Block, tile: Int) -> Bool {
+  numbers.lines.size >= (tile + 1) * block.tile_lines(numbers.width)
+}
+
 proof fn nonzero_has_a_bit(numbers: Block, column: Int) {
   claim (numbers.number(column) != 0)
     == any bit in 0..numbers.width { cell(numbers.lines, numbers.width, column, bit) }
@@ -38,4 +42,127 @@ spec fn has_added(found: [Size], before: [Size], line: Line, start: Int, count: 
     found.has(column)
       == (before.has(column) or (column < start + count and has_column(line, column - start)))
   }
+}
+
+// The number that a column's bits spell from this one up.
+spec fn high_bits(numbers: Block, column: Int, bit: Int) -> Int {
+  decreases numbers.width - bit
+
+  claim 0 <= result < 1 << max(0, numbers.width - bit)
+
+  if bit >= numbers.width { return 0 }
+  2 * high_bits(numbers, column, bit + 1) + Int(cell(numbers.lines, numbers.width, column, bit))
+}
+
+proof fn high_and_low_bits(numbers: Block, column: Int, bit: Int) {
+  require 0 <= bit <= numbers.width
+  decreases numbers.width - bit
+
+  spec bits = block.cells(numbers.lines, numbers.width, column)
+  claim numbers.number(column)
+    == high_bits(numbers, column, bit) * (1 << bit) + number_of(bits[..bit])
+
+  if bit < numbers.width { high_and_low_bits(numbers, column, bit + 1) }
+}
+
+// The sum of the picked numbers in the columns from..to.
+spec fn picked_sum(numbers: Block, test: Test, from: Int, to: Int) -> Int {
+  decreases to - from
+
+  claim 0 <= result <= max(0, to - from) * (1 << 64)
+
+  if to <= from { return 0 }
+  picked_sum(numbers, test, from, to - 1)
+    + if test.picks(to - 1) { numbers.number(to - 1) } else { 0 }
+}
+
+// The sum of the high bits of the marked ones among the first `count` columns of a tile.
+spec fn marked_sum(numbers: Block, tile: Int, marked: Strip, bit: Size, count: Int) -> Int {
+  claim 0 <= result <= max(0, count) * (1 << 64)
+
+  if count <= 0 { return 0 }
+  last = high_bits(numbers, tile * strip_columns + count - 1, bit)
+  marked_sum(numbers, tile, marked, bit, count - 1)
+    + if strip_cell(marked, count - 1) { last } else { 0 }
+}
+
+// Whether `kept` marks just those of a tile's marked columns in which the bit is as given.
+spec fn are_having_bit(
+  kept: Strip,
+  numbers: Block,
+  tile: Int,
+  marked: Strip,
+  bit: Int,
+  is_set: Bool,
+) -> Bool {
+  every column in 0..strip_columns {
+    strip_cell(kept, column)
+      == (strip_cell(marked, column)
+        and cell(numbers.lines, numbers.width, tile * strip_columns + column, bit) == is_set)
+  }
+}
+
+proof fn sum_of_no_bits(numbers: Block, tile: Int, marked: Strip, count: Int) {
+  claim marked_sum(numbers, tile, marked, numbers.width, count) == 0
+}
+
+proof fn sum_of_one_more_bit(
+  numbers: Block,
+  tile: Int,
+  marked: Strip,
+  ones: Strip,
+  bit: Size,
+  count: Int,
+) {
+  require bit < numbers.width, 0 <= count <= strip_columns
+  require are_having_bit(ones, numbers, tile, marked, bit, true)
+  decreases count
+
+  claim marked_sum(numbers, tile, marked, bit, count)
+    == 2 * marked_sum(numbers, tile, marked, bit + 1, count) + block.ones_before(ones, count)
+
+  if count > 0 {
+    sum_of_one_more_bit(numbers, tile, marked, ones, bit, count - 1)
+  }
+}
+
+proof fn sum_of_one_more_tile(
+  numbers: Block,
+  test: Test,
+  picked: Strip,
+  from: Int,
+  tile: Int,
+  count: Int,
+  done: Int,
+) {
+  spec start = tile * strip_columns
+
+  require from <= start <= count, 0 <= done <= strip_columns, test.is_marked_by(picked, tile, count)
+  decreases done
+
+  claim picked_sum(numbers, test, from, min(count, start + done))
+    == picked_sum(numbers, test, from, start) + marked_sum(numbers, tile, picked, 0, done)
+
+  if done > 0 {
+    sum_of_one_more_tile(numbers, test, picked, from, tile, count, done - 1)
+    high_and_low_bits(numbers, start + done - 1, 0)
+  }
+}
+
+proof fn sums_join(numbers: Block, test: Test, middle: Int, to: Int) {
+  require 0 <= middle <= to
+  decreases to - middle
+
+  claim picked_sum(numbers, test, 0, to)
+    == picked_sum(numbers, test, 0, middle) + picked_sum(numbers, test, middle, to)
+
+  if middle < to { sums_join(numbers, test, middle, to - 1) }
+}
+
+proof fn sum_over_range(numbers: Block, test: Test, count: Size) {
+  claim picked_sum(numbers, test, 0, count)
+    == range_list(0, count)
+      .sum(column => if test.picks(column) { numbers.number(column) } else { 0 })
+
+  if count > 0 { sum_over_range(numbers, test, count - 1) }
 }
