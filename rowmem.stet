@@ -491,11 +491,8 @@ fn Memory.compute(
   claim never panics except [Memory.keep, Activations.times]
   claim if succeeds {
     result.numbers.width == operation.width() and every item in 0..@item_count {
-      @value(result.numbers, item) == operation.answer(
-        (old self).value(a, item),
-        (old self).value(b, item),
-        (old self).value(c, item),
-      )
+      @value(result.numbers, item)
+        == operation.answer(@value(a, item), @value(b, item), @value(c, item))
     }
   }
 
@@ -508,7 +505,16 @@ fn Memory.compute(
     if (old self).has_freed(numbers) { @has_freed(numbers) }
   }
 
+  claim @item_count == old @item_count and @layout == old @layout and @tag == old @tag
   claim @pool.most_in_use == max(old @pool.most_in_use, @pool.rows_in_use)
+  claim @next_serial >= old @next_serial
+  claim every id, _ in @stored {
+    (old @stored).has(id)
+      or (id.serial == old @next_serial
+        and last random_id(limit) returned drawn
+        and limit >= 1 << 62
+        and id.tag == drawn)
+  }
 
   first = @operand(a)
   second = @operand(b)
@@ -524,9 +530,10 @@ fn Memory.compute(
   rows = OperandRows { first: first.row_list(), second: second.row_list(), third: third.row_list() }
   work = steps.translate(batch.programs[0], rows, made.answer_rows)
   var cells = @pool.get(made.answer_rows.size)
-  routine.run(work, Operands { first: @tiles(a), second: @tiles(b), third: @tiles(c) }, edit cells)
+  tiles = Operands { first: @tiles(a), second: @tiles(b), third: @tiles(c) }
+  routine.run(work, tiles, edit cells)
 
-  proof block_holds_plan(old self, a, b, c, first, second, third, made, work.steps, cells)
+  proof block_holds_plan(old self, a, b, c, first, second, third, tiles, made, work.steps, cells)
   proof plan_gives_answer(old self, a, b, c, first, second, third, made, operation, cells)
   numbers = @keep(made.answer_rows, cells)
   proof if numbers.source is :stored(id) { commands_give_rows(old self, self, made, id) }

@@ -204,12 +204,19 @@ pub type End = least | greatest
 pub fn extreme(numbers: Block, end: End, test: Test, count: Size) -> Extreme? {
   proved require numbers.is_for(count), test.is_for(count)
 
+  claim is_extreme(result, numbers, end, test, 0, count)
+
   extremes = parallel.filled_by(
     count.ceil_div(piece_columns),
     piece => extreme_in_piece(numbers, end, test, piece, count),
   )
   var best: Extreme? = none
-  for found in extremes { best = end.better(best, found) }
+  for piece, found in extremes {
+    invariant is_extreme(best, numbers, end, test, 0, min(count, piece * piece_columns))
+
+    best = end.better(best, found)
+  }
+
   best
 }
 
@@ -222,20 +229,42 @@ simd fn extreme_in_piece(
 ) -> Extreme? {
   proved require numbers.is_for(count), test.is_for(count), piece * piece_columns < count
 
+  spec start = piece * piece_columns
+  claim never panics
+  claim is_extreme(result, numbers, end, test, start, min(count, start + piece_columns))
+
   var best: Extreme? = none
   for tile in piece * piece_tiles..min((piece + 1) * piece_tiles, count.ceil_div(strip_columns)) {
-    best = end.better(best, extreme_in_tile(numbers, end, tile, test.in_tile(tile, count)))
+    invariant is_extreme(best, numbers, end, test, start, min(count, tile * strip_columns))
+
+    best = end.better(best, extreme_in_tile(numbers, end, test, tile, count))
   }
 
   best
 }
 
 // Each bit, from the highest down, rules out the candidates that it puts behind another.
-inline fn extreme_in_tile(numbers: Block, end: End, tile: Size, picked: Strip) -> Extreme? {
+inline fn extreme_in_tile(
+  numbers: Block,
+  end: End,
+  test: Test,
+  tile: Size,
+  count: Size,
+) -> Extreme? {
+  proved require numbers.is_for(count), test.is_for(count), tile * strip_columns < count
+
+  spec start = tile * strip_columns
+  claim never panics
+  claim is_extreme(result, numbers, end, test, start, min(count, start + strip_columns))
+
+  picked = test.in_tile(tile, count)
   if is_blank(picked) { return none }
   wanted = end is :greatest
   var candidates = picked, value = u64(0)
   for bit in reverse 0..numbers.width {
+    invariant has_mark(candidates) and value < 1 << (numbers.width - bit)
+    invariant are_leading(candidates, picked, numbers, end, tile, bit, value)
+
     ahead = having_bit(numbers, tile, candidates, bit, wanted)
     if is_blank(ahead) {
       value = 2 * value + u64(not wanted)
@@ -245,6 +274,7 @@ inline fn extreme_in_tile(numbers: Block, end: End, tile: Size, picked: Strip) -
     }
   }
 
+  proof all_bits_are_the_number(numbers, tile)
   Extreme { value, position: tile * strip_columns + (first_marked(candidates) else never) }
 }
 
@@ -262,8 +292,13 @@ inline fn End.better(self, earlier: Extreme?, later: Extreme?) -> Extreme? {
 pub simd fn first_picked(test: Test, count: Size) -> Size? {
   proved require test.is_for(count)
 
+  claim if result is some(first) { first < count and test.picks(first) }
+  claim every column in 0..(result else count) { not test.picks(column) }
+
   if test is :constant(false) { return none }
   for tile in 0..count.ceil_div(strip_columns) {
+    invariant every column in 0..min(count, tile * strip_columns) { not test.picks(column) }
+
     if first_marked(test.in_tile(tile, count)) is some(column) {
       return tile * strip_columns + column
     }
@@ -273,7 +308,13 @@ pub simd fn first_picked(test: Test, count: Size) -> Size? {
 }
 
 inline fn first_marked(strip: Strip) -> Size? {
+  claim never panics
+  claim if result is some(first) { first < strip_columns and strip_cell(strip, first) }
+  claim every column in 0..(result else strip_columns) { not strip_cell(strip, column) }
+
   for line in 0..strip_lines {
+    invariant every column in 0..line * line_columns { not strip_cell(strip, column) }
+
     bits = in_any_lane(strip[line])
     if bits == 0 { continue }
     bit = first_set_bit(bits)
@@ -285,12 +326,31 @@ inline fn first_marked(strip: Strip) -> Size? {
 }
 
 inline fn is_blank(strip: Strip) -> Bool {
+  claim result == not has_mark(strip)
+
   var merged = [u64(0); lanes]
   for line in 0..strip_lines {
+    invariant every lane in 0..lanes {
+      every k in 0..64 {
+        has_bit(merged[lane], k) == any earlier in 0..line { has_bit(strip[earlier][lane], k) }
+      }
+    }
+
     for lane in 0..lanes { merged[lane] |= strip[line][lane] }
   }
 
-  in_any_lane(merged) == 0
+  // The lowest bit that's set anywhere belongs to a column that's marked.
+  bits = in_any_lane(merged)
+  spec bit = first_set_bit(bits)
+  prove every line in 0..strip_lines {
+    every lane in 0..lanes {
+      if has_bit(strip[line][lane], bit) {
+        strip_cell(strip, line * line_columns + bit * lanes + lane)
+      }
+    }
+  }
+
+  bits == 0
 }
 
 // Marks those of a tile's marked columns in which the bit is set, or else those in which it's

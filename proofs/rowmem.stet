@@ -61,6 +61,7 @@ proof fn block_holds_plan(
   first: Operand,
   second: Operand,
   third: Operand,
+  tiles: Operands,
   made: plan.Plan,
   work: [steps.Step],
   answer: Block,
@@ -74,8 +75,9 @@ proof fn block_holds_plan(
     third: third.row_list(),
   }
 
-  spec tiles = Operands { first: memory.tiles(a), second: memory.tiles(b), third: memory.tiles(c) }
-
+  require tiles.first == memory.tiles(a),
+    tiles.second == memory.tiles(b),
+    tiles.third == memory.tiles(c)
   require steps.stand_for(work, made.program, rows, made.answer_rows)
   require every item in 0..memory.item_count {
     routine.is_answered(work, tiles, answer.lines, answer.width, item)

@@ -166,3 +166,61 @@ proof fn sum_over_range(numbers: Block, test: Test, count: Size) {
 
   if count > 0 { sum_over_range(numbers, test, count - 1) }
 }
+
+spec fn End.is_ahead(self, a: Int, b: Int) -> Bool {
+  if self is :least { a < b } else { a > b }
+}
+
+// Whether it's the extreme of the picked numbers in the columns from..to, or none if there are
+// none.
+spec fn is_extreme(
+  best: Extreme?,
+  numbers: Block,
+  end: End,
+  test: Test,
+  from: Int,
+  to: Int,
+) -> Bool {
+  found = best else return every column in from..to { not test.picks(column) }
+  from <= found.position < to
+    and test.picks(found.position)
+    and found.value == numbers.number(found.position)
+    and every column in from..to {
+      not test.picks(column)
+        or end.is_ahead(found.value, numbers.number(column))
+        or (found.value == numbers.number(column) and found.position <= column)
+    }
+}
+
+// Whether the candidates are the picked columns of a tile whose high bits spell the value, and
+// every other picked column is behind them.
+spec fn are_leading(
+  candidates: Strip,
+  picked: Strip,
+  numbers: Block,
+  end: End,
+  tile: Int,
+  bit: Int,
+  value: Int,
+) -> Bool {
+  every column in 0..strip_columns {
+    spec high = high_bits(numbers, tile * strip_columns + column, bit)
+    if strip_cell(candidates, column) {
+      strip_cell(picked, column) and high == value
+    } else {
+      not strip_cell(picked, column) or end.is_ahead(value, high)
+    }
+  }
+}
+
+spec fn has_mark(strip: Strip) -> Bool {
+  any column in 0..strip_columns { strip_cell(strip, column) }
+}
+
+proof fn all_bits_are_the_number(numbers: Block, tile: Int) {
+  claim every column in tile * strip_columns..(tile + 1) * strip_columns {
+    high_bits(numbers, column, 0) == numbers.number(column)
+  } by {
+    high_and_low_bits(numbers, column, 0)
+  }
+}
