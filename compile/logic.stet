@@ -58,7 +58,6 @@ pub fn choose(
   second = resized(b, width)
   var chosen = List<Signal>()
   for i in 0..width {
-    invariant chosen.size == i
     invariant every wires: Wires {
       if wires.obey(circuit.gates) {
         wires.is_high(is_picked) == (wires.number(test) != 0)

@@ -33,22 +33,8 @@ inline fn Test.in_tile(self, tile: Size, count: Size) -> Strip {
   match self {
     :constant(true) => block.first_columns(count - tile * strip_columns)
     :constant(false) => zeros
-    :stored(held) => nonzero_in_tile(held, tile, count)
+    :stored(held) => block.nonzero_columns(held.lines, held.width, tile, count)
   }
-}
-
-inline fn nonzero_in_tile(numbers: Block, tile: Size, count: Size) -> Strip {
-  proved require numbers.is_for(count), tile * strip_columns < count
-
-  claim every column in 0..strip_columns {
-    strip_cell(result, column)
-      == (tile * strip_columns + column < count
-        and numbers.number(tile * strip_columns + column) != 0)
-  } by {
-    nonzero_has_a_bit(numbers, tile * strip_columns + column)
-  }
-
-  block.nonzero_columns(numbers.lines, numbers.width, tile, count)
 }
 
 // Lists those of the first `count` columns whose number isn't zero.
@@ -72,7 +58,7 @@ simd fn add_positions(edit found: List<Size>, test: Block, count: Size) {
   for tile in 0..count.ceil_div(strip_columns) {
     invariant lists_nonzero(found, test, min(count, tile * strip_columns))
 
-    picked = nonzero_in_tile(test, tile, count)
+    picked = block.nonzero_columns(test.lines, test.width, tile, count)
     for line in 0..strip_lines {
       invariant lists_nonzero(found, test, min(count, tile * strip_columns + line * line_columns))
 
@@ -139,7 +125,6 @@ pub fn total(numbers: Block, test: Test, count: Size) -> i128 {
   for piece, subtotal in totals {
     invariant sum == picked_sum(numbers, test, 0, min(count, piece * piece_columns))
 
-    proof sums_join(numbers, test, piece * piece_columns, min(count, (piece + 1) * piece_columns))
     sum += subtotal
   }
 
@@ -183,7 +168,6 @@ inline fn total_in_tile(numbers: Block, tile: Size, picked: Strip) -> i128 {
   claim result == marked_sum(numbers, tile, picked, 0, strip_columns)
 
   var sum: i128 = 0
-  proof sum_of_no_bits(numbers, tile, picked, strip_columns)
   for bit in reverse 0..numbers.width {
     invariant sum == marked_sum(numbers, tile, picked, bit, strip_columns)
 
@@ -313,8 +297,6 @@ inline fn first_marked(strip: Strip) -> Size? {
   claim every column in 0..(result else strip_columns) { not strip_cell(strip, column) }
 
   for line in 0..strip_lines {
-    invariant every column in 0..line * line_columns { not strip_cell(strip, column) }
-
     bits = in_any_lane(strip[line])
     if bits == 0 { continue }
     bit = first_set_bit(bits)

@@ -13,16 +13,6 @@ spec fn has_tile(numbers: Block, tile: Int) -> Bool {
   numbers.lines.size >= (tile + 1) * block.tile_lines(numbers.width)
 }
 
-proof fn nonzero_has_a_bit(numbers: Block, column: Int) {
-  claim (numbers.number(column) != 0)
-    == any bit in 0..numbers.width { cell(numbers.lines, numbers.width, column, bit) }
-
-  spec bits = block.cells(numbers.lines, numbers.width, column)
-  prove every bit in 0..numbers.width {
-    bits[bit] == cell(numbers.lines, numbers.width, column, bit)
-  }
-}
-
 pub spec fn is_rising(columns: [Size]) -> Bool {
   every later, column in columns {
     every earlier in 0..later { columns[earlier] < column }
@@ -102,10 +92,6 @@ spec fn are_having_bit(
   }
 }
 
-proof fn sum_of_no_bits(numbers: Block, tile: Int, marked: Strip, count: Int) {
-  claim marked_sum(numbers, tile, marked, numbers.width, count) == 0
-}
-
 proof fn sum_of_one_more_bit(
   numbers: Block,
   tile: Int,
@@ -147,16 +133,6 @@ proof fn sum_of_one_more_tile(
     sum_of_one_more_tile(numbers, test, picked, from, tile, count, done - 1)
     high_and_low_bits(numbers, start + done - 1, 0)
   }
-}
-
-proof fn sums_join(numbers: Block, test: Test, middle: Int, to: Int) {
-  require 0 <= middle <= to
-  decreases to - middle
-
-  claim picked_sum(numbers, test, 0, to)
-    == picked_sum(numbers, test, 0, middle) + picked_sum(numbers, test, middle, to)
-
-  if middle < to { sums_join(numbers, test, middle, to - 1) }
 }
 
 proof fn sum_over_range(numbers: Block, test: Test, count: Size) {
