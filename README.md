@@ -35,18 +35,45 @@ fn main() {
 | `constant(value)` | Stands for the same number in every column, and takes no rows. |
 | `add(a, b, width)`, `subtract(a, b, width)` | Work modulo 2 to the power of `width`, which is from 1 to 64. |
 | `compare(a, comparison, b)` | Gives 1 or 0 for `:less`, `:at_most`, `:equal`, `:not_equal`, `:at_least` or `:greater`. |
+| `both(a, b)`, `either(a, b)`, `opposite(test)` | Give 1 for each item that both tests pick, that at least one picks, or that the test doesn't pick, and else 0. |
+| `choose(test, a, b)` | Gives each picked item its number from `a`, and the others theirs from `b`. It's as wide as the wider of `a` and `b`. |
+| `positions(test)` | Lists the picked items, counted from 0, in rising order. |
+| `total(numbers, test)` | Adds up the picked items' numbers exactly, as an `i128`. |
+| `least(numbers, test)`, `greatest(numbers, test)` | Give an `Extreme`, with a `value` and the lowest picked `position` that has it, or none if nothing is picked. |
 | `load(numbers)`, `count(numbers)` | Read the numbers out, or only count those that aren't zero. |
 | `free(numbers)`, `free_row_count()` | Give rows back, and say how many are free. |
 
 An operation returns an `Answer`, with its `numbers`, its `activations` and the binary `commands` that ran. Operands may have different widths. Answers take up rows until you free them, and a call that finds too few fails with `:out_of_rows`.
 
-A memory only accepts constants and its own `Numbers`. Every call, even `free`, refuses another memory's with `:other_memory`, and its own freed ones with `:freed`. If both operands are at fault, the first gives the reason, and either reason comes before `:out_of_rows`.
+A memory only accepts constants and its own `Numbers`. Every call, even `free`, refuses another memory's with `:other_memory`, and its own freed ones with `:freed`. If several operands are at fault, the first gives the reason, and either reason comes before `:out_of_rows`.
 
 A copy of a memory and its original both know the numbers that were made before they parted, and freeing those in one leaves them in the other. Numbers made afterward are refused by the one that didn't make them, with either reason.
 
 Numbers are told apart by random tags, so **the chance that a memory mistakes a given `Numbers` is at most 1 in 2 to the power of 62**, however often it's asked. The tags have no effect on answers, commands or activation counts. A fake `Random` that repeats itself, such as two with the same seed, gives equal tags. The calls that draw tags (`Memory.new`, `store` and the operations) aren't pure, so to run several memories at once, use `cores.map` and not `parallel.map`.
 
 demo/main.stet checks five million parcels. Run it with `stet build demo/main.stet -o tmp/demo && tmp/demo`.
+
+## Pick out parcels
+Any numbers can serve as a *test*, which picks each item whose number isn't zero. So `constant(1)` picks them all. This lists the overweight parcels, and bills each parcel by the greater of its two weights:
+
+```stet
+import local/rowmem { Memory, constant }
+
+fn main() {
+  var memory = Memory.new(6)
+  weight = memory.store([29_900, 1_290, 30_550, 31_000, 500, 31_000], 15)
+  volumetric = memory.store([12_000, 4_000, 40_000, 31_000, 0, 9_000], 16)
+
+  overweight = memory.compare(weight, :greater, constant(30_000)).numbers
+  Console.print("{memory.positions(overweight)}")  // [2, 3, 5]
+
+  is_dense = memory.compare(weight, :greater, volumetric).numbers
+  billed = memory.choose(is_dense, weight, volumetric).numbers
+  Console.print("{memory.total(billed, constant(1))}")  // 136400
+}
+```
+
+`both`, `either`, `opposite` and `choose` are operations, like `add`, and may need up to three free rows beyond their answer's while they run. `positions`, `total`, `least` and `greatest` are *reports*. Like `count`, they're the host's own reads, so they change nothing, count no activations and work when no row is free.
 
 ## The memory
 It's divided into sections, which by default have 512 rows of 65,536 columns. In each, row 0 always holds zeros, rows 1 to 5 are the compute rows, and the rest hold data. A `Layout` sets `columns`, `rows` and `compute_rows`. A command can name 1,024 sections of 1,024 rows, so the default layout has room for 67,108,864 items, and wider rows have more.
@@ -73,7 +100,7 @@ fn main() {
 ```
 
 ## Speed
-With the default layout, each bit takes 10 commands in each section to add, and 3 to compare (6 for `:equal` and `:not_equal`).
+With the default layout, each bit takes 10 commands in each section to add, and 3 to compare (6 for `:equal` and `:not_equal`). With one-bit tests, `both`, `either` and `opposite` take at most 5 commands, and `choose` at most 12 for each bit.
 
 A `Memory` gives every section the same commands, so it decodes them once. It follows each copy and inversion to see where a majority's inputs came from, and then runs every majority on all of the host's cores, reading those inputs where they lie. The compute rows never leave the host's registers and cache. A bare `Machine` carries out each command on its own rows, and gives the same answers and counts.
 
@@ -86,13 +113,17 @@ These are the best of five rounds of bench/main.stet for ten million items, on f
 
 bench/parcels.stet stores, weighs and reads out 50 batches of 20 million parcels, and spends about 1.1 s in the package. Seven tenths of that is `store` and `load`, which wait for the host's memory. Each row in use takes one bit of that memory for each item. Freed rows are kept for later numbers of the same width, but between calls a `Memory` never holds more than twice the rows that were once in use together.
 
+The reports work on the rows where they lie. Apart from the list of positions, they need a few bytes of the host's memory for every 65,536 items. In bench/reports.stet, with 20 million 15-bit weights and one in a thousand picked, each report takes 0.3 to 0.5 ms, where reading out the test and scanning it takes 8 ms.
+
 ## What's proved
 For a `Memory` that's given its own `Numbers`, with any items, widths and layout, and whatever tags are drawn:
 - Every item's sum, difference or comparison is the one that ordinary arithmetic gives. That's proved from the values that you store to those that you load, through the scheduler and the faster way of running commands.
+- Every item's answer from `both`, `either`, `opposite` or `choose` is the one that ordinary logic gives, for tests of any width. The first three have one bit, and a choice is as wide as its wider numbers and cuts neither short.
+- `positions` lists every picked item once, in rising order, and nothing else. `total` is the exact sum of the picked items' numbers. `least` and `greatest` give that extreme among them, at the lowest picked position that has it, and give none exactly when nothing is picked. A report always succeeds, and can't change the memory.
 - `load` returns the numbers that were stored, and `count` is the number of items whose number isn't zero, whatever a reused row or a column past the last item holds.
 - `store` succeeds exactly when it has one value for each item, each fits the width, and enough rows are free. `:too_wide` names the first value that doesn't fit.
 - No call changes stored numbers, except that `free` takes away the ones that it's given. Those are refused with `:freed` from then on, whatever takes their rows. Its own numbers are never refused as another memory's.
-- A refused `add`, `subtract`, `compare` or `free` changes nothing, and a refused `store` leaves all stored numbers and free rows as they were.
+- A refused operation or `free` changes nothing, and a refused `store` leaves all stored numbers and free rows as they were.
 - The layout allows every one of an answer's `commands`, in every section, and its `activations` are the counts of those commands. Run one by one, they would leave the answer in its rows and every other stored row as it was, whatever the other rows held. So no majority destroys a row that's still needed.
 - Each `store` or answer gets one free row for each bit, and keeps no others. No row is given to two `Numbers` at once, and none is given a compute row or the row of zeros.
 - Between calls, it never holds the host's memory for more than twice the rows that were once in use together, and a refused call never leaves it holding more than before.
@@ -101,7 +132,7 @@ For a `Memory` that's given its own `Numbers`, with any items, widths and layout
 For other `Numbers`, despite the chance:
 - If two memories have different tags, each refuses the other's numbers with `:other_memory`, whatever their sizes, layouts and values, and whether or not the numbers were freed.
 - A memory's tag never changes, and each `store` or answer gets a serial that the memory hasn't used, and a tag of its own. Every tag is a fresh draw from 2 to the power of 62. A memory only accepts numbers whose serial and both tags are those of numbers that it holds, so even a copy can only be wrong if two draws were equal. That the draws are fair is assumed.
-- An operation's first operand that's at fault gives the reason, ahead of `:out_of_rows`, and what's proved above about refused calls holds for these too.
+- In an operation or a report, the first operand that's at fault gives the reason, even if the test means that it wouldn't be needed, and ahead of `:out_of_rows`. What's proved above about refused calls holds for these too.
 
 For a bare `Machine`:
 - It accepts a batch exactly when the layout allows every command in it, and never one that combines rows from different sections. A refused batch changes nothing, and no batch makes it panic.
@@ -113,9 +144,11 @@ For a bare `Machine`:
 What a command means is defined once, by `cell_after` in column.stet, for both. The proofs are about the source. They assume that a parallel loop gives a plain loop's result, and don't cover running out of the host's memory. None of these rules depends on a check at run time. The first `stet prove` of a program that imports the package proves some of these claims again, which takes about 40 s on four cores.
 
 ## What's only tested
-- That `add`, `subtract` and `compare` succeed when there's room for the answer and two more rows, or just for the answer with five compute rows. The proofs would let any of them fail with `:out_of_rows`.
+- That `choose` succeeds when there's room for the answer and three more rows. The other operations do with two more, or with none if there are five compute rows. The proofs would let any of them fail with `:out_of_rows`.
 - Which reason a refusal gives, apart from `:freed`, `:other_memory` and `:different_sections`, and the position of a refused command.
 - Which bits of a word hold each part of a command, that `rows()` counts two activations for a copy or an inversion and three for a majority, and the numbers of commands under Speed.
-- The optimized build, with its vector code and threads, on every column of a sum and a comparison of 67,108,864 items.
+- The optimized build, with its vector code and threads, on every column of a sum, a comparison and a choice of 67,108,864 items, and on each report of that many.
 
-The tests also compare the whole package with plain arithmetic, a `Memory` with a bare `Machine`, that with a version that works a cell at a time, and several memories and their copies with a record of who holds what. They use none of the claims' definitions, so they guard against a slip in those.
+The reports' times and their use of the host's memory were only measured.
+
+The tests also compare the whole package with plain arithmetic and logic, the reports with scans of lists, a `Memory` with a bare `Machine`, that with a version that works a cell at a time, and several memories and their copies with a record of who holds what. They use none of the claims' definitions, so they guard against a slip in those.

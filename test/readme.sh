@@ -1,5 +1,5 @@
 #!/bin/sh
-# Adds the package to a new program just as README.md says, and runs its first example there.
+# Adds the package to a new program just as README.md says, and runs its first two examples there.
 set -e
 package=$PWD
 scratch=$(mktemp -d)
@@ -10,12 +10,22 @@ stet new program tool empty
 cd program
 stet add "$package" local/rowmem
 grep '^  may ' "$package/README.md" >> package.stet
-awk '/^```/ && inside { exit } inside { print } /^```stet$/ { inside = 1 }' "$package/README.md" \
-  > src/main.stet
 
-stet run > ../printed
+run_example() {
+  awk -v wanted="$1" '/^```/ && inside { exit } inside { print } /^```stet$/ { inside = ++seen == wanted }' \
+    "$package/README.md" > src/main.stet
+  stet run > ../printed
+}
+
+run_example 1
 diff - ../printed <<END
 [29900, 1290, 30550]
 [0, 0, 1]
 351 row activations (78 copies, 30 inversions, 45 majorities)
+END
+
+run_example 2
+diff - ../printed <<END
+[2, 3, 5]
+136400
 END
