@@ -119,7 +119,7 @@ The reports work on the rows where they lie. Apart from the list of positions, t
 For a `Memory` that's given its own `Numbers`, with any items, widths and layout, and whatever tags are drawn:
 - Every item's sum, difference or comparison is the one that ordinary arithmetic gives. That's proved from the values that you store to those that you load, through the scheduler and the faster way of running commands.
 - Every item's answer from `both`, `either`, `opposite` or `choose` is the one that ordinary logic gives, for tests of any width. The first three have one bit, and a choice is as wide as its wider numbers and cuts neither short.
-- `positions` lists every picked item once, in rising order, and nothing else. `total` is the exact sum of the picked items' numbers. `least` and `greatest` give that extreme among them, at the lowest picked position that has it, and give none exactly when nothing is picked. A report always succeeds, and can't change the memory.
+- `positions` lists every picked item once, in rising order, and nothing else. `total` is the exact sum of the picked items' numbers. `least` and `greatest` give that extreme among them, at the lowest picked position that has it, and give none exactly when nothing is picked. A report is never refused unless its numbers or its test were freed, and it can't change the memory.
 - `load` returns the numbers that were stored, and `count` is the number of items whose number isn't zero, whatever a reused row or a column past the last item holds.
 - `store` succeeds exactly when it has one value for each item, each fits the width, and enough rows are free. `:too_wide` names the first value that doesn't fit.
 - No call changes stored numbers, except that `free` takes away the ones that it's given. Those are refused with `:freed` from then on, whatever takes their rows. Its own numbers are never refused as another memory's.
