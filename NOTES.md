@@ -1,27 +1,30 @@
 # Notes
 
 ## Open questions
-None.
+1. Should `correct` keep the corrections that come before a position past the last item? The ticket says that it "goes down the list" and "stops" there, but rule 4 says that a refused call changes nothing. I kept the rule, so the whole list is checked first, and a refused list corrects no item.
+2. What should `correct` do with a value that's too wide for the numbers? The ticket doesn't say, and they keep their width. By rule 5 I refuse the list, with `:too_wide` and the position of the item that the first such value is for (not its place in the list). That holds even if a later correction would replace the value. If the list also has a position past the last item, anywhere, that gives the reason.
 
 ## Rules that must always hold
 1. Every column's answer is the one that ordinary integer arithmetic gives at its width, or that ordinary logic gives.
 2. A row that's still needed is copied before a majority destroys it, so computing never changes a number that I stored.
 3. A command that combines rows from different sections is refused, even a copy or an inversion, and so is a majority outside the compute rows.
 4. A call that's refused changes nothing, in any memory.
-5. The numbers that I read back are the ones that I stored. One that doesn't fit is refused, and never cut short.
-6. An answer's commands, run on a bare machine, give the same numbers and the same counts.
+5. The numbers that I read back are the ones that I stored, with any corrections that I've made since. One that doesn't fit is refused, and never cut short.
+6. An answer's commands, run on a bare machine, give the same numbers and the same counts. They describe how it was first worked out, whatever is corrected later.
 7. A memory never answers from, or frees, any numbers but the ones that I named. If that rests on chance, the chance of mistaking a given `Numbers` is at most 1 in 2 to the power of 60.
 8. A memory never refuses its own unfreed numbers as another's.
 9. Answers, commands and activation counts are the same on every run.
 10. A memory doesn't grow with how many numbers it has freed.
 11. A report covers every item that its test picks, exactly once, and nothing else.
+12. A correction changes only the items that I list, and only in the numbers that I name. Earlier answers stay as they were, and so do a copy of the memory and its original.
+13. Every later call sees the corrected values.
 
 ## Other rules
 - Numbers are unsigned, have 1 to 64 bits, and wrap at the given width.
 - An activation is the opening of one row, so a copy or an inversion takes two, and a majority three.
 - A `Memory` may carry out a copy or an inversion by reading from its source. A bare `Machine` moves every word.
 - A row's length is a multiple of 64 columns, and a section has at least three compute rows.
-- The host's own reads and writes (`store`, `load`, `count` and the reports) aren't commands, and count no activations.
+- The host's own reads and writes (`store`, `correct`, `load`, `count` and the reports) aren't commands, and count no activations.
 - Commands open whole rows, so a section that's partly full costs as many activations as a full one.
 - With fewer than five compute rows, a sum, a difference or a comparison may need up to two free rows beyond its answer's while it runs. In any layout, `both`, `either`, `opposite` and `choose` may need up to three.
 - With the default layout and one-bit tests, `both`, `either` and `opposite` take at most 5 commands in each section, and `choose` at most 12 for each bit.
@@ -30,5 +33,6 @@ None.
 - A report doesn't read the numbers out. Beyond the list of positions, it uses at most two bits of the host's memory for each item, plus a few megabytes.
 - On 20 million 15-bit numbers with one in a thousand picked, a report takes at most a third as long as reading them out and scanning them.
 - A `store` finds a value that's too wide as it writes, so while it runs it needs the host's memory for its rows even if it's then refused.
+- The time that `correct` takes, and its use of the host's memory, go by the length of its list and not by the number of items.
 - Freeing a constant does nothing.
 - `Machine.read_row` and `write_row` panic on a row that doesn't exist, and `write_row` on the row of zeros or words of the wrong length.
