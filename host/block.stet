@@ -81,6 +81,24 @@ pub fn Block.new(width: Width, item_count: Size) -> Block {
   Block { width, lines }
 }
 
+// Writes the value down one column, which touches one word for each bit.
+pub fn Block.set(edit self, column: Size, value: u64) {
+  group = column / line_columns
+  first_line = group / strip_lines * tile_lines(@width) + group % strip_lines
+  for bit in 0..@width {
+    set_column(
+      edit @lines[first_line + bit * strip_lines],
+      column % line_columns,
+      (value >> bit) & 1,
+    )
+  }
+}
+
+inline fn set_column(edit line: Line, column: Size, bit: u64) {
+  place = column / lanes
+  line[column % lanes] = (line[column % lanes] & ~(u64(1) << place)) | (bit << place)
+}
+
 // Asks the host to load the strip that begins at this line into its cache, if there is one.
 pub inline fn prefetch_strip(lines: [Line], start: Size) {
   strip = lines.slice(start, start + strip_lines) else return

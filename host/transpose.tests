@@ -58,3 +58,18 @@ test "columns past the last number aren't counted" {
   count = each(0, 1, 7, 8, 9, 63, 64, 65, 505, 512, 1216, 4095, 4096, 4097)
   expect block_of_ones(2, count).count_nonzero(count) == count
 }
+
+test "at every width, setting a column replaces its value and leaves the others" {
+  count = 4_700
+  for width in 1..=64 {
+    var rng = random.new(width), written = block_of_ones(width, count)
+    var values = List.filled_by(count, _ => rng.next() >> (64 - width))
+    expect write(edit written, values)
+    for column in [0, 7, 8, 63, 64, 511, 512, 4_095, 4_096, count - 1] {
+      values[column] ^= u64.max_value() >> (64 - width)
+      written.set(column, values[column])
+    }
+
+    expect read(written, count) == values
+  }
+}
