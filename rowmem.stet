@@ -56,10 +56,15 @@ const tag_count = 1 << 62
 // work them out, in every section.
 pub data Answer { numbers: Numbers, activations: Activations, commands: List<u64> }
 
+// A new value for the item at a position, counted from 0.
+pub data Correction { position: Size, value: u64 }
+
 pub type Problem =
   | too_many_items(Size)  // Holds the most that the layout has room for.
   | wrong_count(Size)     // Holds the number of values that the memory needs.
-  | too_wide(Size)        // Holds the position of the first value that doesn't fit.
+  | too_wide(Size)        // Holds the item's position, for the first value that doesn't fit.
+  | no_such_item(Size)    // Holds the first position that's past the last item.
+  | is_constant
   | out_of_rows
   | freed
   | other_memory
@@ -70,6 +75,8 @@ Problem is Shown {
       :too_many_items(most) => "only {most} items fit, unless the layout has more columns"
       :wrong_count(count) => "the memory needs exactly {count} values, one for each item"
       :too_wide(position) => "value {position} has more bits than the width allows"
+      :no_such_item(position) => "position {position} is past the last item"
+      :is_constant => "a constant has no rows to correct"
       :out_of_rows => "too few rows are free, so free some numbers or give the layout more rows"
       :freed => "those numbers have been freed"
       :other_memory => "those numbers belong to another memory"
@@ -122,8 +129,8 @@ pub type Memory {
     if fails { @pool.idle_rows() <= (old @pool).idle_rows() }
   }
 
-  // Only `free` takes numbers away, and no call changes them.
-  claim every pub method except [free] {
+  // Only `free` takes numbers away, and only `correct` changes them.
+  claim every pub method except [free, correct] {
     every numbers: Numbers { @keeps(numbers, old self) }
   }
 
@@ -220,6 +227,25 @@ pub fn Memory.store(edit self, values: [u64], width: Width) -> Numbers fails Pro
   }
 
   @keep(rows, cells)
+}
+
+// Gives each listed item its new value, where the numbers lie. If a position comes twice, the later
+// value stands. A list that's refused corrects no item.
+pub fn Memory.correct(edit self, numbers: Numbers, corrections: [Correction]) fails Problem {
+  claim every other: Numbers { other.source == numbers.source or @keeps(other, old self) }
+
+  :stored(id) = numbers.source else fail :is_constant
+  if not @stored.has(id) { fail @refusal(id) }
+  if corrections.first_where(fix => fix.position >= @item_count) is some(fix) {
+    fail :no_such_item(fix.position)
+  }
+
+  if corrections.first_where(fix => fix.value.bit_width() > numbers.width) is some(fix) {
+    fail :too_wide(fix.position)
+  }
+
+  edit cells = @stored[id].cells
+  for fix in corrections { cells.set(fix.position, fix.value) }
 }
 
 // Reads every item's number out of the memory.
