@@ -1,4 +1,5 @@
 // Corrects a few parcels after they've been weighed again.
+import cores
 import rowmem { Correction, Extreme, Layout, Memory, Numbers, Problem, constant }
 
 const weights: List<u64> = [29_900, 1_290, 30_550, 31_000, 500, 31_000]
@@ -47,6 +48,20 @@ test "a copy and its original are corrected apart" {
   original.correct(weight, [fix(4, 600)])
   expect copied.load(weight) == [29_900, 1_300, 30_550, 31_000, 500, 31_000]
   expect original.load(weight) == [29_900, 1_290, 30_550, 31_000, 600, 31_000]
+}
+
+test "copies that are corrected at the same time each see only their own correction" {
+  (original, weight, _) = six_parcels()
+  copies = cores.map([0, 1, 2, 3], position => {
+    var memory = copy original
+    memory.correct(weight, [fix(position, 7)])
+    memory
+  })
+
+  expect original.load(weight) == weights
+  for position, memory in copies {
+    expect memory.load(weight) == List.filled_by(6, i => if i == position { 7 } else { weights[i] })
+  }
 }
 
 test "corrections reach both sides of the border between two sections" {

@@ -1,6 +1,6 @@
 // Compares the package, as a user sees it, with ordinary arithmetic on lists.
 import random
-import rowmem { Answer, Comparison, Layout, Memory, Numbers, Width }
+import rowmem { Answer, Comparison, Correction, Layout, Memory, Numbers, Width }
 import rowmem/commands { Row }
 import rowmem/machine { Machine }
 
@@ -30,7 +30,7 @@ fn one_bit_operations() -> List<Operation> {
 fn largest(width: Width) -> u64 { u64.max_value() >> (64 - width) }
 
 // Numbers in the memory, and the values that they should have.
-data Tracked { numbers: Numbers, values: List<u64> }
+data Tracked { numbers: Numbers, values: List<u64>, is_constant: Bool = false }
 
 fn store(edit memory: Memory, values: [u64], width: Width) -> Tracked {
   Tracked { numbers: memory.store(values, width), values: copy values }
@@ -61,8 +61,31 @@ fn choose(edit memory: Memory, test: Tracked, a: Tracked, b: Tracked) -> Tracked
   Tracked { numbers: answer.numbers, values }
 }
 
+// Goes down the list on a copy that's dropped if the list is refused.
+fn correct(edit memory: Memory, edit tracked: Tracked, corrections: [Correction]) {
+  var values = copy tracked.values
+  for fix in corrections {
+    if fix.position >= values.size {
+      expect memory.correct(tracked.numbers, corrections) fails :no_such_item(position)
+        and position == fix.position
+      return
+    }
+
+    values[fix.position] = fix.value
+  }
+
+  if corrections.first_where(fix => fix.value > largest(tracked.numbers.width)) is some(fix) {
+    expect memory.correct(tracked.numbers, corrections) fails :too_wide(position)
+      and position == fix.position
+    return
+  }
+
+  memory.correct(tracked.numbers, corrections)
+  tracked.values = values
+}
+
 fn constant(value: u64, count: Size) -> Tracked {
-  Tracked { numbers: rowmem.constant(value), values: List.filled(count, value) }
+  Tracked { numbers: rowmem.constant(value), values: List.filled(count, value), is_constant: true }
 }
 
 fn expect_intact(memory: Memory, tracked: Tracked) {
@@ -75,6 +98,18 @@ fn awkward_values(count: Size, width: Width, edit rng: random.Rng) -> List<u64> 
   top = largest(width)
   edges = [0, 1, top / 2, top / 2 + 1, top - 1, top]
   List.filled_by(count, _ => edges.get(rng.below(9)) else (rng.next() & top))
+}
+
+// About one in twenty has a position that's just too high, and as many have a bit too many.
+fn awkward_corrections(count: Size, width: Width, edit rng: random.Rng) -> List<Correction> {
+  awkward_values(rng.below(8), width, edit rng).map(value => Correction {
+    position: if count == 0 or rng.below(20) == 0 {
+      count + rng.below(2)
+    } else {
+      rng.below(count)
+    },
+    value: if width < 64 and rng.below(20) == 0 { value | (1 << width) } else { value },
+  })
 }
 
 test "every operation is exact at every width, with few compute rows or many" {
@@ -100,10 +135,17 @@ test "every operation is exact at every width, with few compute rows or many" {
 }
 
 // A u8 picks one of the numbers that are still in the memory.
-type Step = store(Width) | constant(u64) | apply(Operation, u8, u8) | choose(u8, u8, u8) | free(u8)
+type Step =
+  | store(Width)
+  | constant(u64)
+  | apply(Operation, u8, u8)
+  | choose(u8, u8, u8)
+  | correct(u8)
+  | free(u8)
+
 type ComputeRows = Int where 3 <= it <= 7
 
-test "no series of calls changes numbers that haven't been freed" (
+test "no series of calls changes numbers, except as they're corrected or freed" (
   steps: List<Step>,
   compute_rows: ComputeRows,
   count: u8,
@@ -128,6 +170,15 @@ test "no series of calls changes numbers that haven't been freed" (
           live[Int(b) % live.size],
         )
       )
+      :correct(pick) => {
+        edit tracked = live[Int(pick) % live.size]
+        corrections = awkward_corrections(count, tracked.numbers.width, edit rng)
+        if tracked.is_constant {
+          expect memory.correct(tracked.numbers, corrections) fails :is_constant
+        } else {
+          correct(edit memory, edit tracked, corrections)
+        }
+      }
       :free(pick) => if live.size > 1 { memory.free(live.remove(Int(pick) % live.size).numbers) }
     }
 

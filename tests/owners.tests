@@ -1,5 +1,5 @@
 // Compares several memories, and copies of them, with a plain record of who holds which numbers.
-import rowmem { Layout, Memory, Numbers, Problem, constant }
+import rowmem { Correction, Layout, Memory, Numbers, Problem, constant }
 
 // A family is a new memory and all the copies that descend from it.
 data Made { numbers: Numbers, family: Int }
@@ -12,7 +12,14 @@ data World { depots: List<Depot> = [], made: List<Made> = [] }
 type Shape = usual | narrow | longer
 
 // A u8 picks a depot, or any of the numbers that were ever made.
-type Step = new(Shape) | duplicate(u8) | store(u8, u8) | add(u8, u8, u8) | free(u8, u8)
+type Step =
+  | new(Shape)
+  | duplicate(u8)
+  | store(u8, u8)
+  | add(u8, u8, u8)
+  | correct(u8, u8, u8)
+  | free(u8, u8)
+
 type Steps = List<Step> where it.size <= 24
 
 fn World.open(edit self, shape: Shape) {
@@ -49,6 +56,8 @@ fn World.take_step(edit self, step: Step) {
     :duplicate(pick) => @depots.push(copy @depots[Int(pick) % @depots.size])
     :store(pick, first) => @store(Int(pick) % @depots.size, first)
     :add(pick, a, b) => @add(Int(pick) % @depots.size, Int(a) % @made.size, Int(b) % @made.size)
+    :correct(pick, which, value) =>
+      @correct(Int(pick) % @depots.size, Int(which) % @made.size, value)
     :free(pick, which) => @free(Int(pick) % @depots.size, Int(which) % @made.size)
   }
 }
@@ -63,6 +72,18 @@ fn World.add(edit self, at: Int, a: Int, b: Int) {
   expect reasons == []
   held = @depots[at].held
   @record(at, answer.numbers, List.filled_by(held[a].size, i => (held[a][i] + held[b][i]) % 256))
+}
+
+fn World.correct(edit self, at: Int, which: Int, value: u8) {
+  reasons = @reasons(at, which)
+  position = Int(value) % @depots[at].memory.item_count
+  @depots[at].memory.correct(@made[which].numbers, [Correction { position, value }]) catch reason {
+    expect reasons.has(reason)
+    return
+  }
+
+  expect reasons == []
+  @depots[at].held[which][position] = value
 }
 
 fn World.free(edit self, at: Int, which: Int) {
@@ -97,6 +118,7 @@ fn World.expect_refused(edit self, at: Int, which: Int) {
     refusal(() => { _ = memory.least(constant(0), numbers) }),
     refusal(() => { _ = memory.greatest(numbers, constant(0)) }),
     refusal(() => { _ = memory.greatest(constant(0), numbers) }),
+    refusal(() => memory.correct(numbers, [])),
     refusal(() => memory.free(numbers)),
     refusal(() => { _ = memory.add(numbers, constant(1), 8) }),
     refusal(() => { _ = memory.subtract(constant(1), numbers, 8) }),
