@@ -21,6 +21,11 @@ tmp/full_size_reports 67108864 1000
 tmp/full_size_reports 3000001 2
 tmp/full_size_reports 3000001 1
 
+# A few corrections in a full memory, and then a list so long that many items come twice.
+stet build bench/corrections.stet -o tmp/full_size_corrections
+tmp/full_size_corrections 67108864 15 100
+tmp/full_size_corrections 1000001 64 1000001
+
 # Most hosts lack AVX-512, and run another version of the vector code.
 stet build bench/main.stet --no-avx512 -o tmp/full_size_avx2
 for width in 7 16 32 64; do
