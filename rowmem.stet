@@ -232,7 +232,39 @@ pub fn Memory.store(edit self, values: [u64], width: Width) -> Numbers fails Pro
 // Gives each listed item its new value, where the numbers lie. If a position comes twice, the later
 // value stands. A list that's refused corrects no item.
 pub fn Memory.correct(edit self, numbers: Numbers, corrections: [Correction]) fails Problem {
+  claim never panics
+  claim never allocates
+  claim if succeeds {
+    every item in 0..@item_count {
+      @value(numbers, item) == corrected(corrections, item, (old self).value(numbers, item))
+    }
+  }
+
+  // Nothing changes but the listed items of these numbers.
+  claim every item in 0..@item_count {
+    corrections.any(fix => fix.position == item)
+      or @value(numbers, item) == (old self).value(numbers, item)
+  }
+
   claim every other: Numbers { other.source == numbers.source or @keeps(other, old self) }
+  claim @has_same_rows(old self) and @free_row_count() == (old self).free_row_count()
+  claim identical(self, Memory { ..old self, stored: @stored })
+  claim if fails { identical(self, old self) }
+
+  spec is_held = numbers.source is :stored(_) and (old self).has(numbers)
+  spec past_end = corrections.first_where(fix => fix.position >= old @item_count)
+  spec too_wide = corrections.first_where(fix => fix.value >= 1 << numbers.width)
+  claim succeeds == (is_held and past_end is none and too_wide is none)
+  claim (fails :is_constant) == (numbers.source is :constant(_))
+  claim (fails :freed) == (old self).has_freed(numbers)
+  claim (fails :other_memory) == (old self).is_foreign(numbers)
+  claim if is_held and past_end is some(fix) {
+    fails :no_such_item(position) and position == fix.position
+  }
+
+  claim if is_held and past_end is none and too_wide is some(fix) {
+    fails :too_wide(position) and position == fix.position
+  }
 
   :stored(id) = numbers.source else fail :is_constant
   if not @stored.has(id) { fail @refusal(id) }
@@ -245,7 +277,15 @@ pub fn Memory.correct(edit self, numbers: Numbers, corrections: [Correction]) fa
   }
 
   edit cells = @stored[id].cells
-  for fix in corrections { cells.set(fix.position, fix.value) }
+  spec before = cells
+  for done, fix in corrections {
+    invariant cells.width == before.width and cells.lines.size == before.lines.size
+    invariant every item in 0..@item_count {
+      cells.number(item) == corrected(corrections[..done], item, before.number(item))
+    }
+
+    cells.set(fix.position, fix.value)
+  }
 }
 
 // Reads every item's number out of the memory.
@@ -715,6 +755,20 @@ pub spec fn Memory.keeps(self, numbers: Numbers, earlier: Memory) -> Bool {
   not earlier.has(numbers)
     or (@has(numbers)
       and every item in 0..@item_count { @value(numbers, item) == earlier.value(numbers, item) })
+}
+
+// The value of the last correction for the item, or else the number that it had.
+pub spec fn corrected(corrections: [Correction], item: Int, number: Int) -> Int {
+  claim corrections.any(fix => fix.position == item) or result == number
+
+  last = corrections.last() else return number
+  if last.position == item { return Int(last.value) }
+  corrected(corrections[..corrections.size - 1], item, number)
+}
+
+// Whether it holds just the numbers that an earlier state of the memory did, in the same rows.
+pub spec fn Memory.has_same_rows(self, earlier: Memory) -> Bool {
+  every id: Id { @stored.get(id)?.rows == earlier.stored.get(id)?.rows }
 }
 
 // Whether the numbers are new, so that freeing them takes no others away, and are all that was

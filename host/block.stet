@@ -83,20 +83,55 @@ pub fn Block.new(width: Width, item_count: Size) -> Block {
 
 // Writes the value down one column, which touches one word for each bit.
 pub fn Block.set(edit self, column: Size, value: u64) {
+  proved require @lines.size >= (column / strip_columns + 1) * tile_lines(@width)
+  proved require value < 1 << @width
+
+  claim never panics
+  claim @width == old @width and @lines.size == old @lines.size
+  claim @number(column) == value
+  claim every other: Size {
+    other == column or @number(other) == (old self).number(other)
+  }
+
   group = column / line_columns
   first_line = group / strip_lines * tile_lines(@width) + group % strip_lines
   for bit in 0..@width {
-    set_column(
-      edit @lines[first_line + bit * strip_lines],
-      column % line_columns,
-      (value >> bit) & 1,
-    )
+    invariant every other: Size {
+      every k in 0..@width {
+        cell(@lines, @width, other, k)
+          == if other == column and k < bit {
+            has_bit(value, k)
+          } else {
+            cell(old @lines, @width, other, k)
+          }
+      }
+    }
+
+    edit line = @lines[first_line + bit * strip_lines]
+    set_column(edit line, column % line_columns, (value >> bit) & 1 == 1)
   }
+
+  proof spelled_number(self, column, value)
 }
 
-inline fn set_column(edit line: Line, column: Size, bit: u64) {
-  place = column / lanes
-  line[column % lanes] = (line[column % lanes] & ~(u64(1) << place)) | (bit << place)
+inline fn set_column(edit line: Line, column: Size, is_set: Bool) {
+  proved require column < line_columns
+
+  claim every other in 0..line_columns {
+    has_column(line, other) == if other == column { is_set } else { has_column(old line, other) }
+  }
+
+  line[column % lanes] = with_bit(line[column % lanes], column / lanes, is_set)
+}
+
+inline fn with_bit(word: u64, place: Size, is_set: Bool) -> u64 {
+  proved require place < 64
+
+  claim every k in 0..64 {
+    has_bit(result, k) == if k == place { is_set } else { has_bit(word, k) }
+  } by bits
+
+  (word & ~(u64(1) << place)) | (u64(is_set) << place)
 }
 
 // Asks the host to load the strip that begins at this line into its cache, if there is one.
