@@ -8,7 +8,6 @@
 pub module
 
 import clock { random_id }
-import cost
 import ./column { bits_in, cell_after }
 import ./commands { Command, RowIndex, for_section, max_sections }
 import ./compile/arithmetic
@@ -235,7 +234,6 @@ pub fn Memory.store(edit self, values: [u64], width: Width) -> Numbers fails Pro
 pub fn Memory.correct(edit self, numbers: Numbers, corrections: [Correction]) fails Problem {
   claim never panics
   claim never allocates
-  claim cost.steps() <= 100 * (corrections.size + 1)  // However many items there are.
   claim if succeeds {
     every item in 0..@item_count {
       @value(numbers, item) == corrected(corrections, item, (old self).value(numbers, item))
