@@ -32,6 +32,7 @@ fn main() {
 |-|-|
 | `Memory.new(item_count, layout)` | Makes a memory with a column for each item. The layout is optional. |
 | `store(values, width)` | Stores one unsigned number for each item, in 1 to 64 bits. It refuses a value that doesn't fit. |
+| `correct(numbers, corrections)` | Gives each listed item a new value, where the numbers lie. A `Correction` has a `position` and a `value`. |
 | `constant(value)` | Stands for the same number in every column, and takes no rows. |
 | `add(a, b, width)`, `subtract(a, b, width)` | Work modulo 2 to the power of `width`, which is from 1 to 64. |
 | `compare(a, comparison, b)` | Gives 1 or 0 for `:less`, `:at_most`, `:equal`, `:not_equal`, `:at_least` or `:greater`. |
@@ -75,6 +76,33 @@ fn main() {
 
 `both`, `either`, `opposite` and `choose` are operations, like `add`, and may need up to three free rows beyond their answer's while they run. `positions`, `total`, `least` and `greatest` are *reports*. Like `count`, they're the host's own reads, so they change nothing, count no activations and work when no row is free.
 
+## Correct a few parcels
+`correct` changes stored or computed numbers where they lie, so you go on using the same `Numbers`:
+
+```stet
+import local/rowmem { Correction, Memory, constant }
+
+fn main() {
+  var memory = Memory.new(6)
+  weight = memory.store([29_900, 1_290, 30_550, 31_000, 500, 31_000], 15)
+  overweight = memory.compare(weight, :greater, constant(30_000)).numbers
+
+  memory.correct(weight, [Correction { position: 2, value: 29_550 }])
+  Console.print("{memory.load(weight)}")  // [29900, 1290, 29550, 31000, 500, 31000]
+  Console.print("{memory.positions(overweight)}")  // Still [2, 3, 5]
+
+  still_overweight = memory.compare(weight, :greater, constant(30_000)).numbers
+  Console.print("{memory.positions(still_overweight)}")  // [3, 5]
+}
+```
+
+Positions count from 0, and if one comes twice, the later value stands. Earlier answers stay as they were, and so do the numbers in a copy of the memory or in its original. An answer's `commands` and `activations` still describe how it was first worked out. Like `store`, it's the host's own write, so it counts no activations. It works when no row is free.
+
+**A list that's refused corrects no item,** not even those before the fault. The reason is the first of these that applies:
+1. `:is_constant`, `:freed` or `:other_memory`, even for an empty list.
+2. `:no_such_item`, with the first position in the list that's past the last item.
+3. `:too_wide`, with the item's position for the first value that doesn't fit the numbers' width.
+
 ## The memory
 It's divided into sections, which by default have 512 rows of 65,536 columns. In each, row 0 always holds zeros, rows 1 to 5 are the compute rows, and the rest hold data. A `Layout` sets `columns`, `rows` and `compute_rows`. A command can name 1,024 sections of 1,024 rows, so the default layout has room for 67,108,864 items, and wider rows have more.
 
@@ -115,16 +143,21 @@ bench/parcels.stet stores, weighs and reads out 50 batches of 20 million parcels
 
 The reports work on the rows where they lie. Apart from the list of positions, they need a few bytes of the host's memory for every 65,536 items. In bench/reports.stet, with 20 million 15-bit weights and one in a thousand picked, each report takes 0.3 to 0.5 ms, where reading out the test and scanning it takes 8 ms.
 
+In bench/corrections.stet, correcting 100 of 20 million 15-bit weights takes 0.03 ms, as it does among 67 million, and correcting a million takes about 80 ms. To replace most of the items, `store` is faster.
+
 ## What's proved
 For a `Memory` that's given its own `Numbers`, with any items, widths and layout, and whatever tags are drawn:
 - Every item's sum, difference or comparison is the one that ordinary arithmetic gives. That's proved from the values that you store to those that you load, through the scheduler and the faster way of running commands.
 - Every item's answer from `both`, `either`, `opposite` or `choose` is the one that ordinary logic gives, for tests of any width. The first three have one bit, and a choice is as wide as its wider numbers and cuts neither short.
 - `positions` lists every picked item once, in rising order, and nothing else. `total` is the exact sum of the picked items' numbers. `least` and `greatest` give that extreme among them, at the lowest picked position that has it, and give none exactly when nothing is picked. A report is never refused unless its numbers or its test were freed, and it can't change the memory.
-- `load` returns the numbers that were stored, and `count` is the number of items whose number isn't zero, whatever a reused row or a column past the last item holds.
+- `load` returns the numbers that were stored, with any corrections since, and `count` is the number of items whose number isn't zero, whatever a reused row or a column past the last item holds.
 - `store` succeeds exactly when it has one value for each item, each fits the width, and enough rows are free. `:too_wide` names the first value that doesn't fit.
-- No call changes stored numbers, except that `free` takes away the ones that it's given. Those are refused with `:freed` from then on, whatever takes their rows. Its own numbers are never refused as another memory's.
-- A refused operation or `free` changes nothing, and a refused `store` leaves all stored numbers and free rows as they were.
-- The layout allows every one of an answer's `commands`, in every section, and its `activations` are the counts of those commands. Run one by one, they would leave the answer in its rows and every other stored row as it was, whatever the other rows held. So no majority destroys a row that's still needed.
+- `correct` gives each listed item the last value that's listed for it, and every later call works from those values. It changes no other item and no other numbers, all numbers keep their rows, and as many rows are free.
+- `correct` succeeds exactly when the numbers aren't a constant or freed, each position is an item's, and each value fits the width. Otherwise it gives the reason, and the position, that's listed above.
+- `correct` allocates none of the host's memory.
+- No other call changes stored numbers, except that `free` takes away the ones that it's given. Those are refused with `:freed` from then on, whatever takes their rows. Its own numbers are never refused as another memory's.
+- A refused operation, `correct` or `free` changes nothing, and a refused `store` leaves all stored numbers and free rows as they were.
+- The layout allows every one of an answer's `commands`, in every section, and its `activations` are the counts of those commands. Run one by one on the rows as they were at the time, they would leave the answer in its rows and every other stored row as it was, whatever the other rows held. So no majority destroys a row that's still needed.
 - Each `store` or answer gets one free row for each bit, and keeps no others. No row is given to two `Numbers` at once, and none is given a compute row or the row of zeros.
 - Between calls, it never holds the host's memory for more than twice the rows that were once in use together, and a refused call never leaves it holding more than before.
 - The scheduler never panics. Nor does the rest of any call, apart from two helpers that aren't covered because their counters aren't proved to fit: `Memory.keep` and `Activations.times`. That assumes that the provider of `Random` doesn't panic.
@@ -132,7 +165,7 @@ For a `Memory` that's given its own `Numbers`, with any items, widths and layout
 For other `Numbers`, despite the chance:
 - If two memories have different tags, each refuses the other's numbers with `:other_memory`, whatever their sizes, layouts and values, and whether or not the numbers were freed.
 - A memory's tag never changes, and each `store` or answer gets a serial that the memory hasn't used, and a tag of its own. Every tag is a fresh draw from 2 to the power of 62. A memory only accepts numbers whose serial and both tags are those of numbers that it holds, so even a copy can only be wrong if two draws were equal. That the draws are fair is assumed.
-- In an operation or a report, the first operand that's at fault gives the reason, even if the test means that it wouldn't be needed, and ahead of `:out_of_rows`. What's proved above about refused calls holds for these too.
+- `correct` gives `:other_memory` or `:freed` ahead of any fault in its list. In an operation or a report, the first operand that's at fault gives the reason, even if the test means that it wouldn't be needed, and ahead of `:out_of_rows`. What's proved above about refused calls holds for these too.
 
 For a bare `Machine`:
 - It accepts a batch exactly when the layout allows every command in it, and never one that combines rows from different sections. A refused batch changes nothing, and no batch makes it panic.
@@ -145,10 +178,11 @@ What a command means is defined once, by `cell_after` in column.stet, for both. 
 
 ## What's only tested
 - That `choose` succeeds when there's room for the answer and three more rows. The other operations do with two more, or with none if there are five compute rows. The proofs would let any of them fail with `:out_of_rows`.
-- Which reason a refusal gives, apart from `:freed`, `:other_memory` and `:different_sections`, and the position of a refused command.
+- Which reason a refusal gives, apart from `:freed`, `:other_memory`, `:different_sections` and those of `correct`, and the position of a refused command.
+- That correcting a copy of a memory leaves its original alone, and the other way round. That rests on Stet's rule that a copy is a value of its own, and has no claim.
 - Which bits of a word hold each part of a command, that `rows()` counts two activations for a copy or an inversion and three for a majority, and the numbers of commands under Speed.
-- The optimized build, with its vector code and threads, on every column of a sum, a comparison and a choice of 67,108,864 items, and on each report of that many.
+- The optimized build, with its vector code and threads, on every column of a sum, a comparison and a choice of 67,108,864 items, and on each report of that many and corrections among them.
 
-The reports' times and their use of the host's memory were only measured.
+The reports' times and their use of the host's memory were only measured, and so was that the time of `correct` goes by the length of its list.
 
 The tests also compare the whole package with plain arithmetic and logic, the reports with scans of lists, a `Memory` with a bare `Machine`, that with a version that works a cell at a time, and several memories and their copies with a record of who holds what. They use none of the claims' definitions, so they guard against a slip in those.

@@ -1,5 +1,5 @@
 #!/bin/sh
-# Adds the package to a new program just as README.md says, and runs its first two examples there.
+# Adds the package to a new program just as README.md says, and runs its first three examples there.
 set -e
 package=$PWD
 scratch=$(mktemp -d)
@@ -28,4 +28,11 @@ run_example 2
 diff - ../printed <<END
 [2, 3, 5]
 136400
+END
+
+run_example 3
+diff - ../printed <<END
+[29900, 1290, 29550, 31000, 500, 31000]
+[2, 3, 5]
+[3, 5]
 END
