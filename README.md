@@ -146,39 +146,46 @@ The reports work on the rows where they lie. Apart from the list of positions, t
 In bench/corrections.stet, correcting 100 of 20 million 15-bit weights takes 0.03 ms, as it does among 67 million, and correcting a million takes about 80 ms. To replace most of the items, `store` is faster.
 
 ## What's proved
-For a `Memory` that's given its own `Numbers`, with any items, widths and layout, and whatever tags are drawn:
-- Every item's sum, difference or comparison is the one that ordinary arithmetic gives. That's proved from the values that you store to those that you load, through the scheduler and the faster way of running commands.
-- Every item's answer from `both`, `either`, `opposite` or `choose` is the one that ordinary logic gives, for tests of any width. The first three have one bit, and a choice is as wide as its wider numbers and cuts neither short.
-- `positions` lists every picked item once, in rising order, and nothing else. `total` is the exact sum of the picked items' numbers. `least` and `greatest` give that extreme among them, at the lowest picked position that has it, and give none exactly when nothing is picked. A report is never refused unless its numbers or its test were freed, and it can't change the memory.
-- `load` returns the numbers that were stored, with any corrections since, and `count` is the number of items whose number isn't zero, whatever a reused row or a column past the last item holds.
-- `store` succeeds exactly when it has one value for each item, each fits the width, and enough rows are free. `:too_wide` names the first value that doesn't fit.
-- `correct` gives each listed item the last value that's listed for it, and every later call works from those values. It changes no other item and no other numbers, all numbers keep their rows, and as many rows are free.
-- `correct` succeeds exactly when the numbers aren't a constant or freed, each position is an item's, and each value fits the width. Otherwise it gives the reason, and the position, that's listed above.
-- `correct` allocates none of the host's memory.
-- No other call changes stored numbers, except that `free` takes away the ones that it's given. Those are refused with `:freed` from then on, whatever takes their rows. Its own numbers are never refused as another memory's.
-- A refused operation, `correct` or `free` changes nothing, and a refused `store` leaves all stored numbers and free rows as they were.
-- The layout allows every one of an answer's `commands`, in every section, and its `activations` are the counts of those commands. Run one by one on the rows as they were at the time, they would leave the answer in its rows and every other stored row as it was, whatever the other rows held. So no majority destroys a row that's still needed.
-- Each `store` or answer gets one free row for each bit, and keeps no others. No row is given to two `Numbers` at once, and none is given a compute row or the row of zeros.
-- Between calls, it never holds the host's memory for more than twice the rows that were once in use together, and a refused call never leaves it holding more than before.
-- The scheduler never panics. Nor does the rest of any call, apart from two helpers that aren't covered because their counters aren't proved to fit: `Memory.keep` and `Activations.times`. That assumes that the provider of `Random` doesn't panic.
+Whenever an operation gives an answer, that answer is proved right. That it gives one whenever there's room is only tested.
 
-For other `Numbers`, despite the chance:
+For a `Memory` that's given its own `Numbers`, with any items, widths and layout:
+- Every item's sum, difference or comparison is the one that ordinary arithmetic gives. That's proved all the way from the values that you store to those that you load.
+- Every item's answer from `both`, `either`, `opposite` or `choose` is the one that ordinary logic gives, for tests of any width. The first three have one bit, and a choice is as wide as the wider of `a` and `b`.
+- `positions` lists every picked item once, in rising order, and nothing else. `total` is the exact sum of the picked items' numbers. `least` and `greatest` give the least or greatest of those numbers, at the lowest picked position that has it, and give none exactly when nothing is picked. A report is never refused unless its numbers or its test were freed, and it can't change the memory.
+- `load` returns the numbers that were stored, with any corrections since, and `count` is the number of items whose number isn't zero.
+- `store` succeeds exactly when it has one value for each item, each fits the width, and enough rows are free. `:too_wide` names the first value that doesn't fit.
+- `correct` gives each listed item the last value that's listed for it, and every later call works from those values. It changes no other item and no other numbers, and it takes, moves and frees no rows.
+- `correct` succeeds exactly when the numbers aren't a constant or freed, each position is an item's, and each value fits the width. Otherwise it gives the reason and the position that are listed under "Correct a few parcels".
+- `correct` allocates none of the host's memory.
+- No other call changes stored numbers, except that `free` takes away the ones that it's given. Those are refused with `:freed` from then on, whatever takes their rows.
+- A memory never refuses its own numbers as another memory's.
+- A refused operation, `correct` or `free` changes nothing, and a refused `store` leaves all stored numbers and free rows as they were.
+- The layout allows all of an answer's `commands`, and its `activations` count their copies, inversions and majorities.
+- No majority destroys a row that's still needed. Run one by one on the rows as they were at the time, an answer's commands would leave that answer in its rows and change no other stored row.
+- Each `store` or answer gets one free row for each bit, and keeps no others. No row is given to two `Numbers` at once, and none is given a compute row or the row of zeros.
+- Between calls, a memory keeps the host's memory for at most twice as many rows as it has ever had in use at once. A refused call never leaves it keeping more than before.
+- No call panics once it has its arguments. The proof leaves out two helpers whose counters aren't proved to fit: `Memory.keep`, which records new numbers, and `Activations.times`. An argument that's outside its type, such as a negative position, a width of 65 or a `Layout` of 100 columns, isn't refused: it panics in your own code, so check those that come from input.
+
+For `Numbers` that may be another memory's:
 - If two memories have different tags, each refuses the other's numbers with `:other_memory`, whatever their sizes, layouts and values, and whether or not the numbers were freed.
-- A memory's tag never changes, and each `store` or answer gets a serial that the memory hasn't used, and a tag of its own. Every tag is a fresh draw from 2 to the power of 62. A memory only accepts numbers whose serial and both tags are those of numbers that it holds, so even a copy can only be wrong if two draws were equal. That the draws are fair is assumed.
-- `correct` gives `:other_memory` or `:freed` ahead of any fault in its list. In an operation or a report, the first operand that's at fault gives the reason, even if the test means that it wouldn't be needed, and ahead of `:out_of_rows`. What's proved above about refused calls holds for these too.
+- A memory, even a copy, can only mistake one `Numbers` for another if two random tags were equal. Each new memory, `store` and answer draws its own tag, from 2 to the power of 62 values. That the draws are fair is assumed.
+- `:other_memory` and `:freed` come ahead of `:out_of_rows`, and of any fault in a list of corrections. The first operand that's at fault gives the reason, even if the test means that it wouldn't be needed. These refusals change nothing either.
 
 For a bare `Machine`:
 - It accepts a batch exactly when the layout allows every command in it, and never one that combines rows from different sections. A refused batch changes nothing, and no batch makes it panic.
 - After a batch, each cell holds what its section's commands leave there when they're run one by one. A majority leaves all three rows holding the majority of each column, a row that no command overwrites doesn't change, and the row of zeros stays zeros.
-- `read_row` returns what a row holds, and `write_row` sets that row and no other.
+- `read_row` returns what a row holds, and `write_row` sets that row and no other. Both panic on a row that doesn't exist, and `write_row` also on the row of zeros or words of the wrong length.
 - The counts of copies, inversions and majorities are those of the commands in the batch.
 - Decoding a command undoes encoding it, and no other word decodes to that command.
 
-What a command means is defined once, by `cell_after` in column.stet, for both. The proofs are about the source. They assume that a parallel loop gives a plain loop's result, and don't cover running out of the host's memory. None of these rules depends on a check at run time. The first `stet prove` of a program that imports the package proves some of these claims again, which takes about 40 s on four cores.
+What a command means is defined once, by `cell_after` in column.stet, for a `Memory` and a `Machine` alike. The proofs are about the source, and about calls that return. They assume that a parallel loop gives a plain loop's result and that the provider of `Random` doesn't panic, and they don't cover running out of the host's memory. No rule holds merely because the code checks its own answer at run time.
+
+The first `stet prove` of a program that imports the package proves some of these claims again, which takes about 40 s on four cores.
 
 ## What's only tested
-- That `choose` succeeds when there's room for the answer and three more rows. The other operations do with two more, or with none if there are five compute rows. The proofs would let any of them fail with `:out_of_rows`.
-- Which reason a refusal gives, apart from `:freed`, `:other_memory`, `:different_sections` and those of `correct`, and the position of a refused command.
+- That an operation succeeds when there's room. `choose` needs at most three free rows beyond its answer's. The others need at most two, or none if there are five compute rows.
+- Which reason a `Memory` gives for a refusal, apart from `:freed`, `:other_memory` and the reasons of `correct`.
+- Which reason and position a `Machine` gives for a refused batch, even when the reason is `:different_sections`.
 - That correcting a copy of a memory leaves its original alone, and the other way round. That rests on Stet's rule that a copy is a value of its own, and has no claim.
 - Which bits of a word hold each part of a command, that `rows()` counts two activations for a copy or an inversion and three for a majority, and the numbers of commands under Speed.
 - The optimized build, with its vector code and threads, on every column of a sum, a comparison and a choice of 67,108,864 items, and on each report of that many and corrections among them.
