@@ -1,14 +1,13 @@
 # Notes
 
 ## Open questions
-1. Should `correct` keep the corrections that come before a position past the last item? The ticket says that it "goes down the list" and "stops" there, but rule 4 says that a refused call changes nothing. I kept the rule, so the whole list is checked first, and a refused list corrects no item.
-2. What should `correct` do with a value that's too wide for the numbers? The ticket doesn't say, and they keep their width. By rule 5 I refuse the list, with `:too_wide` and the position of the item that the first such value is for (not its place in the list). That holds even if a later correction would replace the value. If the list also has a position past the last item, anywhere, that gives the reason.
+There are none.
 
 ## Rules that must always hold
 1. Every column's answer is the one that ordinary integer arithmetic gives at its width, or that ordinary logic gives.
 2. A row that's still needed is copied before a majority destroys it, so computing never changes a number that I stored.
 3. A command that combines rows from different sections is refused, even a copy or an inversion, and so is a majority outside the compute rows.
-4. A call that's refused changes nothing, in any memory.
+4. A call that's refused changes nothing, in any memory. So a refused list of corrections corrects no item.
 5. The numbers that I read back are the ones that I stored, with any corrections that I've made since. One that doesn't fit is refused, and never cut short.
 6. An answer's commands, run on a bare machine, give the same numbers and the same counts. They describe how it was first worked out, whatever is corrected later.
 7. A memory never answers from, or frees, any numbers but the ones that I named. If that rests on chance, the chance of mistaking a given `Numbers` is at most 1 in 2 to the power of 60.
@@ -18,6 +17,8 @@
 11. A report covers every item that its test picks, exactly once, and nothing else.
 12. A correction changes only the items that I list, and only in the numbers that I name. Earlier answers stay as they were, and so do a copy of the memory and its original.
 13. Every later call sees the corrected values.
+14. After a trim, a memory keeps none of the host's memory for rows that were freed.
+15. A trim never changes what any later call answers, in that memory or in any other copy.
 
 ## Other rules
 - Numbers are unsigned, have 1 to 64 bits, and wrap at the given width.
@@ -34,5 +35,8 @@
 - On 20 million 15-bit numbers with one in a thousand picked, a report takes at most a third as long as reading them out and scanning them.
 - A `store` finds a value that's too wide as it writes, so while it runs it needs the host's memory for its rows even if it's then refused.
 - The time that `correct` takes, and its use of the host's memory, go by the length of its list and not by the number of items.
+- `correct` refuses a value that's too wide even if a later one would replace it. A position past the last item, anywhere in the list, gives the reason first.
+- A value that's too wide is refused with the text "the value for item 100 has more bits than the width allows", by `store` and `correct` alike. The number is the item's position, and not a place in the list.
+- After a trim, a copy takes at most twice as long as one of a memory that has only ever held the same numbers, going by the best of five.
 - Freeing a constant does nothing.
 - `Machine.read_row` and `write_row` panic on a row that doesn't exist, and `write_row` on the row of zeros or words of the wrong length.
