@@ -535,6 +535,23 @@ pub fn Memory.free(edit self, numbers: Numbers) fails Problem {
   @pool.put(take freed.cells)
 }
 
+// Gives up the host's memory that's being kept for freed rows, which each copy would pay for too.
+// Later calls answer as they would have, but new numbers take longer to get their rows.
+pub fn Memory.trim(edit self) {
+  claim never panics
+
+  // The only rows that it still keeps are those of the numbers that it holds.
+  claim @pool.idle_rows() == 0
+
+  // Nothing else changes, apart from the size of the hash table.
+  claim @stored == old @stored
+  claim identical(self, Memory { ..old self, stored: @stored, pool: @pool })
+  claim @free_row_count() == (old self).free_row_count()
+
+  @pool.trim()
+  @stored.shrink_to_fit()  // It still has room for the entries of freed numbers.
+}
+
 pub fn Memory.free_row_count(self) -> Size {
   claim never panics
   claim result == range_list(0, @layout.rows).count(row => @is_free(row))

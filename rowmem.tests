@@ -1,3 +1,5 @@
+import sim
+
 // It has twelve data rows.
 const small = Layout { columns: 64, rows: 16, compute_rows: 3 }
 
@@ -164,4 +166,36 @@ test "a memory keeps nothing of the numbers that it has freed, but their count" 
   for _ in 0..1000 { memory.free(memory.store([1, 2], 4)) }
   expect memory == Memory { ..before, next_serial: 1001 }
   expect memory.load(first) fails :freed
+}
+
+// Reads the copy, so that it has to be made.
+fn bytes_to_copy(memory: Memory) -> Int {
+  sim.bytes_allocated(() => {
+    var copied = copy memory
+    copied.free(constant(0))
+  })
+}
+
+test "after a trim, a copy costs no more than if nothing had ever been freed" {
+  var memory = Memory.new(2), never_freed = Memory.new(2)
+  _ = memory.store([1, 2], 4)
+  _ = never_freed.store([1, 2], 4)
+  width = each<Width>(1, 4, 64)
+  for numbers in List.filled_by(500 / width, _ => memory.store([0, 1], width)) {
+    memory.free(numbers)
+  }
+
+  expect bytes_to_copy(memory) > bytes_to_copy(never_freed)
+  memory.trim()
+  expect bytes_to_copy(memory) <= bytes_to_copy(never_freed)
+}
+
+test "a trim with nothing to give up changes nothing, and rows that are freed later are kept" {
+  var memory = Memory.new(2)
+  numbers = memory.store([1, 2], 4)
+  before = copy memory
+  memory.trim()
+  expect memory == before
+  memory.free(numbers)
+  expect bytes_to_copy(memory) > 4 * 512
 }

@@ -65,3 +65,10 @@ pub fn Pool.put(edit self, take freed: Block) {
   @rows_in_use -= freed.width
   @idle.push(freed)
 }
+
+// Gives every idle block back to the host.
+pub fn Pool.trim(edit self) {
+  claim @idle_rows() == 0 and @rows_in_use == old @rows_in_use
+
+  @idle = []  // `clear` would keep the list's own room.
+}
