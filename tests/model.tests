@@ -1,6 +1,6 @@
 // Compares the package, as a user sees it, with ordinary arithmetic on lists.
 import random
-import rowmem { Answer, Comparison, Correction, Layout, Memory, Numbers, Width }
+import rowmem { Answer, Comparison, Correction, Layout, Memory, Numbers, Problem, Width }
 import rowmem/commands { Row }
 import rowmem/machine { Machine }
 
@@ -142,6 +142,7 @@ type Step =
   | choose(u8, u8, u8)
   | correct(u8)
   | free(u8)
+  | trim
 
 type ComputeRows = Int where 3 <= it <= 7
 
@@ -180,6 +181,7 @@ test "no series of calls changes numbers, except as they're corrected or freed" 
         }
       }
       :free(pick) => if live.size > 1 { memory.free(live.remove(Int(pick) % live.size).numbers) }
+      :trim => memory.trim()
     }
 
     for tracked in live { expect_intact(memory, tracked) }
@@ -187,6 +189,61 @@ test "no series of calls changes numbers, except as they're corrected or freed" 
 
   for tracked in live { memory.free(tracked.numbers) }
   expect memory.free_row_count() == 300 - 1 - compute_rows
+}
+
+// A memory, all the numbers that it was ever given, and what its calls have answered so far.
+data Session { memory: Memory, made: List<Numbers>, rng: random.Rng, answers: List<Text> = [] }
+
+// The numbers may have been freed.
+fn Session.pick(self, which: u8) -> Numbers { @made[Int(which) % @made.size] }
+
+fn Session.record(edit self, answer: Answer) {
+  @made.push(answer.numbers)
+  @answers.push("{answer.commands} {answer.activations}")
+}
+
+fn Session.call(edit self, step: Step) fails Problem {
+  count = @memory.item_count
+  match step {
+    :store(width) => @made.push(@memory.store(awkward_values(count, width, edit @rng), width))
+    :constant(value) => @made.push(rowmem.constant(value))
+    :apply(operation, a, b) => @record(compute(edit @memory, operation, @pick(a), @pick(b)))
+    :choose(test, a, b) => @record(@memory.choose(@pick(test), @pick(a), @pick(b)))
+    :correct(which) =>
+      @memory.correct(@pick(which), awkward_corrections(count, @pick(which).width, edit @rng))
+    :free(which) => @memory.free(@pick(which))
+    :trim => @memory.trim()
+  }
+}
+
+fn readings(memory: Memory, numbers: Numbers) -> Text fails Problem {
+  extremes = [memory.least(numbers, numbers), memory.greatest(numbers, numbers)]
+  "{memory.load(numbers)} {memory.count(numbers)} {memory.positions(numbers)} "
+    + "{memory.total(numbers, numbers)} {extremes.filter_map(found => found)}"
+}
+
+// Makes the calls in a memory whose rows soon run out, and then reads all of the numbers.
+fn answers_to(steps: [Step], compute_rows: ComputeRows, count: Size) -> List<Text> {
+  memory = Memory.new(count, Layout { columns: 64, rows: 100, compute_rows })
+  var session = Session { memory, made: [rowmem.constant(1)], rng: random.new(count) }
+  for step in steps {
+    session.call(step) catch reason { session.answers.push("{reason}") }
+    if step is not :trim { session.answers.push("{session.memory.free_row_count()}") }
+  }
+
+  session.answers
+    + session.made.map(numbers => readings(session.memory, numbers) catch reason { "{reason}" })
+}
+
+test "trims change no later answer, command, count or refusal" (
+  steps: List<Step>,
+  compute_rows: ComputeRows,
+  count: u8,
+) {
+  // Without a trim, later numbers of these widths get blocks that have been written on.
+  used: List<Step> = [:store(1), :store(2), :store(64), :free(1), :free(2), :free(3), :store(9)]
+  expected = answers_to(used + steps.filter(step => step is not :trim), compute_rows, count)
+  expect answers_to(used + [:trim] + steps, compute_rows, count) == expected
 }
 
 fn Operation.width(self) -> Width {

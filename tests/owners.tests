@@ -19,6 +19,7 @@ type Step =
   | add(u8, u8, u8)
   | correct(u8, u8, u8)
   | free(u8, u8)
+  | trim(u8)
 
 type Steps = List<Step> where it.size <= 24
 
@@ -59,6 +60,7 @@ fn World.take_step(edit self, step: Step) {
     :correct(pick, which, value) =>
       @correct(Int(pick) % @depots.size, Int(which) % @made.size, value)
     :free(pick, which) => @free(Int(pick) % @depots.size, Int(which) % @made.size)
+    :trim(pick) => @depots[Int(pick) % @depots.size].memory.trim()
   }
 }
 
