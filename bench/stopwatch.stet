@@ -22,9 +22,11 @@ pub fn Stopwatch.print_totals(self) {
   Console.print("in all   {in_ms(total)}")
 }
 
+pub fn Stopwatch.best(self, name: Str) -> Duration { @times[name].sorted()[0] }
+
 pub fn Stopwatch.print_first_and_best(self) {
   for name, taken in @times {
-    Console.print("{name.pad_end(9)} first {in_ms(taken[0])}   best {in_ms(taken.sorted()[0])}")
+    Console.print("{name.pad_end(9)} first {in_ms(taken[0])}   best {in_ms(@best(name))}")
   }
 }
 
