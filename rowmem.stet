@@ -413,6 +413,8 @@ pub fn Memory.add(edit self, a: Numbers, b: Numbers, width: Width) -> Answer fai
   claim if succeeds { @accounts_for(result, old self) } else { identical(self, old self) }
   claim (fails :freed) == (old self).has_freed((old self).first_at_fault(a, b))
   claim (fails :other_memory) == (old self).is_foreign((old self).first_at_fault(a, b))
+  claim (old self).commands_for(:add(width), [a, b])
+    == if succeeds { result.commands } else { none }
   claim never panics except [Memory.keep, Activations.times]
 
   @compute(:add(width), a, b)
@@ -430,6 +432,8 @@ pub fn Memory.subtract(edit self, a: Numbers, b: Numbers, width: Width) -> Answe
   claim if succeeds { @accounts_for(result, old self) } else { identical(self, old self) }
   claim (fails :freed) == (old self).has_freed((old self).first_at_fault(a, b))
   claim (fails :other_memory) == (old self).is_foreign((old self).first_at_fault(a, b))
+  claim (old self).commands_for(:subtract(width), [a, b])
+    == if succeeds { result.commands } else { none }
   claim never panics except [Memory.keep, Activations.times]
 
   @compute(:subtract(width), a, b)
@@ -447,6 +451,8 @@ pub fn Memory.compare(edit self, a: Numbers, comparison: Comparison, b: Numbers)
   claim if succeeds { @accounts_for(result, old self) } else { identical(self, old self) }
   claim (fails :freed) == (old self).has_freed((old self).first_at_fault(a, b))
   claim (fails :other_memory) == (old self).is_foreign((old self).first_at_fault(a, b))
+  claim (old self).commands_for(:compare(comparison), [a, b])
+    == if succeeds { result.commands } else { none }
   claim never panics except [Memory.keep, Activations.times]
 
   @compute(:compare(comparison), a, b)
@@ -463,6 +469,7 @@ pub fn Memory.both(edit self, a: Numbers, b: Numbers) -> Answer fails Problem us
   claim if succeeds { @accounts_for(result, old self) } else { identical(self, old self) }
   claim (fails :freed) == (old self).has_freed((old self).first_at_fault(a, b))
   claim (fails :other_memory) == (old self).is_foreign((old self).first_at_fault(a, b))
+  claim (old self).commands_for(:both, [a, b]) == if succeeds { result.commands } else { none }
   claim never panics except [Memory.keep, Activations.times]
 
   @compute(:both, a, b)
@@ -479,6 +486,7 @@ pub fn Memory.either(edit self, a: Numbers, b: Numbers) -> Answer fails Problem 
   claim if succeeds { @accounts_for(result, old self) } else { identical(self, old self) }
   claim (fails :freed) == (old self).has_freed((old self).first_at_fault(a, b))
   claim (fails :other_memory) == (old self).is_foreign((old self).first_at_fault(a, b))
+  claim (old self).commands_for(:either, [a, b]) == if succeeds { result.commands } else { none }
   claim never panics except [Memory.keep, Activations.times]
 
   @compute(:either, a, b)
@@ -495,6 +503,7 @@ pub fn Memory.opposite(edit self, test: Numbers) -> Answer fails Problem uses Ra
   claim if succeeds { @accounts_for(result, old self) } else { identical(self, old self) }
   claim (fails :freed) == (old self).has_freed(test)
   claim (fails :other_memory) == (old self).is_foreign(test)
+  claim (old self).commands_for(:opposite, [test]) == if succeeds { result.commands } else { none }
   claim never panics except [Memory.keep, Activations.times]
 
   @compute(:opposite, test)
@@ -514,6 +523,8 @@ pub fn Memory.choose(edit self, test: Numbers, a: Numbers, b: Numbers) -> Answer
   claim if succeeds { @accounts_for(result, old self) } else { identical(self, old self) }
   claim (fails :freed) == (old self).has_freed(at_fault)
   claim (fails :other_memory) == (old self).is_foreign(at_fault)
+  claim (old self).commands_for(:choose(max(a.width, b.width)), [test, a, b])
+    == if succeeds { result.commands } else { none }
   claim never panics except [Memory.keep, Activations.times]
 
   @compute(:choose(max(a.width, b.width)), test, a, b)
@@ -547,9 +558,15 @@ pub fn Memory.trim(edit self) {
   claim @stored == old @stored
   claim identical(self, Memory { ..old self, stored: @stored, pool: @pool })
   claim @free_row_count() == (old self).free_row_count()
+  claim every operation: Operation {
+    every operands: List<Numbers> {
+      @commands_for(operation, operands) == (old self).commands_for(operation, operands)
+    }
+  }
 
   @pool.trim()
   @stored.shrink_to_fit()  // It still has room for the entries of freed numbers.
+  proof same_rows_same_commands(self, old self)
 }
 
 pub fn Memory.free_row_count(self) -> Size {
@@ -598,6 +615,9 @@ fn Memory.compute(
         and limit >= 1 << 62
         and id.tag == drawn)
   }
+
+  claim (old self).commands_for(operation, [a, b, c])
+    == if succeeds { result.commands } else { none }
 
   first = @operand(a)
   second = @operand(b)
@@ -665,6 +685,7 @@ fn Memory.as_test(self, numbers: Numbers) -> reports.Test fails Problem {
 fn Memory.free_rows(self) -> List<RowIndex> {
   claim result.all_distinct(row => row) and every row in result { @is_free(row) }
   claim result.size == range_list(0, @layout.rows).count(row => @is_free(row))
+  claim result == range_list(0, @layout.rows).filter(row => @is_free(row))
 
   var is_used = [false; commands.max_rows], free = List<RowIndex>()
   free.reserve(@layout.rows)
@@ -685,6 +706,7 @@ fn Memory.free_rows(self) -> List<RowIndex> {
   for row in @layout.first_data_row()..@layout.rows {
     invariant free.all_distinct(each => each) and every earlier in free { earlier < row }
     invariant free.size == range_list(0, row).count(earlier => @is_free(earlier))
+    invariant free == range_list(0, row).filter(earlier => @is_free(earlier))
 
     if not is_used[row] { free.push(row) }
   }
@@ -814,6 +836,27 @@ spec fn Memory.is_unused(self, row: RowIndex) -> Bool {
 spec fn Memory.cell(self, row: RowIndex, item: Int) -> Bool {
   any _, held in @stored {
     held.rows.find(row) is some(bit) and block.cell(held.cells.lines, held.cells.width, item, bit)
+  }
+}
+
+// The commands that an operation runs, or none if it's refused. This says nothing of what they do.
+// It's here to show that they don't depend on the pool.
+spec fn Memory.commands_for(self, operation: Operation, operands: [Numbers]) -> List<u64>? {
+  first = try @as_operand(operands.get(0) else no_operand)
+  second = try @as_operand(operands.get(1) else no_operand)
+  third = try @as_operand(operands.get(2) else no_operand)
+  made = try plan.plan(@layout, operation, first, second, third, @free_rows())
+  commands.in_sections(made.program, @sections)
+}
+
+spec fn Memory.as_operand(self, numbers: Numbers) -> Operand? {
+  claim if result is some(operand) {
+    every row in operand.row_list() { @layout.is_data_row(row) and not @is_free(row) }
+  }
+
+  match numbers.source {
+    :stored(id) => @stored.get(id).map(held => Operand.rows(copy held.rows))
+    :constant(value) => Operand.constant(value)
   }
 }
 

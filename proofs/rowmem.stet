@@ -180,3 +180,20 @@ proof fn constant_total(memory: Memory, numbers: Numbers, value: u64, test: Numb
 
   if count > 0 { constant_total(memory, numbers, value, test, count - 1) }
 }
+
+proof fn same_rows_same_commands(memory: Memory, other: Memory) {
+  require memory.layout == other.layout, memory.sections == other.sections
+  require memory.stored == other.stored
+
+  claim every operation: Operation {
+    every operands: List<Numbers> {
+      memory.commands_for(operation, operands) == other.commands_for(operation, operands)
+    }
+  }
+
+  prove every row: Int { memory.is_free(row) == other.is_free(row) }
+  prove identical(memory.free_rows(), other.free_rows())
+  prove every numbers: Numbers {
+    identical(memory.as_operand(numbers), other.as_operand(numbers))
+  }
+}
