@@ -74,7 +74,7 @@ Problem is Shown {
     match self {
       :too_many_items(most) => "only {most} items fit, unless the layout has more columns"
       :wrong_count(count) => "the memory needs exactly {count} values, one for each item"
-      :too_wide(position) => "value {position} has more bits than the width allows"
+      :too_wide(position) => "the value for item {position} has more bits than the width allows"
       :no_such_item(position) => "position {position} is past the last item"
       :is_constant => "a constant has no rows to correct"
       :out_of_rows => "too few rows are free, so free some numbers or give the layout more rows"
