@@ -1,5 +1,7 @@
 import sim
 
+const readme: [u8] = embed "README.md"
+
 // It has twelve data rows.
 const small = Layout { columns: 64, rows: 16, compute_rows: 3 }
 
@@ -204,4 +206,27 @@ test "a trim with nothing to give up changes nothing, and rows that are freed la
   expect memory == before
   memory.free(numbers)
   expect bytes_to_copy(memory) > 4 * 512
+}
+
+// Finds the figures in "A row takes B bytes of the host's memory for every N items".
+fn row_size_in_readme() -> (Int, Int)? {
+  rest = try readme.cut_bytes("A row takes ").1
+  sentence = rest.cut('.').0.replace(",", "")
+  [bytes, items, ..] = sentence.words().filter_map(word => word.to_int()) else return none
+  (bytes, items)
+}
+
+test "a row takes as much of the host's memory as README.md says" {
+  count = each(3, 0, 1, 4_095, 4_096, 4_097, 65_537)
+  width = each<Width>(15, 1, 64)
+  var memory = Memory.new(count)
+  _ = memory.store(List.filled(count, 0), width)
+  cells = memory.stored.value_at(0).cells
+  taken = sim.bytes_allocated(() => {
+    var lines = copy cells.lines
+    lines.clear()
+  })
+
+  expect row_size_in_readme() is some((bytes, items))
+    and taken == width * bytes * count.ceil_div(items)
 }
