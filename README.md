@@ -127,6 +127,11 @@ fn main() {
 }
 ```
 
+## The host's memory
+A row takes 512 bytes of the host's memory for every 4,096 items. That's one bit for each item, but the count is rounded up to a multiple of 4,096, whatever the layout. So **a row takes at least 512 bytes**, unless the memory has no items. A 15-bit number for each of 20 million items takes 38 MB, and for each of three items 7,680 bytes. Ten thousand such small memories need 77 MB for their rows, and about 95 MB in all.
+
+Freed rows are kept for later numbers of the same width, but between calls a `Memory` never holds more than twice the rows that were once in use together.
+
 ## Speed
 With the default layout, each bit takes 10 commands in each section to add, and 3 to compare (6 for `:equal` and `:not_equal`). With one-bit tests, `both`, `either` and `opposite` take at most 5 commands, and `choose` at most 12 for each bit.
 
@@ -139,7 +144,7 @@ These are the best of five rounds of bench/main.stet for ten million items, on f
 | 16 bits | 1.3 ms | 0.9 ms | 0.3 ms | 0.02 ms | 2 ms |
 | 64 bits | 3.5 ms | 3.5 ms | 2 ms | 0.05 ms | 4 ms |
 
-bench/parcels.stet stores, weighs and reads out 50 batches of 20 million parcels, and spends about 1.1 s in the package. Seven tenths of that is `store` and `load`, which wait for the host's memory. Each row in use takes one bit of that memory for each item. Freed rows are kept for later numbers of the same width, but between calls a `Memory` never holds more than twice the rows that were once in use together.
+bench/parcels.stet stores, weighs and reads out 50 batches of 20 million parcels, and spends about 1.1 s in the package. Seven tenths of that is `store` and `load`, which wait for the host's memory.
 
 The reports work on the rows where they lie. Apart from the list of positions, they need a few bytes of the host's memory for every 65,536 items. In bench/reports.stet, with 20 million 15-bit weights and one in a thousand picked, each report takes 0.3 to 0.5 ms, where reading out the test and scanning it takes 8 ms.
 
