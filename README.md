@@ -43,6 +43,7 @@ fn main() {
 | `least(numbers, test)`, `greatest(numbers, test)` | Give an `Extreme`, with a `value` and the lowest picked `position` that has it, or none if nothing is picked. |
 | `load(numbers)`, `count(numbers)` | Read the numbers out, or only count those that aren't zero. |
 | `free(numbers)`, `free_row_count()` | Give rows back, and say how many are free. |
+| `trim()` | Gives up the host's memory that's being kept for freed rows. It's never refused, and counts no activations. |
 
 An operation returns an `Answer`, with its `numbers`, its `activations` and the binary `commands` that ran. Operands may have different widths. Answers take up rows until you free them, and a call that finds too few fails with `:out_of_rows`.
 
@@ -130,7 +131,9 @@ fn main() {
 ## The host's memory
 A row takes 512 bytes of the host's memory for every 4,096 items. That's one bit for each item, but the count is rounded up to a multiple of 4,096, whatever the layout. So **a row takes at least 512 bytes**, unless the memory has no items. A 15-bit number for each of 20 million items takes 38 MB, and for each of three items 7,680 bytes. Ten thousand such small memories need 77 MB for their rows, and about 95 MB in all.
 
-Freed rows are kept for later numbers of the same width, but between calls a `Memory` never holds more than twice the rows that were once in use together.
+Freed rows are kept for later numbers of the same width, but between calls a `Memory` never holds more than twice the rows that were once in use together. **A copy of a memory includes the kept rows,** and takes that much more time and space, until you call `trim`. After that, the memory and any copy made of it cost what the numbers in use cost. A trim leaves other copies alone, and later calls give the same answers, commands, counts and refusals as they would have without it. New numbers then have to get their rows from the host again, which is slower, and rows that you free afterward are kept as before.
+
+What a trim gives up is free for the whole program to use. Stet's runtime decides when it goes back to the operating system, so the program's size may not fall at once. In our runs it did for numbers of 35 MB or more, and for smaller ones it had after a pause of three seconds.
 
 ## Speed
 With the default layout, each bit takes 10 commands in each section to add, and 3 to compare (6 for `:equal` and `:not_equal`). With one-bit tests, `both`, `either` and `opposite` take at most 5 commands, and `choose` at most 12 for each bit.
@@ -149,6 +152,8 @@ bench/parcels.stet stores, weighs and reads out 50 batches of 20 million parcels
 The reports work on the rows where they lie. Apart from the list of positions, they need a few bytes of the host's memory for every 65,536 items. In bench/reports.stet, with 20 million 15-bit weights and one in a thousand picked, each report takes 0.3 to 0.5 ms, where reading out the test and scanning it takes 8 ms.
 
 In bench/corrections.stet, correcting 100 of 20 million 15-bit weights takes 0.03 ms, as it does among 67 million, and correcting a million takes about 80 ms. To replace most of the items, `store` is faster.
+
+In bench/copies.stet, copying a memory of 20 million 15-bit weights takes about 6 ms. Once seven 64-bit answers have been made and freed, it would take over 200 ms, but after a trim of about 5 ms it takes 6 ms again.
 
 ## What's proved
 Whenever an operation gives an answer, that answer is proved right. That it gives one whenever there's room is only tested.
@@ -169,6 +174,8 @@ For a `Memory` that's given its own `Numbers`, with any items, widths and layout
 - No majority destroys a row that's still needed. Run one by one on the rows as they were at the time, an answer's commands would leave that answer in its rows and change no other stored row.
 - Each `store` or answer gets one free row for each bit, and keeps no others. No row is given to two `Numbers` at once, and none is given a compute row or the row of zeros.
 - Between calls, a memory keeps the host's memory for at most twice as many rows as it has ever had in use at once. A refused call never leaves it keeping more than before.
+- After `trim`, a memory keeps the host's memory for no rows but those of the numbers that it holds. A trim is never refused, and changes no numbers, no rows that they lie in and no count of free rows. Freed numbers and another memory's are refused as before.
+- The call that follows a trim gives the numbers or the report that it would have without it, and succeeds exactly when it would have. An operation runs the same commands, with the same counts.
 - No call panics once it has its arguments. The proof leaves out two helpers whose counters aren't proved to fit: `Memory.keep`, which records new numbers, and `Activations.times`. An argument that's outside its type, such as a negative position, a width of 65 or a `Layout` of 100 columns, isn't refused: it panics in your own code, so check those that come from input.
 
 For `Numbers` that may be another memory's:
@@ -191,7 +198,10 @@ The first `stet prove` of a program that imports the package proves some of thes
 - That an operation succeeds when there's room. `choose` needs at most three free rows beyond its answer's. The others need at most two, or none if there are five compute rows.
 - Which reason a `Memory` gives for a refusal, apart from `:freed`, `:other_memory` and the reasons of `correct`.
 - Which reason and position a `Machine` gives for a refused batch, even when the reason is `:different_sections`.
-- That correcting a copy of a memory leaves its original alone, and the other way round. That rests on Stet's rule that a copy is a value of its own, and has no claim.
+- That a whole series of calls after a trim has the same commands, counts and refusals as without it. The proof compares only the next call, though every later answer is proved right.
+- That a trim also gives up the room that recorded the freed numbers, and that a copy then takes no more bytes than if nothing had been freed, and at most twice the time.
+- The size of a row in bytes, and the texts of the refusals.
+- That correcting or trimming a copy of a memory leaves its original alone, and the other way round. That rests on Stet's rule that a copy is a value of its own, and has no claim.
 - Which bits of a word hold each part of a command, that `rows()` counts two activations for a copy or an inversion and three for a majority, and the numbers of commands under Speed.
 - The optimized build, with its vector code and threads, on every column of a sum, a comparison and a choice of 67,108,864 items, and on each report of that many and corrections among them.
 
