@@ -28,6 +28,11 @@ test "a copy and an inversion open two rows, and a majority three" {
   expect "{activations}" == "9 row activations (1 copy, 2 inversions, 1 majority)"
 }
 
+test "an empty batch is accepted, and opens no rows" {
+  var machine = Machine.new(small, 2)
+  expect "{machine.run([])}" == "0 row activations (0 copies, 0 inversions, 0 majorities)"
+}
+
 test "one refused command stops the whole batch" {
   var machine = Machine.new(small, 2)
   good = Command.invert(at(0, 0), at(0, 5)).encode()

@@ -1,5 +1,5 @@
 #!/bin/sh
-# Adds the package to a new program just as README.md says, and runs its first three examples there.
+# Adds the package to a new program just as README.md says, and runs each of its examples there.
 set -e
 package=$PWD
 scratch=$(mktemp -d)
@@ -36,3 +36,14 @@ diff - ../printed <<END
 [2, 3, 5]
 [3, 5]
 END
+
+run_example 4
+diff - ../printed <<END
+[8]
+command 0 was refused, because it combines rows from different sections
+END
+
+if [ "$(grep -c '^```stet$' "$package/README.md")" != 4 ]; then
+  echo "README.md has an example that this script doesn't run" >&2
+  exit 1
+fi

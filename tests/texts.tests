@@ -1,6 +1,55 @@
 // Reads each refusal's text as a user would. A number in it means what the word beside it says, so
 // it has to be that fact about the call.
 import rowmem { Correction, Layout, Memory, Problem, Width }
+import rowmem/commands { Command, Row }
+import rowmem/machine { Machine }
+
+test "a store is refused for its count first, then for lack of rows, and then for a value" {
+  var memory = Memory.new(3, Layout { columns: 64, rows: 16, compute_rows: 5 })
+  expect memory.store([1, 4096], 11) fails reason
+    and "{reason}" == "the memory needs exactly 3 values, one for each item"
+  expect memory.store([1, 4096, 2], 11) fails reason
+    and "{reason}" == "too few rows are free, so free some numbers or give the layout more rows"
+  expect memory.store([1, 4096, 2], 10) fails reason
+    and "{reason}" == "the value for item 1 has more bits than the width allows"
+  expect memory.free_row_count() == 10
+}
+
+test "a memory with too many items is refused with the most that fit" {
+  expect Memory.new(67_108_865) fails reason
+    and "{reason}" == "only 67108864 items fit, unless the layout has more columns"
+}
+
+test "numbers that were freed are refused as freed" {
+  var memory = Memory.new(3)
+  numbers = memory.store([1, 2, 3], 2)
+  memory.free(numbers)
+  expect memory.load(numbers) fails reason and "{reason}" == "those numbers have been freed"
+}
+
+fn at(section: Int, index: Int) -> Row { Row { section, index } }
+
+// Runs the word alone on a bare machine.
+fn expect_refused_because(word: u64, explanation: Str) {
+  var machine = Machine.new(Layout { columns: 64, rows: 8, compute_rows: 4 }, 2)
+  expect machine.run([word]) fails refused
+    and "{refused}" == "command 0 was refused, because {explanation}"
+}
+
+test "a command with two faults is refused for its sections first, and then for its rows" {
+  expect_refused_because(
+    Command.copy_row(at(0, 5), at(2, 5)).encode(),
+    "it combines rows from different sections",
+  )
+  expect_refused_because(
+    Command.copy_row(at(0, 8), at(0, 0)).encode(),
+    "it names a row that the memory doesn't have",
+  )
+  expect_refused_because(
+    Command.majority(at(0, 1), at(0, 1), at(0, 5)).encode(),
+    "a majority can only activate compute rows",
+  )
+}
 
 // Each phrase is a number and its noun, such as "item 4" or "6 values".
 fn expect_only(true_phrases: [Text], reason: Problem) {

@@ -1,0 +1,29 @@
+// Checks the numbers that operations give.
+import rowmem { Memory, constant }
+
+test "two constants are added in the rows, like any other numbers" {
+  var memory = Memory.new(3)
+  sum = memory.add(constant(3), constant(5), 4)
+  expect memory.load(sum.numbers) == [8, 8, 8] and memory.free_row_count() == 502
+  expect "{sum.activations}" == "8 row activations (3 copies, 1 inversion, 0 majorities)"
+}
+
+test "a difference wraps at its own width, whether that's narrower or wider than its operands" {
+  var memory = Memory.new(3)
+  numbers = memory.store([5, 0, 1023], 10)
+  narrower = memory.subtract(numbers, constant(6), 4).numbers
+  same = memory.subtract(numbers, constant(6), 10).numbers
+  wider = memory.subtract(numbers, constant(6), 64).numbers
+  expect memory.load(narrower) == [15, 10, 9]
+  expect memory.load(same) == [1023, 1018, 1017]
+  expect memory.load(wider) == [18_446_744_073_709_551_615, 18_446_744_073_709_551_610, 1017]
+  expect memory.total(wider, constant(1)) == 36_893_488_147_419_104_242
+}
+
+test "in a memory of no items, an answer takes rows but no commands" {
+  var memory = Memory.new(0)
+  numbers = memory.store([], 8)
+  sum = memory.add(numbers, constant(1), 9)
+  expect memory.load(sum.numbers) == [] and memory.free_row_count() == 489
+  expect sum.commands == [] and sum.activations.rows() == 0
+}
