@@ -1,13 +1,6 @@
 // Lemmas that connect a memory's blocks to the rows that its commands name.
 part of rowmem
 
-spec fn Memory.is_operand(self, numbers: Numbers, operand: Operand) -> Bool {
-  match numbers.source {
-    :stored(id) => @stored.get(id) is some(held) and operand == :rows(held.rows)
-    :constant(value) => operand == :constant(value)
-  }
-}
-
 proof fn stored_cell(memory: Memory, id: Id, bit: Int, item: Int) {
   require memory.stored.has(id), 0 <= bit < memory.stored[id].rows.size
 
@@ -23,7 +16,7 @@ proof fn operand_in_column(
   item: Int,
   leftovers: [Bool],
 ) {
-  require memory.is_operand(numbers, operand)
+  require memory.as_operand(numbers) == operand
 
   spec cells = memory.column(item, leftovers)
   claim not cell_after([], cells, layout.zero_row)
@@ -66,7 +59,9 @@ proof fn block_holds_plan(
   work: [steps.Step],
   answer: Block,
 ) {
-  require memory.is_operand(a, first), memory.is_operand(b, second), memory.is_operand(c, third)
+  require memory.as_operand(a) == first,
+    memory.as_operand(b) == second,
+    memory.as_operand(c) == third
   require answer.width == made.answer_rows.size
 
   spec rows = OperandRows {
@@ -111,7 +106,9 @@ proof fn plan_gives_answer(
   operation: Operation,
   answer: Block,
 ) {
-  require memory.is_operand(a, first), memory.is_operand(b, second), memory.is_operand(c, third)
+  require memory.as_operand(a) == first,
+    memory.as_operand(b) == second,
+    memory.as_operand(c) == third
   require memory.is_planned(made, answer), made.works_out(operation, first, second, third)
 
   claim every item in 0..memory.item_count {
