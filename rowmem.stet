@@ -118,33 +118,33 @@ pub type Memory {
     }
   }
 
-  claim every pub method {
+  claim every method {
     @item_count == old @item_count and @layout == old @layout and @tag == old @tag
   }
 
   // Only numbers that were really stored raise the limit on the host's memory, and a call that's
   // refused never leaves more of it held.
-  claim every pub method {
+  claim every method {
     @pool.most_in_use == max(old @pool.most_in_use, @pool.rows_in_use)
   }
-  claim every pub method {
+  claim every method {
     if fails { @pool.idle_rows() <= (old @pool).idle_rows() }
   }
 
   // Only `free` takes numbers away, and only `correct` changes them.
-  claim every pub method except [free, correct] {
+  claim every method except [free, correct] {
     every numbers: Numbers { @keeps(numbers, old self) }
   }
 
   // Numbers that were freed never come back, whatever takes their rows.
-  claim every pub method {
+  claim every method {
     every numbers: Numbers {
       if (old self).has_freed(numbers) { @has_freed(numbers) }
     }
   }
 
   // Its own numbers never become another's.
-  claim every pub method {
+  claim every method {
     every numbers: Numbers {
       if @is_foreign(numbers) { (old self).is_foreign(numbers) }
     }
@@ -152,8 +152,8 @@ pub type Memory {
 
   // It only comes to accept an id by drawing that id's tag, and it has one draw for each serial.
   // That's what limits the chance of mistaking a given Numbers, however many calls are made.
-  claim every pub method { @next_serial >= old @next_serial }
-  claim every pub method {
+  claim every method { @next_serial >= old @next_serial }
+  claim every method {
     every id, _ in @stored {
       (old @stored).has(id)
         or (id.serial == old @next_serial
@@ -602,22 +602,6 @@ fn Memory.compute(
   claim if succeeds { @accounts_for(result, old self) } else { identical(self, old self) }
   claim (fails :freed) == (old self).has_freed(at_fault)
   claim (fails :other_memory) == (old self).is_foreign(at_fault)
-  claim every numbers: Numbers { @keeps(numbers, old self) }
-  claim every numbers: Numbers {
-    if (old self).has_freed(numbers) { @has_freed(numbers) }
-  }
-
-  claim @item_count == old @item_count and @layout == old @layout and @tag == old @tag
-  claim @pool.most_in_use == max(old @pool.most_in_use, @pool.rows_in_use)
-  claim @next_serial >= old @next_serial
-  claim every id, _ in @stored {
-    (old @stored).has(id)
-      or (id.serial == old @next_serial
-        and last random_id(limit) returned drawn
-        and limit >= 1 << 62
-        and id.tag == drawn)
-  }
-
   claim (old self).commands_for(operation, [a, b, c])
     == if succeeds { result.commands } else { none }
 
