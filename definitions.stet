@@ -25,9 +25,15 @@ pub spec fn Memory.is_foreign(self, numbers: Numbers) -> Bool {
   not @has(numbers) and not @has_freed(numbers)
 }
 
-// The operand that an operation is refused for, if it's refused for either.
+// The operand that a call is refused for, if it's refused for either. Importers' claims may use it.
 pub spec fn Memory.first_at_fault(self, a: Numbers, b: Numbers) -> Numbers {
   if @has(a) { b } else { a }
+}
+
+// The reason that a call gives for the first operand that the memory doesn't have, if there is one.
+spec fn Memory.fault_in(self, operands: [Numbers]) -> Problem? {
+  first = try operands.first_where(numbers => not @has(numbers))
+  if @has_freed(first) { :freed } else { :other_memory }
 }
 
 // The item's number, which is what `load` returns for it.
@@ -103,8 +109,41 @@ spec fn Memory.cell(self, row: RowIndex, item: Int) -> Bool {
   }
 }
 
+// What every operation promises if it answers, given the memory as it was before the call.
+spec fn Memory.has_answered(
+  self,
+  answer: Answer,
+  earlier: Memory,
+  operation: Operation,
+  operands: [Numbers],
+) -> Bool {
+  earlier.fault_in(operands) is none
+    and @accounts_for(answer, earlier)
+    and earlier.commands_for(operation, operands) == answer.commands
+}
+
+// What every operation promises if it's refused.
+spec fn Memory.has_refused(
+  self,
+  reason: Problem,
+  earlier: Memory,
+  operation: Operation,
+  operands: [Numbers],
+) -> Bool {
+  identical(self, earlier)
+    and reason == (earlier.fault_in(operands) else :out_of_rows)
+    and earlier.commands_for(operation, operands) is none
+}
+
+// Whether each operation would run the same commands in both memories, or be refused by both.
+spec fn Memory.plans_like(self, other: Memory) -> Bool {
+  every operation: Operation, operands: List<Numbers> {
+    @commands_for(operation, operands) == other.commands_for(operation, operands)
+  }
+}
+
 // The commands that an operation runs, or none if it's refused. This says nothing of what they do.
-// It's here to show that they don't depend on the pool.
+// The operations only promise to match it so that `trim` can claim that it changes none of them.
 spec fn Memory.commands_for(self, operation: Operation, operands: [Numbers]) -> List<u64>? {
   first = try @as_operand(operands.get(0) else no_operand)
   second = try @as_operand(operands.get(1) else no_operand)

@@ -402,6 +402,9 @@ pub fn Memory.greatest(self, numbers: Numbers, test: Numbers) -> Extreme? fails 
   @extreme(numbers, :greatest, test)
 }
 
+// The seven operations follow. Each one's first claim says what it works out. What they all promise
+// is stated once, by `has_answered` and `has_refused`.
+
 // Works out a + b for each item, modulo 2 to the power of `width`. One bit more than the wider of
 // the two is enough for any sum, but a width can't be more than 64.
 pub fn Memory.add(edit self, a: Numbers, b: Numbers, width: Width) -> Answer fails Problem
@@ -412,11 +415,8 @@ pub fn Memory.add(edit self, a: Numbers, b: Numbers, width: Width) -> Answer fai
     }
   }
 
-  claim if succeeds { @accounts_for(result, old self) } else { identical(self, old self) }
-  claim (fails :freed) == (old self).has_freed((old self).first_at_fault(a, b))
-  claim (fails :other_memory) == (old self).is_foreign((old self).first_at_fault(a, b))
-  claim (old self).commands_for(:add(width), [a, b])
-    == if succeeds { result.commands } else { none }
+  claim if succeeds { @has_answered(result, old self, :add(width), [a, b]) }
+  claim if fails reason { @has_refused(reason, old self, :add(width), [a, b]) }
   claim never panics except [Memory.keep, Activations.times]
 
   @compute(:add(width), a, b)
@@ -431,11 +431,8 @@ pub fn Memory.subtract(edit self, a: Numbers, b: Numbers, width: Width) -> Answe
     }
   }
 
-  claim if succeeds { @accounts_for(result, old self) } else { identical(self, old self) }
-  claim (fails :freed) == (old self).has_freed((old self).first_at_fault(a, b))
-  claim (fails :other_memory) == (old self).is_foreign((old self).first_at_fault(a, b))
-  claim (old self).commands_for(:subtract(width), [a, b])
-    == if succeeds { result.commands } else { none }
+  claim if succeeds { @has_answered(result, old self, :subtract(width), [a, b]) }
+  claim if fails reason { @has_refused(reason, old self, :subtract(width), [a, b]) }
   claim never panics except [Memory.keep, Activations.times]
 
   @compute(:subtract(width), a, b)
@@ -450,11 +447,11 @@ pub fn Memory.compare(edit self, a: Numbers, comparison: Comparison, b: Numbers)
     }
   }
 
-  claim if succeeds { @accounts_for(result, old self) } else { identical(self, old self) }
-  claim (fails :freed) == (old self).has_freed((old self).first_at_fault(a, b))
-  claim (fails :other_memory) == (old self).is_foreign((old self).first_at_fault(a, b))
-  claim (old self).commands_for(:compare(comparison), [a, b])
-    == if succeeds { result.commands } else { none }
+  claim if succeeds {
+    @has_answered(result, old self, :compare(comparison), [a, b])
+  }
+
+  claim if fails reason { @has_refused(reason, old self, :compare(comparison), [a, b]) }
   claim never panics except [Memory.keep, Activations.times]
 
   @compute(:compare(comparison), a, b)
@@ -468,10 +465,8 @@ pub fn Memory.both(edit self, a: Numbers, b: Numbers) -> Answer fails Problem us
     }
   }
 
-  claim if succeeds { @accounts_for(result, old self) } else { identical(self, old self) }
-  claim (fails :freed) == (old self).has_freed((old self).first_at_fault(a, b))
-  claim (fails :other_memory) == (old self).is_foreign((old self).first_at_fault(a, b))
-  claim (old self).commands_for(:both, [a, b]) == if succeeds { result.commands } else { none }
+  claim if succeeds { @has_answered(result, old self, :both, [a, b]) }
+  claim if fails reason { @has_refused(reason, old self, :both, [a, b]) }
   claim never panics except [Memory.keep, Activations.times]
 
   @compute(:both, a, b)
@@ -485,10 +480,8 @@ pub fn Memory.either(edit self, a: Numbers, b: Numbers) -> Answer fails Problem 
     }
   }
 
-  claim if succeeds { @accounts_for(result, old self) } else { identical(self, old self) }
-  claim (fails :freed) == (old self).has_freed((old self).first_at_fault(a, b))
-  claim (fails :other_memory) == (old self).is_foreign((old self).first_at_fault(a, b))
-  claim (old self).commands_for(:either, [a, b]) == if succeeds { result.commands } else { none }
+  claim if succeeds { @has_answered(result, old self, :either, [a, b]) }
+  claim if fails reason { @has_refused(reason, old self, :either, [a, b]) }
   claim never panics except [Memory.keep, Activations.times]
 
   @compute(:either, a, b)
@@ -502,10 +495,8 @@ pub fn Memory.opposite(edit self, test: Numbers) -> Answer fails Problem uses Ra
     }
   }
 
-  claim if succeeds { @accounts_for(result, old self) } else { identical(self, old self) }
-  claim (fails :freed) == (old self).has_freed(test)
-  claim (fails :other_memory) == (old self).is_foreign(test)
-  claim (old self).commands_for(:opposite, [test]) == if succeeds { result.commands } else { none }
+  claim if succeeds { @has_answered(result, old self, :opposite, [test]) }
+  claim if fails reason { @has_refused(reason, old self, :opposite, [test]) }
   claim never panics except [Memory.keep, Activations.times]
 
   @compute(:opposite, test)
@@ -521,12 +512,9 @@ pub fn Memory.choose(edit self, test: Numbers, a: Numbers, b: Numbers) -> Answer
     }
   }
 
-  spec at_fault = (old self).first_at_fault(test, (old self).first_at_fault(a, b))
-  claim if succeeds { @accounts_for(result, old self) } else { identical(self, old self) }
-  claim (fails :freed) == (old self).has_freed(at_fault)
-  claim (fails :other_memory) == (old self).is_foreign(at_fault)
-  claim (old self).commands_for(:choose(max(a.width, b.width)), [test, a, b])
-    == if succeeds { result.commands } else { none }
+  spec choice = Operation.choose(max(a.width, b.width))
+  claim if succeeds { @has_answered(result, old self, choice, [test, a, b]) }
+  claim if fails reason { @has_refused(reason, old self, choice, [test, a, b]) }
   claim never panics except [Memory.keep, Activations.times]
 
   @compute(:choose(max(a.width, b.width)), test, a, b)
@@ -560,11 +548,10 @@ pub fn Memory.trim(edit self) {
   claim @stored == old @stored
   claim identical(self, Memory { ..old self, stored: @stored, pool: @pool })
   claim @free_row_count() == (old self).free_row_count()
-  claim every operation: Operation {
-    every operands: List<Numbers> {
-      @commands_for(operation, operands) == (old self).commands_for(operation, operands)
-    }
-  }
+
+  // So the next operation runs the commands that it would have, or is refused if it would have
+  // been.
+  claim @plans_like(old self)
 
   @pool.trim()
   @stored.shrink_to_fit()  // It still has room for the entries of freed numbers.
@@ -598,12 +585,8 @@ fn Memory.compute(
     }
   }
 
-  spec at_fault = (old self).first_at_fault(a, (old self).first_at_fault(b, c))
-  claim if succeeds { @accounts_for(result, old self) } else { identical(self, old self) }
-  claim (fails :freed) == (old self).has_freed(at_fault)
-  claim (fails :other_memory) == (old self).is_foreign(at_fault)
-  claim (old self).commands_for(operation, [a, b, c])
-    == if succeeds { result.commands } else { none }
+  claim if succeeds { @has_answered(result, old self, operation, [a, b, c]) }
+  claim if fails reason { @has_refused(reason, old self, operation, [a, b, c]) }
 
   first = @operand(a)
   second = @operand(b)

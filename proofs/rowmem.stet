@@ -182,11 +182,7 @@ proof fn same_rows_same_commands(memory: Memory, other: Memory) {
   require memory.layout == other.layout, memory.sections == other.sections
   require memory.stored == other.stored
 
-  claim every operation: Operation {
-    every operands: List<Numbers> {
-      memory.commands_for(operation, operands) == other.commands_for(operation, operands)
-    }
-  }
+  claim memory.plans_like(other)
 
   prove every row: Int { memory.is_free(row) == other.is_free(row) }
   prove identical(memory.free_rows(), other.free_rows())
