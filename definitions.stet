@@ -46,6 +46,24 @@ pub spec fn Memory.value(self, numbers: Numbers, item: Int) -> Int {
 
 pub spec fn Memory.picks(self, test: Numbers, item: Int) -> Bool { @value(test, item) != 0 }
 
+// Whether it's the least or the greatest number that the test picks, at the lowest picked position
+// that has it. It's none exactly when nothing is picked.
+spec fn Memory.is_extreme(
+  self,
+  best: Extreme?,
+  numbers: Numbers,
+  end: reports.End,
+  test: Numbers,
+) -> Bool {
+  found = best else return every item in 0..@item_count { not @picks(test, item) }
+  @has_picked(found, numbers, test) and every item in 0..@item_count {
+    spec other = @value(numbers, item)
+    not @picks(test, item)
+      or (if end is :least { found.value < other } else { found.value > other })
+      or (found.value == other and found.position <= item)
+  }
+}
+
 // Whether the test picks an item at that position, which has that value.
 pub spec fn Memory.has_picked(self, found: Extreme, numbers: Numbers, test: Numbers) -> Bool {
   found.position < @item_count

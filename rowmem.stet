@@ -293,8 +293,7 @@ pub fn Memory.correct(edit self, numbers: Numbers, corrections: [Correction]) fa
 // Reads every item's number out of the memory.
 pub fn Memory.load(self, numbers: Numbers) -> List<u64> fails Problem {
   claim never panics
-  claim succeeds == @has(numbers)
-  claim (fails :freed) == @has_freed(numbers) and (fails :other_memory) == @is_foreign(numbers)
+  claim @fault_in([numbers]) == if fails reason { reason } else { none }
   claim if succeeds {
     result.size == @item_count and every item, value in result { value == @value(numbers, item) }
   }
@@ -308,8 +307,7 @@ pub fn Memory.load(self, numbers: Numbers) -> List<u64> fails Problem {
 // Counts the items whose number isn't zero, such as those for which a comparison held.
 pub fn Memory.count(self, numbers: Numbers) -> Int fails Problem {
   claim never panics
-  claim succeeds == @has(numbers)
-  claim (fails :freed) == @has_freed(numbers) and (fails :other_memory) == @is_foreign(numbers)
+  claim @fault_in([numbers]) == if fails reason { reason } else { none }
   claim if succeeds {
     result == range_list(0, @item_count).count(item => @value(numbers, item) != 0)
   }
@@ -323,8 +321,7 @@ pub fn Memory.count(self, numbers: Numbers) -> Int fails Problem {
 // Lists the items that the test picks, counted from 0, in rising order.
 pub fn Memory.positions(self, test: Numbers) -> List<Size> fails Problem {
   claim never panics
-  claim succeeds == @has(test)
-  claim (fails :freed) == @has_freed(test) and (fails :other_memory) == @is_foreign(test)
+  claim @fault_in([test]) == if fails reason { reason } else { none }
   claim if succeeds {
     reports.is_rising(result) and every item: Size {
       result.has(item) == (item < @item_count and @picks(test, item))
@@ -340,9 +337,7 @@ pub fn Memory.positions(self, test: Numbers) -> List<Size> fails Problem {
 // Adds up the numbers of the items that the test picks. An i128 has room for any such sum.
 pub fn Memory.total(self, numbers: Numbers, test: Numbers) -> i128 fails Problem {
   claim never panics
-  claim succeeds == (@has(numbers) and @has(test))
-  claim (fails :freed) == @has_freed(@first_at_fault(numbers, test))
-  claim (fails :other_memory) == @is_foreign(@first_at_fault(numbers, test))
+  claim @fault_in([numbers, test]) == if fails reason { reason } else { none }
   claim if succeeds {
     result == range_list(0, @item_count)
       .sum(item => if @picks(test, item) { @value(numbers, item) } else { 0 })
@@ -362,20 +357,8 @@ pub fn Memory.total(self, numbers: Numbers, test: Numbers) -> i128 fails Problem
 // the lowest position wins.
 pub fn Memory.least(self, numbers: Numbers, test: Numbers) -> Extreme? fails Problem {
   claim never panics
-  claim succeeds == (@has(numbers) and @has(test))
-  claim (fails :freed) == @has_freed(@first_at_fault(numbers, test))
-  claim (fails :other_memory) == @is_foreign(@first_at_fault(numbers, test))
-  claim if succeeds {
-    every item in 0..@item_count {
-      if @picks(test, item) {
-        result is some(found)
-          and (found.value < @value(numbers, item)
-            or (found.value == @value(numbers, item) and found.position <= item))
-      }
-    }
-  }
-
-  claim if succeeds and result is some(found) { @has_picked(found, numbers, test) }
+  claim @fault_in([numbers, test]) == if fails reason { reason } else { none }
+  claim if succeeds { @is_extreme(result, numbers, :least, test) }
 
   @extreme(numbers, :least, test)
 }
@@ -384,20 +367,8 @@ pub fn Memory.least(self, numbers: Numbers, test: Numbers) -> Extreme? fails Pro
 // tie, the lowest position wins.
 pub fn Memory.greatest(self, numbers: Numbers, test: Numbers) -> Extreme? fails Problem {
   claim never panics
-  claim succeeds == (@has(numbers) and @has(test))
-  claim (fails :freed) == @has_freed(@first_at_fault(numbers, test))
-  claim (fails :other_memory) == @is_foreign(@first_at_fault(numbers, test))
-  claim if succeeds {
-    every item in 0..@item_count {
-      if @picks(test, item) {
-        result is some(found)
-          and (found.value > @value(numbers, item)
-            or (found.value == @value(numbers, item) and found.position <= item))
-      }
-    }
-  }
-
-  claim if succeeds and result is some(found) { @has_picked(found, numbers, test) }
+  claim @fault_in([numbers, test]) == if fails reason { reason } else { none }
+  claim if succeeds { @is_extreme(result, numbers, :greatest, test) }
 
   @extreme(numbers, :greatest, test)
 }
@@ -523,9 +494,7 @@ pub fn Memory.choose(edit self, test: Numbers, a: Numbers, b: Numbers) -> Answer
 // Gives the numbers' rows back, for later calls to use. A constant has none, and stays usable.
 pub fn Memory.free(edit self, numbers: Numbers) fails Problem {
   claim never panics
-  claim succeeds == (old self).has(numbers)
-  claim (fails :freed) == (old self).has_freed(numbers)
-  claim (fails :other_memory) == (old self).is_foreign(numbers)
+  claim (old self).fault_in([numbers]) == if fails reason { reason } else { none }
   claim if fails { identical(self, old self) }
   claim if succeeds and numbers.source is :stored(_) { @has_freed(numbers) }
   claim every other: Numbers { other.source == numbers.source or @keeps(other, old self) }
@@ -549,8 +518,7 @@ pub fn Memory.trim(edit self) {
   claim identical(self, Memory { ..old self, stored: @stored, pool: @pool })
   claim @free_row_count() == (old self).free_row_count()
 
-  // So the next operation runs the commands that it would have, or is refused if it would have
-  // been.
+  // The next operation runs the same commands, or is refused, just as it would without the trim.
   claim @plans_like(old self)
 
   @pool.trim()
@@ -618,8 +586,8 @@ fn Memory.compute(
 }
 
 fn Memory.operand(self, numbers: Numbers) -> Operand fails Problem {
-  claim if @has(numbers) { succeeds and @as_operand(numbers) == result } else { fails }
-  claim (fails :freed) == @has_freed(numbers) and (fails :other_memory) == @is_foreign(numbers)
+  claim @fault_in([numbers]) == if fails reason { reason } else { none }
+  claim if succeeds { @as_operand(numbers) == result }
 
   match numbers.source {
     :stored(id) => :rows(copy @find(id).rows)
