@@ -5,23 +5,12 @@
 
 import parallel
 import ../column { number_of }
+import ./strips {
+  Line, Strip, add_ones, first_columns, has_column, intersect, lanes, line_columns, ones_before,
+  set_column, strip_cell, strip_columns, strip_lines, unite, zeros,
+}
 
 part proofs/block
-
-// A line is one of the host's cache lines, and one of its widest vectors.
-pub const lanes = 8
-pub type Line = [u64; lanes]
-
-// Column c of a line is bit c / 8 of lane c % 8. Eight neighboring numbers then stay in their own
-// lanes while they're transposed.
-pub const line_columns = 64 * lanes
-
-// A strip is small enough to stay in the host's vector registers.
-pub const strip_lines = 8
-pub type Strip = [Line; strip_lines]
-pub const strip_columns = strip_lines * line_columns
-
-pub const zeros: Strip = [[0; lanes]; strip_lines]
 
 // The cores share out the work in pieces of this many tiles.
 pub const piece_tiles = 16
@@ -43,10 +32,6 @@ pub data Block { width: Width, lines: List<Line> }
 // The index of the line that has one bit of the numbers in a group of `line_columns` columns.
 pub spec fn line_of(width: Int, group: Int, bit: Int) -> Int {
   (group / strip_lines * width + bit) * strip_lines + group % strip_lines
-}
-
-pub spec fn has_column(line: Line, column: Int) -> Bool {
-  column >= 0 and has_bit(line[column % lanes], column / lanes)
 }
 
 // One bit of the number in a column of some tiles.
@@ -112,34 +97,6 @@ pub fn Block.set(edit self, column: Size, value: u64) {
   }
 
   proof spelled_number(self, column, value)
-}
-
-inline fn set_column(edit line: Line, column: Size, is_set: Bool) {
-  proved require column < line_columns
-
-  claim every other in 0..line_columns {
-    has_column(line, other) == if other == column { is_set } else { has_column(old line, other) }
-  }
-
-  line[column % lanes] = with_bit(line[column % lanes], column / lanes, is_set)
-}
-
-inline fn with_bit(word: u64, place: Size, is_set: Bool) -> u64 {
-  proved require place < 64
-
-  claim every k in 0..64 {
-    has_bit(result, k) == if k == place { is_set } else { has_bit(word, k) }
-  } by bits
-
-  (word & ~(u64(1) << place)) | (u64(is_set) << place)
-}
-
-// Asks the host to load the strip that begins at this line into its cache, if there is one.
-pub inline fn prefetch_strip(lines: [Line], start: Size) {
-  strip = lines.slice(start, start + strip_lines) else return
-
-  // Naming a whole line would take two instructions, as the compiler doesn't know it's aligned.
-  for line in 0..strip_lines { strip[line].prefetch(0) }
 }
 
 // Counts the numbers that aren't zero among the first `count` columns, without transposing them.
@@ -217,77 +174,4 @@ pub inline fn nonzero_columns(tiles: [Line], width: Width, index: Size, count: S
   left = count - index * strip_columns
   if left < strip_columns { intersect(edit nonzero, first_columns(left)) }
   nonzero
-}
-
-inline fn unite(edit strip: Strip, other: [Line]) {
-  proved require other.size == strip_lines
-
-  claim every column in 0..strip_columns {
-    strip_cell(strip, column) == (strip_cell(old strip, column) or strip_cell(other, column))
-  }
-
-  for line in 0..strip_lines {
-    invariant every k in 0..strip_lines {
-      every lane in 0..lanes {
-        strip[k][lane] == (old strip)[k][lane] | (if k < line { other[k][lane] } else { 0 })
-      }
-    }
-
-    for lane in 0..lanes { strip[line][lane] |= other[line][lane] }
-  }
-}
-
-inline fn intersect(edit strip: Strip, other: Strip) {
-  claim every column in 0..strip_columns {
-    strip_cell(strip, column) == (strip_cell(old strip, column) and strip_cell(other, column))
-  }
-
-  for line in 0..strip_lines {
-    for lane in 0..lanes { strip[line][lane] &= other[line][lane] }
-  }
-}
-
-pub inline fn count_ones(strip: Strip) -> Int {
-  claim result == ones_before(strip, strip_columns)
-
-  var totals = [u64(0); lanes]
-  add_ones(edit totals, strip)
-  Int(totals.sum())
-}
-
-inline fn add_ones(edit totals: Line, strip: Strip) {
-  proved require totals.sum() <= 1 << 56
-
-  claim never panics
-  claim totals.sum() == (old totals).sum() + ones_before(strip, strip_columns)
-
-  for line in 0..strip_lines {
-    invariant totals.sum() == (old totals).sum() + ones_before(strip, line * line_columns)
-
-    for lane in 0..lanes { totals[lane] += u64(strip[line][lane].count_ones()) }
-    proof ones_in_line(strip, line, 64)
-  }
-}
-
-pub fn first_columns(count: Size) -> Strip {
-  claim every column in 0..strip_columns { strip_cell(result, column) == (column < count) }
-
-  var strip = zeros
-  for line in 0..strip_lines {
-    for lane in 0..lanes {
-      invariant every column in 0..strip_columns {
-        strip_cell(strip, column)
-          == (column < count
-            and column / line_columns * lanes + column % lanes < line * lanes + lane)
-      }
-
-      bits = min(64, (count - line * line_columns - lane).ceil_div(lanes))
-      if bits > 0 {
-        strip[line][lane] = u64.max_value() >> (64 - bits)
-        prove every k in 0..64 { has_bit(u64.max_value() >> (64 - bits), k) == (k < bits) } by bits
-      }
-    }
-  }
-
-  strip
 }

@@ -3,9 +3,10 @@
 import masks { clear_first_set_bit, first_set_bit }
 import parallel
 import ../column { number_of }
-import ./block {
-  Block, Line, Strip, cell, has_column, lanes, line_columns, piece_columns, piece_tiles, strip_cell,
-  strip_columns, strip_lines, zeros,
+import ./block { Block, cell, piece_columns, piece_tiles }
+import ./strips {
+  Line, Strip, first_marked, has_column, has_mark, in_any_lane, is_blank, lanes, line_columns,
+  strip_cell, strip_columns, strip_lines, zeros,
 }
 
 part proofs/reports
@@ -31,7 +32,7 @@ inline fn Test.in_tile(self, tile: Size, count: Size) -> Strip {
   claim @is_marked_by(result, tile, count)
 
   match self {
-    :constant(true) => block.first_columns(count - tile * strip_columns)
+    :constant(true) => strips.first_columns(count - tile * strip_columns)
     :constant(false) => zeros
     :stored(held) => block.nonzero_columns(held.lines, held.width, tile, count)
   }
@@ -100,16 +101,6 @@ inline fn add_columns(edit found: List<Size>, line: Line, start: Size) {
   }
 }
 
-inline fn in_any_lane(line: Line) -> u64 {
-  claim every k in 0..64 {
-    has_bit(result, k) == any lane in 0..lanes { has_bit(line[lane], k) }
-  }
-
-  var bits = u64(0)
-  for lane in 0..lanes { bits |= line[lane] }
-  bits
-}
-
 // Adds up the picked numbers among the first `count` columns.
 pub fn total(numbers: Block, test: Test, count: Size) -> i128 {
   proved require numbers.is_for(count), test.is_for(count)
@@ -173,7 +164,7 @@ inline fn total_in_tile(numbers: Block, tile: Size, picked: Strip) -> i128 {
 
     ones = having_bit(numbers, tile, picked, bit, true)
     proof sum_of_one_more_bit(numbers, tile, picked, ones, bit, strip_columns)
-    sum = 2 * sum + block.count_ones(ones)
+    sum = 2 * sum + strips.count_ones(ones)
   }
 
   sum
@@ -291,50 +282,6 @@ pub simd fn first_picked(test: Test, count: Size) -> Size? {
   none
 }
 
-inline fn first_marked(strip: Strip) -> Size? {
-  claim never panics
-  claim if result is some(first) { first < strip_columns and strip_cell(strip, first) }
-  claim every column in 0..(result else strip_columns) { not strip_cell(strip, column) }
-
-  for line in 0..strip_lines {
-    bits = in_any_lane(strip[line])
-    if bits == 0 { continue }
-    bit = first_set_bit(bits)
-    lane = strip[line].find_where(word => (word >> bit) & 1 == 1) else never
-    return line * line_columns + bit * lanes + lane
-  }
-
-  none
-}
-
-inline fn is_blank(strip: Strip) -> Bool {
-  claim result == not has_mark(strip)
-
-  var merged = [u64(0); lanes]
-  for line in 0..strip_lines {
-    invariant every lane in 0..lanes {
-      every k in 0..64 {
-        has_bit(merged[lane], k) == any earlier in 0..line { has_bit(strip[earlier][lane], k) }
-      }
-    }
-
-    for lane in 0..lanes { merged[lane] |= strip[line][lane] }
-  }
-
-  // The lowest bit that's set anywhere belongs to a column that's marked.
-  bits = in_any_lane(merged)
-  spec bit = first_set_bit(bits)
-  prove every line in 0..strip_lines {
-    every lane in 0..lanes {
-      if has_bit(strip[line][lane], bit) {
-        strip_cell(strip, line * line_columns + bit * lanes + lane)
-      }
-    }
-  }
-
-  bits == 0
-}
-
 // Marks those of a tile's marked columns in which the bit is set, or else those in which it's
 // clear.
 inline fn having_bit(numbers: Block, tile: Size, marked: Strip, bit: Size, is_set: Bool) -> Strip {
@@ -343,7 +290,7 @@ inline fn having_bit(numbers: Block, tile: Size, marked: Strip, bit: Size, is_se
   claim never panics
   claim are_having_bit(result, numbers, tile, marked, bit, is_set)
 
-  block.prefetch_strip(numbers.lines, ((tile + 1) * numbers.width + bit) * strip_lines)
+  strips.prefetch_strip(numbers.lines, ((tile + 1) * numbers.width + bit) * strip_lines)
   strip = numbers.lines.chunk(tile * numbers.width + bit, strip_lines)
   proof block.cells_of_strip(numbers.lines, strip, numbers.width, tile, bit)
   flip = if is_set { 0 } else { u64.max_value() }

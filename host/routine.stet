@@ -1,11 +1,11 @@
 // Carries out a routine's steps on every tile of some blocks.
 
-import ./block {
-  Block, Line, Strip, cell, cells, lanes, piece_tiles, prefetch_strip, strip_cell, strip_columns,
-  strip_lines, tile_lines, zeros,
-}
+import ./block { Block, cell, cells, piece_tiles, tile_lines }
 import ./execute { majority }
 import ./steps { Flip, Input, OperandBits, OperandWidths, Routine, Step, bit_after }
+import ./strips {
+  Line, Strip, lanes, prefetch_strip, strip_cell, strip_columns, strip_lines, zeros,
+}
 
 part proofs/routine
 

@@ -51,7 +51,7 @@ fn random_block(width: block.Width, columns: Size, edit rng: random.Rng) -> Bloc
 }
 
 fn expect_plain_result(seed: Int, size: Size, tiles: Size) {
-  columns = tiles * block.strip_columns
+  columns = tiles * strips.strip_columns
   var rng = random.new(seed)
   var plain = Machine.new(Layout { columns, rows: 15, compute_rows: 4 }, 1)
   program = any_program(size, edit rng)

@@ -3,8 +3,11 @@
 
 import parallel
 import ./block {
-  Block, Line, Width, cell, cells_of_tiles, has_column, lanes, line_columns, line_of, piece_columns,
-  piece_tiles, prefetch_strip, spelled_number, spells, strip_columns, strip_lines, tile_lines,
+  Block, Width, cell, cells_of_tiles, line_of, piece_columns, piece_tiles, spelled_number, spells,
+  tile_lines,
+}
+import ./strips {
+  Line, has_column, lanes, line_columns, prefetch_strip, strip_columns, strip_lines,
 }
 
 part proofs/transpose

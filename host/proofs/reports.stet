@@ -105,7 +105,7 @@ proof fn sum_of_one_more_bit(
   decreases count
 
   claim marked_sum(numbers, tile, marked, bit, count)
-    == 2 * marked_sum(numbers, tile, marked, bit + 1, count) + block.ones_before(ones, count)
+    == 2 * marked_sum(numbers, tile, marked, bit + 1, count) + strips.ones_before(ones, count)
 
   if count > 0 {
     sum_of_one_more_bit(numbers, tile, marked, ones, bit, count - 1)
@@ -187,10 +187,6 @@ spec fn are_leading(
       not strip_cell(picked, column) or end.is_ahead(value, high)
     }
   }
-}
-
-spec fn has_mark(strip: Strip) -> Bool {
-  any column in 0..strip_columns { strip_cell(strip, column) }
 }
 
 proof fn all_bits_are_the_number(numbers: Block, tile: Int) {

@@ -5,8 +5,8 @@ spec fn agrees(expected: Bool?, actual: Bool) -> Bool { expected is none or expe
 
 // A cell of the first tile.
 spec fn tile_cell(lines: [Line], strip: Int, column: Int) -> Bool {
-  lines.get(strip * strip_lines + column / block.line_columns) is some(line)
-    and block.has_column(line, column % block.line_columns)
+  lines.get(strip * strip_lines + column / strips.line_columns) is some(line)
+    and strips.has_column(line, column % strips.line_columns)
 }
 
 spec fn area_of(input: Input, operands: Operands, scratch: [Line]) -> [Line] {
