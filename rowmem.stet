@@ -313,7 +313,7 @@ pub fn Memory.count(self, numbers: Numbers) -> Int fails Problem {
   }
 
   match numbers.source {
-    :stored(id) => @find(id).cells.count_nonzero(@item_count)
+    :stored(id) => reports.count_nonzero(@find(id).cells, @item_count)
     :constant(value) => if value == 0 { 0 } else { @item_count }
   }
 }

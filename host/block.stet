@@ -3,11 +3,9 @@
 // Each row is cut into strips, and the strips of all the rows for the same columns lie together as
 // a tile, lowest bit first. So work on whole rows goes through the host's memory once, in order.
 
-import parallel
 import ../column { number_of }
 import ./strips {
-  Line, Strip, add_ones, first_columns, has_column, intersect, lanes, line_columns, ones_before,
-  set_column, strip_cell, strip_columns, strip_lines, unite, zeros,
+  Line, has_column, lanes, line_columns, set_column, strip_cell, strip_columns, strip_lines,
 }
 
 part proofs/block
@@ -97,81 +95,4 @@ pub fn Block.set(edit self, column: Size, value: u64) {
   }
 
   proof spelled_number(self, column, value)
-}
-
-// Counts the numbers that aren't zero among the first `count` columns, without transposing them.
-pub fn Block.count_nonzero(self, count: Size) -> Int {
-  proved require @is_for(count)
-
-  claim result == range_list(0, count).count(column => @number(column) != 0)
-
-  counts = parallel.filled_by(count.ceil_div(piece_columns), piece => @count_in_piece(piece, count))
-  proof pieces_add_up(self, counts, count, counts.size)
-  counts.sum()
-}
-
-fn Block.count_in_piece(self, piece: Size, count: Size) -> Int {
-  proved require @is_for(count), piece * piece_columns < count
-
-  claim never panics
-  claim 0 <= result <= min(piece_columns, count - piece * piece_columns)
-  claim result
-    == nonzero_count(@lines, @width, piece * piece_columns, min(count, (piece + 1) * piece_columns))
-
-  tiles = @lines.chunk_up_to(piece, piece_tiles * tile_lines(@width))
-  columns = min(piece_columns, count - piece * piece_columns)
-  proof same_cells_same_count(@lines, tiles, @width, piece * piece_columns, columns)
-  count_in_tiles(tiles, @width, columns)
-}
-
-simd fn count_in_tiles(tiles: [Line], width: Width, count: Size) -> Int {
-  proved require tiles.size >= count.ceil_div(strip_columns) * tile_lines(width)
-
-  claim never panics
-  claim result == nonzero_count(tiles, width, 0, count)
-
-  var totals = [u64(0); lanes]
-  for index in 0..count.ceil_div(strip_columns) {
-    invariant totals.sum() == nonzero_count(tiles, width, 0, min(count, index * strip_columns))
-
-    nonzero = nonzero_columns(tiles, width, index, count)
-    add_ones(edit totals, nonzero)
-    proof one_more_tile(
-      tiles,
-      width,
-      index * strip_columns,
-      nonzero,
-      min(count - index * strip_columns, strip_columns),
-      strip_columns,
-    )
-  }
-
-  Int(totals.sum())
-}
-
-// Marks the columns of one tile whose number isn't zero, among the first `count` of all the tiles.
-pub inline fn nonzero_columns(tiles: [Line], width: Width, index: Size, count: Size) -> Strip {
-  proved require tiles.size >= (index + 1) * tile_lines(width), index * strip_columns < count
-
-  claim every column in 0..strip_columns {
-    strip_cell(result, column)
-      == (index * strip_columns + column < count
-        and any bit in 0..width { cell(tiles, width, index * strip_columns + column, bit) })
-  }
-
-  var nonzero = zeros
-  for bit in 0..width {
-    invariant every column in 0..strip_columns {
-      strip_cell(nonzero, column)
-        == any lower in 0..bit { cell(tiles, width, index * strip_columns + column, lower) }
-    }
-
-    strip = tiles.chunk(index * width + bit, strip_lines)
-    proof cells_of_strip(tiles, strip, width, index, bit)
-    unite(edit nonzero, strip)
-  }
-
-  left = count - index * strip_columns
-  if left < strip_columns { intersect(edit nonzero, first_columns(left)) }
-  nonzero
 }

@@ -1,12 +1,14 @@
-// Reports on the columns that a test picks, a tile at a time and without transposing them.
+// Counts and reports on the columns that a test picks, a tile at a time and without transposing
+// them.
 
 import masks { clear_first_set_bit, first_set_bit }
 import parallel
 import ../column { number_of }
-import ./block { Block, cell, piece_columns, piece_tiles }
+import ./block { Block, Width, cell, piece_columns, piece_tiles, tile_lines }
 import ./strips {
-  Line, Strip, first_marked, has_column, has_mark, in_any_lane, is_blank, lanes, line_columns,
-  strip_cell, strip_columns, strip_lines, zeros,
+  Line, Strip, add_ones, count_ones, first_columns, first_marked, has_column, has_mark, in_any_lane,
+  intersect, is_blank, lanes, line_columns, ones_before, prefetch_strip, strip_cell, strip_columns,
+  strip_lines, unite, zeros,
 }
 
 part proofs/reports
@@ -32,10 +34,94 @@ inline fn Test.in_tile(self, tile: Size, count: Size) -> Strip {
   claim @is_marked_by(result, tile, count)
 
   match self {
-    :constant(true) => strips.first_columns(count - tile * strip_columns)
+    :constant(true) => first_columns(count - tile * strip_columns)
     :constant(false) => zeros
-    :stored(held) => block.nonzero_columns(held.lines, held.width, tile, count)
+    :stored(held) => nonzero_columns(held.lines, held.width, tile, count)
   }
+}
+
+// Counts the numbers that aren't zero among the first `count` columns, without transposing them.
+pub fn count_nonzero(numbers: Block, count: Size) -> Int {
+  proved require numbers.is_for(count)
+
+  claim result == range_list(0, count).count(column => numbers.number(column) != 0)
+
+  counts = parallel.filled_by(
+    count.ceil_div(piece_columns),
+    piece => count_in_piece(numbers, piece, count),
+  )
+  proof pieces_add_up(numbers, counts, count, counts.size)
+  counts.sum()
+}
+
+fn count_in_piece(numbers: Block, piece: Size, count: Size) -> Int {
+  proved require numbers.is_for(count), piece * piece_columns < count
+
+  claim never panics
+  claim 0 <= result <= min(piece_columns, count - piece * piece_columns)
+  claim result == nonzero_count(
+    numbers.lines,
+    numbers.width,
+    piece * piece_columns,
+    min(count, (piece + 1) * piece_columns),
+  )
+
+  tiles = numbers.lines.chunk_up_to(piece, piece_tiles * tile_lines(numbers.width))
+  columns = min(piece_columns, count - piece * piece_columns)
+  proof same_cells_same_count(numbers.lines, tiles, numbers.width, piece * piece_columns, columns)
+  count_in_tiles(tiles, numbers.width, columns)
+}
+
+simd fn count_in_tiles(tiles: [Line], width: Width, count: Size) -> Int {
+  proved require tiles.size >= count.ceil_div(strip_columns) * tile_lines(width)
+
+  claim never panics
+  claim result == nonzero_count(tiles, width, 0, count)
+
+  var totals = [u64(0); lanes]
+  for index in 0..count.ceil_div(strip_columns) {
+    invariant totals.sum() == nonzero_count(tiles, width, 0, min(count, index * strip_columns))
+
+    nonzero = nonzero_columns(tiles, width, index, count)
+    add_ones(edit totals, nonzero)
+    proof one_more_tile(
+      tiles,
+      width,
+      index * strip_columns,
+      nonzero,
+      min(count - index * strip_columns, strip_columns),
+      strip_columns,
+    )
+  }
+
+  Int(totals.sum())
+}
+
+// Marks the columns of one tile whose number isn't zero, among the first `count` of all the tiles.
+inline fn nonzero_columns(tiles: [Line], width: Width, index: Size, count: Size) -> Strip {
+  proved require tiles.size >= (index + 1) * tile_lines(width), index * strip_columns < count
+
+  claim every column in 0..strip_columns {
+    strip_cell(result, column)
+      == (index * strip_columns + column < count
+        and any bit in 0..width { cell(tiles, width, index * strip_columns + column, bit) })
+  }
+
+  var nonzero = zeros
+  for bit in 0..width {
+    invariant every column in 0..strip_columns {
+      strip_cell(nonzero, column)
+        == any lower in 0..bit { cell(tiles, width, index * strip_columns + column, lower) }
+    }
+
+    strip = tiles.chunk(index * width + bit, strip_lines)
+    proof block.cells_of_strip(tiles, strip, width, index, bit)
+    unite(edit nonzero, strip)
+  }
+
+  left = count - index * strip_columns
+  if left < strip_columns { intersect(edit nonzero, first_columns(left)) }
+  nonzero
 }
 
 // Lists those of the first `count` columns whose number isn't zero.
@@ -46,7 +132,7 @@ pub fn positions(test: Block, count: Size) -> List<Size> {
 
   // A list that grew as it was filled could take twice the memory that it needs.
   var found = List<Size>()
-  found.reserve(test.count_nonzero(count))
+  found.reserve(count_nonzero(test, count))
   add_positions(edit found, test, count)
   found
 }
@@ -59,7 +145,7 @@ simd fn add_positions(edit found: List<Size>, test: Block, count: Size) {
   for tile in 0..count.ceil_div(strip_columns) {
     invariant lists_nonzero(found, test, min(count, tile * strip_columns))
 
-    picked = block.nonzero_columns(test.lines, test.width, tile, count)
+    picked = nonzero_columns(test.lines, test.width, tile, count)
     for line in 0..strip_lines {
       invariant lists_nonzero(found, test, min(count, tile * strip_columns + line * line_columns))
 
@@ -164,7 +250,7 @@ inline fn total_in_tile(numbers: Block, tile: Size, picked: Strip) -> i128 {
 
     ones = having_bit(numbers, tile, picked, bit, true)
     proof sum_of_one_more_bit(numbers, tile, picked, ones, bit, strip_columns)
-    sum = 2 * sum + strips.count_ones(ones)
+    sum = 2 * sum + count_ones(ones)
   }
 
   sum
@@ -290,7 +376,7 @@ inline fn having_bit(numbers: Block, tile: Size, marked: Strip, bit: Size, is_se
   claim never panics
   claim are_having_bit(result, numbers, tile, marked, bit, is_set)
 
-  strips.prefetch_strip(numbers.lines, ((tile + 1) * numbers.width + bit) * strip_lines)
+  prefetch_strip(numbers.lines, ((tile + 1) * numbers.width + bit) * strip_lines)
   strip = numbers.lines.chunk(tile * numbers.width + bit, strip_lines)
   proof block.cells_of_strip(numbers.lines, strip, numbers.width, tile, bit)
   flip = if is_set { 0 } else { u64.max_value() }

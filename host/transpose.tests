@@ -1,4 +1,5 @@
 import random
+import ./reports { count_nonzero }
 
 // Like a block that has been used before, it doesn't start out as zeros.
 fn block_of_ones(width: Width, count: Size) -> Block {
@@ -25,7 +26,7 @@ fn expect_round_trip(width: Width, count: Size) {
   expect write(edit written, values)
   expect List.filled_by(count, column => read_plainly(written, column)) == values
   expect read(written, count) == values
-  expect written.count_nonzero(count) == values.count(value => value != 0)
+  expect count_nonzero(written, count) == values.count(value => value != 0)
 }
 
 test "at every width, each value goes down its own column and comes back" {
@@ -56,7 +57,7 @@ test "a value with one bit too many is noticed, wherever it is" {
 
 test "columns past the last number aren't counted" {
   count = each(0, 1, 7, 8, 9, 63, 64, 65, 505, 512, 1216, 4095, 4096, 4097)
-  expect block_of_ones(2, count).count_nonzero(count) == count
+  expect count_nonzero(block_of_ones(2, count), count) == count
 }
 
 test "at every width, setting a column replaces its value and leaves the others" {
