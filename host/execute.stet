@@ -4,9 +4,9 @@
 import ../column { cell_after }
 import ../commands { Command, RowIndex }
 
-// Columns never affect each other, so all of the commands can be run on one strip of them before
-// the next. A strip of this many words keeps the compute rows in the host's fastest cache.
-const strip_words = 256
+// Columns never affect each other, so all of the commands can be run on one stretch of them before
+// the next. A stretch of this many words keeps the compute rows in the host's fastest cache.
+const stretch_words = 256
 
 // The commands must all be for this section.
 pub simd fn run(edit section: [u64], words_per_row: Size, program: [Command]) {
@@ -15,7 +15,7 @@ pub simd fn run(edit section: [u64], words_per_row: Size, program: [Command]) {
   claim never panics
   claim is_outcome(section, old section, words_per_row, program)
 
-  for start in 0..words_per_row by strip_words {
+  for start in 0..words_per_row by stretch_words {
     invariant every row: RowIndex {
       every word in 0..words_per_row {
         word_at(section, words_per_row, row, word) == word_after(
@@ -28,7 +28,7 @@ pub simd fn run(edit section: [u64], words_per_row: Size, program: [Command]) {
       }
     }
 
-    size = min(strip_words, words_per_row - start)
+    size = min(stretch_words, words_per_row - start)
     for done, command in program {
       invariant every row: RowIndex {
         every word in 0..words_per_row {
@@ -42,12 +42,12 @@ pub simd fn run(edit section: [u64], words_per_row: Size, program: [Command]) {
         }
       }
 
-      run_on_strip(edit section, words_per_row, start, size, command)
+      run_on_stretch(edit section, words_per_row, start, size, command)
     }
   }
 }
 
-inline fn run_on_strip(
+inline fn run_on_stretch(
   edit section: [u64],
   words_per_row: Size,
   start: Size,
