@@ -18,7 +18,8 @@ import ./host/block { Block }
 import ./host/pool { Pool }
 import ./host/reports
 import ./host/routine { Operands, Tiles }
-import ./host/steps { OperandRows }
+import ./host/steps { Step }
+import ./host/translate { OperandRows }
 import ./host/transpose
 import ./layout
 import ./machine { SectionCount }
@@ -568,7 +569,7 @@ fn Memory.compute(
   proof machine.encoded_program(@layout, made.program)
 
   rows = OperandRows { first: first.row_list(), second: second.row_list(), third: third.row_list() }
-  work = steps.translate(batch.programs[0], rows, made.answer_rows)
+  work = translate.translate(batch.programs[0], rows, made.answer_rows)
   var cells = @pool.get(made.answer_rows.size)
   tiles = Operands { first: @tiles(a), second: @tiles(b), third: @tiles(c) }
   routine.run(work, tiles, edit cells)

@@ -1,13 +1,20 @@
-// Carries out a routine's steps on every tile of some blocks.
+// A routine is a list of steps, which this carries out on every tile of some blocks.
 
 import ./block { Block, cell, cells, piece_tiles, tile_lines }
 import ./execute { majority }
-import ./steps { Flip, Input, OperandBits, OperandWidths, Routine, Step, bit_after }
+import ./steps { Flip, Input, OperandBits, OperandWidths, Step, bit_after, inputs_are_kept }
 import ./strips {
   Line, Strip, lanes, prefetch_strip, strip_cell, strip_columns, strip_lines, zeros,
 }
 
 part proofs/routine
+
+// The steps that work out one tile of an answer, and how much scratch space they need.
+pub data Routine { steps: List<Step>, scratch_strips: Size }
+
+// A loose limit, which only shows that sizes can't overflow: a strip for each gate that a list has
+// room for, and the one of zeros.
+pub const max_scratch_strips = (1 << 48) + 1
 
 // The rows of an operand, as a block has them. A constant has none.
 pub data Tiles { width: Size = 0, lines: [Line] = [] }
@@ -30,17 +37,14 @@ spec fn Operands.widths(self) -> OperandWidths {
 
 // Whether a column of the answer holds each bit that the steps work out for it.
 pub spec fn is_answered(
-  program: [Step],
+  steps: [Step],
   operands: Operands,
   answer: [Line],
   width: Int,
   column: Int,
 ) -> Bool {
   every bit in 0..width {
-    agrees(
-      bit_after(program, operands.bits(column), :answer(bit)),
-      cell(answer, width, column, bit),
-    )
+    agrees(bit_after(steps, operands.bits(column), :answer(bit)), cell(answer, width, column, bit))
   }
 }
 
@@ -55,7 +59,7 @@ spec fn Operands.have_tiles(self, count: Int) -> Bool {
 // Whether the operands have this many tiles, and every strip that the routine names exists.
 pub spec fn can_run(routine: Routine, operands: Operands, width: Int, tiles: Int) -> Bool {
   operands.have_tiles(tiles)
-    and routine.scratch_strips <= steps.max_scratch_strips
+    and routine.scratch_strips <= max_scratch_strips
     and every step in routine.steps { step.fits(operands.widths(), routine.scratch_strips, width) }
 }
 

@@ -3,6 +3,7 @@ import random
 import ../commands { Command, Row, RowIndex }
 import ../layout { Layout }
 import ../machine { Machine }
+import ./translate { OperandRows }
 
 const first_rows: List<RowIndex> = [7]
 const second_rows: List<RowIndex> = [6, 8, 5]
@@ -64,14 +65,14 @@ fn expect_plain_result(seed: Int, size: Size, tiles: Size) {
   _ = plain.run(program.map(command => command.encode()))
 
   var answer = random_block(4, columns, edit rng)
-  rows = steps.OperandRows { first: first_rows, second: second_rows, third: third_rows }
+  rows = OperandRows { first: first_rows, second: second_rows, third: third_rows }
   operands = Operands {
     first: Tiles { width: 1, lines: a.lines },
     second: Tiles { width: 3, lines: b.lines },
     third: Tiles { width: 2, lines: c.lines },
   }
 
-  run(steps.translate(program, rows, answer_rows), operands, edit answer)
+  run(translate.translate(program, rows, answer_rows), operands, edit answer)
   for bit, row in answer_rows { expect row_of(answer, bit) == plain.read_row(at(row)) }
 }
 

@@ -56,7 +56,7 @@ proof fn block_holds_plan(
   third: Operand,
   tiles: Operands,
   made: plan.Plan,
-  work: [steps.Step],
+  work: [Step],
   answer: Block,
 ) {
   require memory.as_operand(a) == first,
@@ -73,7 +73,7 @@ proof fn block_holds_plan(
   require tiles.first == memory.tiles(a),
     tiles.second == memory.tiles(b),
     tiles.third == memory.tiles(c)
-  require steps.stand_for(work, made.program, rows, made.answer_rows)
+  require translate.stand_for(work, made.program, rows, made.answer_rows)
   require every item in 0..memory.item_count {
     routine.is_answered(work, tiles, answer.lines, answer.width, item)
   }

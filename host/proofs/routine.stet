@@ -58,21 +58,21 @@ proof fn input_is_known(
       tile_cell(area_of(input, tiles, scratch), input.strip, column),
     )
   } by {
-    steps.inputs_are_kept(done, tiles.bits(column))
+    inputs_are_kept(done, tiles.bits(column))
   }
 }
 
 proof fn first_tile(
-  program: [Step],
+  steps: [Step],
   tiles: Operands,
   accumulator: Strip,
   scratch: [Line],
   out: [Line],
   width: block.Width,
 ) {
-  require has_followed(program, tiles, accumulator, scratch, out)
+  require has_followed(steps, tiles, accumulator, scratch, out)
 
-  claim every column in 0..strip_columns { is_answered(program, tiles, out, width, column) }
+  claim every column in 0..strip_columns { is_answered(steps, tiles, out, width, column) }
 }
 
 proof fn later_bits(operand: Tiles, tile: Size, column: Int) {
@@ -83,7 +83,7 @@ proof fn later_bits(operand: Tiles, tile: Size, column: Int) {
 
 // Answering some more tiles leaves the earlier ones answered.
 proof fn more_tiles(
-  program: [Step],
+  steps: [Step],
   operands: Operands,
   before: [Line],
   after: [Line],
@@ -98,15 +98,15 @@ proof fn more_tiles(
   require added.size >= count * tile_lines(width), before.size == after.size >= start + added.size
   require after[..start] == before[..start], after[start..start + added.size] == added
   require every column in 0..tile * strip_columns {
-    is_answered(program, operands, before, width, column)
+    is_answered(steps, operands, before, width, column)
   }
 
   require every column in 0..count * strip_columns {
-    is_answered(program, operands.from(tile), added, width, column)
+    is_answered(steps, operands.from(tile), added, width, column)
   }
 
   claim every column in 0..(tile + count) * strip_columns {
-    is_answered(program, operands, after, width, column)
+    is_answered(steps, operands, after, width, column)
   } by {
     if column >= tile * strip_columns {
       spec within = column - tile * strip_columns

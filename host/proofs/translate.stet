@@ -1,18 +1,5 @@
 // What a translator's steps have worked out so far.
-part of steps
-
-// Steps never write to an operand, or to the strip of zeros.
-pub proof fn inputs_are_kept(steps: [Step], bits: OperandBits) {
-  claim every bit: Size {
-    bit_after(steps, bits, :strip(:first, bit)) == bits.first.get(bit)
-      and bit_after(steps, bits, :strip(:second, bit)) == bits.second.get(bit)
-      and bit_after(steps, bits, :strip(:third, bit)) == bits.third.get(bit)
-  }
-
-  claim bit_after(steps, bits, :strip(:scratch, 0)) == false
-
-  if steps.size > 0 { inputs_are_kept(steps[..steps.size - 1], bits) }
-}
+part of translate
 
 spec fn Translator.is_for(self, operands: OperandRows, gates_done: Int) -> Bool {
   @operands == operands and @is_inverted.size == gates_done == @saved_in.size
