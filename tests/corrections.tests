@@ -1,66 +1,59 @@
 // Corrects a few parcels after they've been weighed again.
 import cores
 import rowmem { Correction, Extreme, Layout, Memory, Numbers, Problem, constant }
-
-const weights: List<u64> = [29_900, 1_290, 30_550, 31_000, 500, 31_000]
+import ./samples { six_parcels, weights }
 
 fn fix(position: Size, value: u64) -> Correction { Correction { position, value } }
 
-// Returns the memory, the weights and the test that picks the overweight parcels.
-fn six_parcels() -> (Memory, Numbers, Numbers) {
-  var memory = Memory.new(6)
-  weight = memory.store(weights, 15)
-  over = memory.compare(weight, :greater, constant(30_000)).numbers
-  (memory, weight, over)
-}
-
 test "later calls see the corrected values, and earlier answers stay as they were" {
-  var (memory, weight, over) = six_parcels()
+  var (memory, parcels) = six_parcels()
   free_rows = memory.free_row_count()
-  memory.correct(weight, [fix(2, 29_550), fix(4, 0)])
-  expect memory.load(weight) == [29_900, 1_290, 29_550, 31_000, 0, 31_000]
-  expect memory.count(weight) == 5 and memory.total(weight, constant(1)) == 122_740
+  memory.correct(parcels.weight, [fix(2, 29_550), fix(4, 0)])
+  expect memory.load(parcels.weight) == [29_900, 1_290, 29_550, 31_000, 0, 31_000]
+  expect memory.count(parcels.weight) == 5 and memory.total(parcels.weight, constant(1)) == 122_740
   expect memory.free_row_count() == free_rows
-  expect memory.positions(over) == [2, 3, 5]
-  still_over = memory.compare(weight, :greater, constant(30_000)).numbers
+  expect memory.positions(parcels.over) == [2, 3, 5]
+  still_over = memory.compare(parcels.weight, :greater, constant(30_000)).numbers
   expect memory.positions(still_over) == [3, 5]
 }
 
 test "the later of two values stands, and an empty list changes nothing" {
-  var (memory, weight, _) = six_parcels()
-  memory.correct(weight, [fix(5, 100), fix(0, 32_767), fix(5, 200)])
-  expect memory.load(weight) == [32_767, 1_290, 30_550, 31_000, 500, 200]
-  memory.correct(weight, [])
-  expect memory.load(weight) == [32_767, 1_290, 30_550, 31_000, 500, 200]
+  var (memory, parcels) = six_parcels()
+  memory.correct(parcels.weight, [fix(5, 100), fix(0, 32_767), fix(5, 200)])
+  expect memory.load(parcels.weight) == [32_767, 1_290, 30_550, 31_000, 500, 200]
+  memory.correct(parcels.weight, [])
+  expect memory.load(parcels.weight) == [32_767, 1_290, 30_550, 31_000, 500, 200]
 }
 
 test "an answer can be corrected, which leaves its operands alone" {
-  var (memory, weight, over) = six_parcels()
-  memory.correct(over, [fix(3, 0), fix(0, 1)])
-  expect memory.positions(over) == [0, 2, 5] and memory.total(weight, over) == 91_450
-  expect memory.load(weight) == weights
+  var (memory, parcels) = six_parcels()
+  memory.correct(parcels.over, [fix(3, 0), fix(0, 1)])
+  expect memory.positions(parcels.over) == [0, 2, 5]
+    and memory.total(parcels.weight, parcels.over) == 91_450
+  expect memory.load(parcels.weight) == weights
 }
 
 test "a copy and its original are corrected apart" {
-  var (original, weight, _) = six_parcels()
+  var (original, parcels) = six_parcels()
   var copied = copy original
-  copied.correct(weight, [fix(1, 1_300)])
-  original.correct(weight, [fix(4, 600)])
-  expect copied.load(weight) == [29_900, 1_300, 30_550, 31_000, 500, 31_000]
-  expect original.load(weight) == [29_900, 1_290, 30_550, 31_000, 600, 31_000]
+  copied.correct(parcels.weight, [fix(1, 1_300)])
+  original.correct(parcels.weight, [fix(4, 600)])
+  expect copied.load(parcels.weight) == [29_900, 1_300, 30_550, 31_000, 500, 31_000]
+  expect original.load(parcels.weight) == [29_900, 1_290, 30_550, 31_000, 600, 31_000]
 }
 
 test "copies that are corrected at the same time each see only their own correction" {
-  (original, weight, _) = six_parcels()
+  (original, parcels) = six_parcels()
   copies = cores.map([0, 1, 2, 3], position => {
     var memory = copy original
-    memory.correct(weight, [fix(position, 7)])
+    memory.correct(parcels.weight, [fix(position, 7)])
     memory
   })
 
-  expect original.load(weight) == weights
+  expect original.load(parcels.weight) == weights
   for position, memory in copies {
-    expect memory.load(weight) == List.filled_by(6, i => if i == position { 7 } else { weights[i] })
+    expect memory.load(parcels.weight)
+      == List.filled_by(6, i => if i == position { 7 } else { weights[i] })
   }
 }
 
@@ -91,30 +84,39 @@ test "an item can be corrected to the largest number" {
 }
 
 test "a position past the last item is refused, unless the numbers are at fault" {
-  var (memory, weight, _) = six_parcels()
-  (_, foreign, _) = six_parcels()
-  expect memory.correct(weight, [fix(6, 100)]) fails :no_such_item(6)
+  var (memory, parcels) = six_parcels()
+  (_, elsewhere) = six_parcels()
+  expect memory.correct(parcels.weight, [fix(6, 100)]) fails :no_such_item(6)
 
   corrections = each<List<Correction>>([fix(6, 100)], [fix(0, 32_768)], [])
   expect memory.correct(constant(5), corrections) fails :is_constant
-  expect memory.correct(foreign, corrections) fails :other_memory
-  memory.free(weight)
-  expect memory.correct(weight, corrections) fails :freed
+  expect memory.correct(elsewhere.weight, corrections) fails :other_memory
+  memory.free(parcels.weight)
+  expect memory.correct(parcels.weight, corrections) fails :freed
 }
 
 test "the first position past the last item is given, and no item before it is corrected" {
-  var (memory, weight, _) = six_parcels()
+  var (memory, parcels) = six_parcels()
   before = copy memory
-  expect memory.correct(weight, [fix(0, 1), fix(9, 1), fix(6, 1), fix(1, 1)]) fails :no_such_item(9)
-  expect memory.correct(weight, [fix(0, 32_768), fix(4_096, 1)]) fails :no_such_item(4_096)
+  expect memory.correct(parcels.weight, [
+    fix(0, 1),
+    fix(9, 1),
+    fix(6, 1),
+    fix(1, 1),
+  ]) fails :no_such_item(9)
+  expect memory.correct(parcels.weight, [fix(0, 32_768), fix(4_096, 1)]) fails :no_such_item(4_096)
   expect memory == before
 }
 
 test "a value that doesn't fit is refused, even if a later one would replace it" {
-  var (memory, weight, over) = six_parcels()
+  var (memory, parcels) = six_parcels()
   before = copy memory
-  expect memory.correct(weight, [fix(0, 1), fix(4, 32_768), fix(2, 40_000)]) fails :too_wide(4)
-  expect memory.correct(over, [fix(3, 2), fix(3, 0)]) fails :too_wide(3)
+  expect memory.correct(parcels.weight, [
+    fix(0, 1),
+    fix(4, 32_768),
+    fix(2, 40_000),
+  ]) fails :too_wide(4)
+  expect memory.correct(parcels.over, [fix(3, 2), fix(3, 0)]) fails :too_wide(3)
   expect memory == before
 }
 

@@ -1,18 +1,8 @@
 // Works with the parcels that a test picks out.
-import rowmem { Extreme, Layout, Memory, Numbers, constant }
-
-data Parcels { weight: Numbers, volumetric: Numbers, zone: Numbers, over: Numbers }
+import rowmem { Extreme, Layout, Memory, constant }
+import ./samples { six_parcels }
 
 fn found(value: u64, position: Size) -> Extreme { Extreme { value, position } }
-
-fn six_parcels() -> (Memory, Parcels) {
-  var memory = Memory.new(6)
-  weight = memory.store([29_900, 1_290, 30_550, 31_000, 500, 31_000], 15)
-  volumetric = memory.store([12_000, 4_000, 40_000, 31_000, 0, 9_000], 16)
-  zone = memory.store([2, 0, 4, 1, 0, 6], 3)
-  over = memory.compare(weight, :greater, constant(30_000)).numbers
-  (memory, Parcels { weight, volumetric, zone, over })
-}
 
 test "two tests are joined in one row, by at most five commands" {
   var (memory, parcels) = six_parcels()
