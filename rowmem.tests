@@ -34,12 +34,6 @@ test "a store that's refused takes no rows, and harms no other numbers" {
   expect memory.free_row_count() == 8 and memory.load(kept) == List.filled(100, u64(15))
 }
 
-test "a store that's too wide is refused with a text that names the item" {
-  var memory = Memory.new(3)
-  expect memory.store([5, 40_000, 7], 15) fails reason
-    and "{reason}" == "the value for item 1 has more bits than the width allows"
-}
-
 test "a store that's refused keeps none of the host's memory" {
   var memory = Memory.new(2)
   _ = memory.store([1, 0], 1)

@@ -1,6 +1,6 @@
 // Corrects a few parcels after they've been weighed again.
 import cores
-import rowmem { Correction, Extreme, Layout, Memory, Numbers, Problem, constant }
+import rowmem { Correction, Extreme, Layout, Memory, constant }
 import ./samples { six_parcels, weights }
 
 fn fix(position: Size, value: u64) -> Correction { Correction { position, value } }
@@ -120,22 +120,9 @@ test "a value that doesn't fit is refused, even if a later one would replace it"
   expect memory == before
 }
 
-// Returns the memory, and numbers that are 7 for each of its 200 items.
-fn sevens() -> (Memory, Numbers) {
+test "a value that would be replaced is too wide, but a position past the end comes first" {
   var memory = Memory.new(200)
   numbers = memory.store(List.filled(200, 7), 15)
-  (memory, numbers)
-}
-
-test "a correction that's too wide is refused with a text that names its item" {
-  var (memory, numbers) = sevens()
-  expect memory.correct(numbers, [fix(100, 40_000)]) fails reason
-    and reason == :too_wide(100)
-    and "{reason}" == "the value for item 100 has more bits than the width allows"
-}
-
-test "a value that would be replaced is too wide, but a position past the end comes first" {
-  var (memory, numbers) = sevens()
   expect memory.correct(numbers, [fix(3, 40_000), fix(3, 1)]) fails :too_wide(3)
   expect memory.correct(numbers, [fix(0, 1), fix(3, 40_000), fix(200, 1)]) fails :no_such_item(200)
   expect memory.load(numbers) == List.filled(200, u64(7))
@@ -147,6 +134,3 @@ test "a memory of no items only takes an empty list" {
   memory.correct(numbers, [])
   expect memory.correct(numbers, [fix(0, 0)]) fails :no_such_item(0)
 }
-
-expect "{Problem.no_such_item(6)}" == "position 6 is past the last item"
-expect "{Problem.is_constant}" == "a constant has no rows to correct"

@@ -1,6 +1,6 @@
 // Gives numbers to memories that didn't make them.
 import cores
-import rowmem { Layout, Memory, Numbers, Problem, constant }
+import rowmem { Layout, Memory, Numbers, constant }
 
 fn depot(weights: [u64]) -> (Memory, Numbers) {
   var memory = Memory.new(weights.size)
@@ -19,7 +19,6 @@ test "a memory doesn't answer from another's numbers" {
   expect south.compare(n, :greater, constant(30_000)) fails :other_memory
   overweight = north.compare(n, :greater, constant(30_000))
   expect north.count(overweight.numbers) == 3
-  expect "{Problem.other_memory}" == "those numbers belong to another memory"
 }
 
 test "freeing another memory's numbers takes nothing from either" {

@@ -1,8 +1,13 @@
-// Reads each refusal's text as a user would. A number in it means what the word beside it says, so
-// it has to be that fact about the call.
-import rowmem { Correction, Layout, Memory, Problem, Width }
+// The text of every refusal: first each of a Memory's problems, and then each of a bare machine's.
+import rowmem { Correction, Layout, Memory, Problem, Width, constant }
 import rowmem/commands { Command, Row }
+import rowmem/layout { Refusal }
 import rowmem/machine { Machine }
+
+test "a memory with too many items is refused with the most that fit" {
+  expect Memory.new(67_108_865) fails reason
+    and "{reason}" == "only 67108864 items fit, unless the layout has more columns"
+}
 
 test "a store is refused for its count first, then for lack of rows, and then for a value" {
   var memory = Memory.new(3, Layout { columns: 64, rows: 16, compute_rows: 5 })
@@ -15,41 +20,71 @@ test "a store is refused for its count first, then for lack of rows, and then fo
   expect memory.free_row_count() == 10
 }
 
-test "a memory with too many items is refused with the most that fit" {
-  expect Memory.new(67_108_865) fails reason
-    and "{reason}" == "only 67108864 items fit, unless the layout has more columns"
+test "a store that's too wide is refused with a text that names the item" {
+  var memory = Memory.new(3)
+  expect memory.store([5, 40_000, 7], 15) fails reason
+    and "{reason}" == "the value for item 1 has more bits than the width allows"
 }
 
-test "numbers that were freed are refused as freed" {
+test "a correction that's too wide is refused with a text that names its item" {
+  var memory = Memory.new(200)
+  numbers = memory.store(List.filled(200, 7), 15)
+  expect memory.correct(numbers, [Correction { position: 100, value: 40_000 }]) fails reason
+    and reason == :too_wide(100)
+    and "{reason}" == "the value for item 100 has more bits than the width allows"
+}
+
+test "a correction is refused for a position past the last item, and for a constant" {
+  var memory = Memory.new(6)
+  numbers = memory.store(List.filled(6, 7), 15)
+  expect memory.correct(numbers, [Correction { position: 6, value: 1 }]) fails reason
+    and "{reason}" == "position 6 is past the last item"
+  expect memory.correct(constant(5), []) fails reason
+    and "{reason}" == "a constant has no rows to correct"
+}
+
+test "numbers are refused as freed by their own memory, and as another's by any other" {
   var memory = Memory.new(3)
   numbers = memory.store([1, 2, 3], 2)
   memory.free(numbers)
   expect memory.load(numbers) fails reason and "{reason}" == "those numbers have been freed"
+  expect Memory.new(3).load(numbers) fails reason
+    and "{reason}" == "those numbers belong to another memory"
 }
 
 fn at(section: Int, index: Int) -> Row { Row { section, index } }
 
-// Runs the word alone on a bare machine.
-fn expect_refused_because(word: u64, explanation: Str) {
-  var machine = Machine.new(Layout { columns: 64, rows: 8, compute_rows: 4 }, 2)
-  expect machine.run([word]) fails refused
-    and "{refused}" == "command 0 was refused, because {explanation}"
+// A word that's refused for this reason, and how its text ends. Three of them have a second fault,
+// which isn't the one that's reported.
+fn example_of(reason: Refusal) -> (u64, Text) {
+  match reason {
+    :not_a_command => (0, "it isn't the encoding of any command")
+    :different_sections =>
+      (Command.copy_row(at(0, 5), at(2, 5)).encode(), "it combines rows from different sections")
+    :no_such_row =>
+      (Command.copy_row(at(0, 8), at(0, 0)).encode(), "it names a row that the memory doesn't have")
+    :writes_zero_row =>
+      (Command.copy_row(at(0, 5), at(0, 0)).encode(), "it overwrites the row of zeros")
+    :not_compute_rows => (
+      Command.majority(at(0, 1), at(0, 1), at(0, 5)).encode(),
+      "a majority can only activate compute rows",
+    )
+    :repeated_row => (
+      Command.majority(at(0, 1), at(0, 1), at(0, 2)).encode(),
+      "a majority needs three different rows",
+    )
+  }
 }
 
-test "a command with two faults is refused for its sections first, and then for its rows" {
-  expect_refused_because(
-    Command.copy_row(at(0, 5), at(2, 5)).encode(),
-    "it combines rows from different sections",
-  )
-  expect_refused_because(
-    Command.copy_row(at(0, 8), at(0, 0)).encode(),
-    "it names a row that the memory doesn't have",
-  )
-  expect_refused_because(
-    Command.majority(at(0, 1), at(0, 1), at(0, 5)).encode(),
-    "a majority can only activate compute rows",
-  )
+test "a bare machine says why it refused a command" {
+  (word, ending) = example_of(each(Refusal.all))
+  var machine = Machine.new(Layout { columns: 64, rows: 8, compute_rows: 4 }, 2)
+  expect machine.run([word]) fails refused
+    and "{refused}" == "command 0 was refused, because {ending}"
 }
+
+// The rest read a text as a user would. A number in it means what the word beside it says, so it
+// has to be that fact about the call.
 
 // Each phrase is a number and its noun, such as "item 4" or "6 values".
 fn expect_only(true_phrases: [Text], reason: Problem) {
