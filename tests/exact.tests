@@ -1,5 +1,31 @@
 // Checks the numbers that operations give.
-import rowmem { Memory, constant }
+import random
+import rowmem { Layout, Memory, constant }
+import ./model {
+  Operation, apply, awkward_values, choose, expect_intact, one_bit_operations, store,
+}
+
+test "every operation is exact at every width, with few compute rows or many" {
+  set_time_limit(120s)
+  layout = Layout { columns: 64, rows: 208, compute_rows: each(3, 4, 5, 8) }
+  var rng = random.new(1)
+  for width in 1..=64 {
+    var memory = Memory.new(100, layout)
+    a = store(edit memory, awkward_values(100, width, edit rng), width)
+    b = store(edit memory, awkward_values(100, width, edit rng), width)
+    sums: List<Operation> = [:add(width), :add(min(64, width + 1)), :subtract(width)]
+    for operation in sums + one_bit_operations() {
+      answer = apply(edit memory, operation, a, b)
+      expect_intact(memory, answer)
+      memory.free(answer.numbers)
+    }
+
+    chosen = choose(edit memory, a, b, a)
+    expect_intact(memory, chosen)
+    expect_intact(memory, a)
+    expect_intact(memory, b)
+  }
+}
 
 test "two constants are added in the rows, like any other numbers" {
   var memory = Memory.new(3)
