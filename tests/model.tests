@@ -77,9 +77,13 @@ pub fn expect_intact(memory: Memory, tracked: Tracked) {
   expect memory.count(tracked.numbers) == tracked.values.count(value => value != 0)
 }
 
-// Most of these are at the edges of the range, which gives ties and long carries.
-pub fn awkward_values(count: Size, width: Width, edit rng: random.Rng) -> List<u64> {
+// It's usually at an edge of the range, which gives ties and long carries.
+pub fn awkward_value(width: Width, edit rng: random.Rng) -> u64 {
   top = largest(width)
   edges = [0, 1, top / 2, top / 2 + 1, top - 1, top]
-  List.filled_by(count, _ => edges.get(rng.below(9)) else (rng.next() & top))
+  edges.get(rng.below(9)) else (rng.next() & top)
+}
+
+pub fn awkward_values(count: Size, width: Width, edit rng: random.Rng) -> List<u64> {
+  List.filled_by(count, _ => awkward_value(width, edit rng))
 }

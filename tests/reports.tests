@@ -1,9 +1,7 @@
 // Compares the reports with plain scans of lists.
 import random
-import rowmem { Extreme, Memory, Numbers, Width, constant }
-
-// Numbers in the memory, and the values that they should have.
-data Tracked { numbers: Numbers, values: List<u64> }
+import rowmem { Extreme, Memory, Width, constant }
+import ./model { Tracked, awkward_value, largest, store }
 
 fn expect_plain_reports(memory: Memory, tracked: Tracked, test: Tracked) {
   picked = List.filled_by(memory.item_count, i => i).filter(i => test.values[i] != 0)
@@ -21,18 +19,16 @@ fn expect_plain_reports(memory: Memory, tracked: Tracked, test: Tracked) {
   expect memory.greatest(tracked.numbers, test.numbers) == greatest
 }
 
-// About one in `rarity` isn't zero. Many are at the edges of the range, which gives ties.
+// About one in `rarity` isn't zero.
 fn sparse_values(count: Size, width: Width, rarity: Int, edit rng: random.Rng) -> List<u64> {
-  top = u64.max_value() >> (64 - width)
-  edges = [1, top / 2 + 1, top]
   List.filled_by(count, _ => {
-    if rng.below(rarity) != 0 { 0 } else { edges.get(rng.below(9)) else (rng.next() & top) }
+    if rng.below(rarity) == 0 { max(1, awkward_value(width, edit rng)) } else { 0 }
   })
 }
 
 // A store leaves zeros after the last item. Subtracting the complement from all ones leaves ones.
 fn with_junk(edit memory: Memory, values: [u64], width: Width) -> Tracked {
-  top = u64.max_value() >> (64 - width)
+  top = largest(width)
   complement = memory.store(values.map(value => top - value), width)
   numbers = memory.subtract(constant(top), complement, width).numbers
   memory.free(complement)
@@ -41,14 +37,12 @@ fn with_junk(edit memory: Memory, values: [u64], width: Width) -> Tracked {
 
 // The same values stored and computed, and two constants.
 fn of_every_kind(edit memory: Memory, values: [u64], width: Width) -> List<Tracked> {
-  var kinds = [0, u64.max_value() >> (64 - width)].map(value => Tracked {
-    numbers: constant(value),
-    values: List.filled(values.size, value),
-  })
-
-  kinds.push(Tracked { numbers: memory.store(values, width), values: copy values })
-  kinds.push(with_junk(edit memory, values, width))
-  kinds
+  [
+    model.constant(0, values.size),
+    model.constant(largest(width), values.size),
+    store(edit memory, values, width),
+    with_junk(edit memory, values, width),
+  ]
 }
 
 fn expect_plain_for(count: Size, width: Width, test_width: Width, rarity: Int, seed: Int) {
