@@ -1,9 +1,7 @@
 // Checks the numbers that operations give.
 import random
 import rowmem { Layout, Memory, constant }
-import ./model {
-  Operation, apply, awkward_values, choose, expect_intact, one_bit_operations, store,
-}
+import ./model { Operation, apply, awkward_values, every_operation, expect_intact, store }
 
 test "every operation is exact at every width, with few compute rows or many" {
   set_time_limit(120s)
@@ -13,15 +11,12 @@ test "every operation is exact at every width, with few compute rows or many" {
     var memory = Memory.new(100, layout)
     a = store(edit memory, awkward_values(100, width, edit rng), width)
     b = store(edit memory, awkward_values(100, width, edit rng), width)
-    sums: List<Operation> = [:add(width), :add(min(64, width + 1)), :subtract(width)]
-    for operation in sums + one_bit_operations() {
-      answer = apply(edit memory, operation, a, b)
+    for operation in every_operation(width) + [Operation.add(min(64, width + 1))] {
+      (_, answer) = apply(edit memory, operation, [a, b, a])
       expect_intact(memory, answer)
       memory.free(answer.numbers)
     }
 
-    chosen = choose(edit memory, a, b, a)
-    expect_intact(memory, chosen)
     expect_intact(memory, a)
     expect_intact(memory, b)
   }

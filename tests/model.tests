@@ -2,38 +2,6 @@
 import random
 import rowmem { Answer, Comparison, Memory, Numbers, Width }
 
-pub type ComputeRows = Int where 3 <= it <= 7
-
-pub type Operation = add(Width) | subtract(Width) | compare(Comparison) | both | either | opposite
-
-pub fn Operation.plainly(self, a: u64, b: u64) -> u64 {
-  match self {
-    :add(width) => (a +% b) & largest(width)
-    :subtract(width) => (a -% b) & largest(width)
-    :compare(:less) => u64(a < b)
-    :compare(:at_most) => u64(a <= b)
-    :compare(:equal) => u64(a == b)
-    :compare(:not_equal) => u64(a != b)
-    :compare(:at_least) => u64(a >= b)
-    :compare(:greater) => u64(a > b)
-    :both => u64(a != 0 and b != 0)
-    :either => u64(a != 0 or b != 0)
-    :opposite => u64(a == 0)
-  }
-}
-
-pub fn Operation.width(self) -> Width {
-  match self {
-    :add(width) | :subtract(width) => width
-    :compare(_) | :both | :either | :opposite => 1
-  }
-}
-
-pub fn one_bit_operations() -> List<Operation> {
-  logic: List<Operation> = [:both, :either, :opposite]
-  Comparison.all.map(comparison => Operation.compare(comparison)) + logic
-}
-
 pub fn largest(width: Width) -> u64 { u64.max_value() >> (64 - width) }
 
 // Numbers in the memory, and the values that they should have.
@@ -41,31 +9,6 @@ pub data Tracked { numbers: Numbers, values: List<u64>, is_constant: Bool = fals
 
 pub fn store(edit memory: Memory, values: [u64], width: Width) -> Tracked {
   Tracked { numbers: memory.store(values, width), values: copy values }
-}
-
-pub fn compute(edit memory: Memory, operation: Operation, a: Numbers, b: Numbers) -> Answer {
-  match operation {
-    :add(width) => memory.add(a, b, width)
-    :subtract(width) => memory.subtract(a, b, width)
-    :compare(comparison) => memory.compare(a, comparison, b)
-    :both => memory.both(a, b)
-    :either => memory.either(a, b)
-    :opposite => memory.opposite(a)
-  }
-}
-
-pub fn apply(edit memory: Memory, operation: Operation, a: Tracked, b: Tracked) -> Tracked {
-  answer = compute(edit memory, operation, a.numbers, b.numbers)
-  values = List.filled_by(a.values.size, i => operation.plainly(a.values[i], b.values[i]))
-  Tracked { numbers: answer.numbers, values }
-}
-
-pub fn choose(edit memory: Memory, test: Tracked, a: Tracked, b: Tracked) -> Tracked {
-  answer = memory.choose(test.numbers, a.numbers, b.numbers)
-  expect answer.numbers.width == max(a.numbers.width, b.numbers.width)
-  values =
-    List.filled_by(a.values.size, i => if test.values[i] != 0 { a.values[i] } else { b.values[i] })
-  Tracked { numbers: answer.numbers, values }
 }
 
 pub fn constant(value: u64, count: Size) -> Tracked {
@@ -86,4 +29,77 @@ pub fn awkward_value(width: Width, edit rng: random.Rng) -> u64 {
 
 pub fn awkward_values(count: Size, width: Width, edit rng: random.Rng) -> List<u64> {
   List.filled_by(count, _ => awkward_value(width, edit rng))
+}
+
+pub type ComputeRows = Int where 3 <= it <= 7
+
+// Each takes its operands from the front of a list, in the order of its call's parameters.
+pub type Operation =
+  | add(Width)
+  | subtract(Width)
+  | compare(Comparison)
+  | both
+  | either
+  | opposite
+  | choose
+
+// The width is that of the sum and the difference.
+pub fn every_operation(width: Width) -> List<Operation> {
+  others: List<Operation> = [:add(width), :subtract(width), :both, :either, :opposite, :choose]
+  Comparison.all.map(comparison => Operation.compare(comparison)) + others
+}
+
+pub fn Operation.operand_count(self) -> Size {
+  match self {
+    :opposite => 1
+    :add(_) | :subtract(_) | :compare(_) | :both | :either => 2
+    :choose => 3
+  }
+}
+
+pub fn Operation.width(self, operands: [Tracked]) -> Width {
+  match self {
+    :add(width) | :subtract(width) => width
+    :compare(_) | :both | :either | :opposite => 1
+    :choose => max(operands[1].numbers.width, operands[2].numbers.width)
+  }
+}
+
+fn Operation.plainly(self, values: [u64]) -> u64 {
+  match self {
+    :add(width) => (values[0] +% values[1]) & largest(width)
+    :subtract(width) => (values[0] -% values[1]) & largest(width)
+    :compare(:less) => u64(values[0] < values[1])
+    :compare(:at_most) => u64(values[0] <= values[1])
+    :compare(:equal) => u64(values[0] == values[1])
+    :compare(:not_equal) => u64(values[0] != values[1])
+    :compare(:at_least) => u64(values[0] >= values[1])
+    :compare(:greater) => u64(values[0] > values[1])
+    :both => u64(values[0] != 0 and values[1] != 0)
+    :either => u64(values[0] != 0 or values[1] != 0)
+    :opposite => u64(values[0] == 0)
+    :choose => if values[0] != 0 { values[1] } else { values[2] }
+  }
+}
+
+// Returns the memory's answer, and its numbers with the values that they should have.
+pub fn apply(edit memory: Memory, operation: Operation, operands: [Tracked]) -> (Answer, Tracked) {
+  numbers = operands.map(operand => operand.numbers)
+  answer = match operation {
+    :add(width) => memory.add(numbers[0], numbers[1], width)
+    :subtract(width) => memory.subtract(numbers[0], numbers[1], width)
+    :compare(comparison) => memory.compare(numbers[0], comparison, numbers[1])
+    :both => memory.both(numbers[0], numbers[1])
+    :either => memory.either(numbers[0], numbers[1])
+    :opposite => memory.opposite(numbers[0])
+    :choose => memory.choose(numbers[0], numbers[1], numbers[2])
+  }
+
+  expect answer.numbers.width == operation.width(operands)
+  values = List.filled_by(
+    memory.item_count,
+    item => operation.plainly(operands.map(operand => operand.values[item])),
+  )
+
+  (answer, Tracked { numbers: answer.numbers, values })
 }

@@ -3,31 +3,23 @@ import random
 import rowmem { Answer, Layout, Memory, Width }
 import rowmem/commands { Row }
 import rowmem/machine { Machine }
-import ./model { ComputeRows, Operation, Tracked, awkward_values, compute, store }
+import ./model { ComputeRows, Tracked, apply, awkward_values, every_operation, store }
 
 test "an answer's commands give the same numbers and activations on a bare machine" (
-  operation: Operation,
-  compute_rows: ComputeRows,
-  count: u8,
-) {
-  layout = Layout { columns: 64, rows: 100, compute_rows }
-  var memory = Memory.new(count, layout), rng = random.new(count)
-  a = store(edit memory, awkward_values(count, 9, edit rng), 9)
-  b = store(edit memory, awkward_values(count, 7, edit rng), 7)
-  answer = compute(edit memory, operation, a.numbers, b.numbers)
-  expect_same_when_bare(memory, layout, [a, b], answer)
-}
-
-test "a choice's commands give the same numbers and activations on a bare machine" (
-  widths: [Width; 3],
+  operand_widths: [Width; 3],
+  width: Width,
   compute_rows: ComputeRows,
   count: u8,
 ) {
   layout = Layout { columns: 64, rows: 270, compute_rows }
   var memory = Memory.new(count, layout), rng = random.new(count)
-  operands = widths.map(width => store(edit memory, awkward_values(count, width, edit rng), width))
-  answer = memory.choose(operands[0].numbers, operands[1].numbers, operands[2].numbers)
-  expect_same_when_bare(memory, layout, operands, answer)
+  operands =
+    operand_widths.map(bits => store(edit memory, awkward_values(count, bits, edit rng), bits))
+  for operation in every_operation(width) {
+    (answer, _) = apply(edit memory, operation, operands)
+    expect_same_when_bare(memory, layout, operands, answer)
+    memory.free(answer.numbers)
+  }
 }
 
 // Runs the commands of an answer on a bare machine, whose first data rows hold the operands and

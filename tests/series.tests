@@ -2,19 +2,11 @@
 import random
 import rowmem { Answer, Correction, Layout, Memory, Numbers, Problem, Width }
 import ./model {
-  ComputeRows, Operation, Tracked, apply, awkward_values, choose, compute, constant, expect_intact,
-  largest, store,
+  ComputeRows, Operation, Tracked, apply, awkward_values, constant, expect_intact, largest, store,
 }
 
 // A u8 picks one of the numbers that are still in the memory.
-type Step =
-  | store(Width)
-  | constant(u64)
-  | apply(Operation, u8, u8)
-  | choose(u8, u8, u8)
-  | correct(u8)
-  | free(u8)
-  | trim
+type Step = store(Width) | constant(u64) | apply(Operation, [u8; 3]) | correct(u8) | free(u8) | trim
 
 // About one in twenty has a position that's just too high, and as many have a bit too many.
 fn awkward_corrections(count: Size, width: Width, edit rng: random.Rng) -> List<Correction> {
@@ -66,16 +58,8 @@ test "no series of calls changes numbers, except as they're corrected or freed" 
     match step {
       :store(width) => live.push(store(edit memory, awkward_values(count, width, edit rng), width))
       :constant(value) => live.push(constant(value, count))
-      :apply(operation, a, b) =>
-        live.push(apply(edit memory, operation, live[Int(a) % live.size], live[Int(b) % live.size]))
-      :choose(test, a, b) => live.push(
-        choose(
-          edit memory,
-          live[Int(test) % live.size],
-          live[Int(a) % live.size],
-          live[Int(b) % live.size],
-        )
-      )
+      :apply(operation, picks) =>
+        live.push(apply(edit memory, operation, picks.map(pick => live[Int(pick) % live.size])).1)
       :correct(pick) => {
         edit tracked = live[Int(pick) % live.size]
         corrections = awkward_corrections(count, tracked.numbers.width, edit rng)
@@ -112,8 +96,11 @@ fn Session.call(edit self, step: Step) fails Problem {
   match step {
     :store(width) => @made.push(@memory.store(awkward_values(count, width, edit @rng), width))
     :constant(value) => @made.push(rowmem.constant(value))
-    :apply(operation, a, b) => @record(compute(edit @memory, operation, @pick(a), @pick(b)))
-    :choose(test, a, b) => @record(@memory.choose(@pick(test), @pick(a), @pick(b)))
+    :apply(operation, picks) => {
+      operands =
+        picks.map(which => Tracked { numbers: @pick(which), values: List.filled(count, 0) })
+      @record(apply(edit @memory, operation, operands).0)
+    }
     :correct(which) =>
       @memory.correct(@pick(which), awkward_corrections(count, @pick(which).width, edit @rng))
     :free(which) => @memory.free(@pick(which))
