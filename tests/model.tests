@@ -5,7 +5,12 @@ import rowmem { Answer, Comparison, Memory, Numbers, Width }
 pub fn largest(width: Width) -> u64 { u64.max_value() >> (64 - width) }
 
 // Numbers in the memory, and the values that they should have.
-pub data Tracked { numbers: Numbers, values: List<u64>, is_constant: Bool = false }
+pub data Tracked {
+  numbers: Numbers,
+  values: List<u64>,
+  is_constant: Bool = false,
+  is_freed: Bool = false,
+}
 
 pub fn store(edit memory: Memory, values: [u64], width: Width) -> Tracked {
   Tracked { numbers: memory.store(values, width), values: copy values }

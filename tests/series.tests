@@ -1,12 +1,57 @@
 // Makes generated series of calls on one memory.
 import random
-import rowmem { Answer, Correction, Layout, Memory, Numbers, Problem, Width }
+import rowmem { Correction, Layout, Memory, Numbers, Problem, Width }
 import ./model {
   ComputeRows, Operation, Tracked, apply, awkward_values, constant, expect_intact, largest, store,
 }
 
-// A u8 picks one of the numbers that are still in the memory.
+// A u8 picks one of the session's numbers.
 type Step = store(Width) | constant(u64) | apply(Operation, [u8; 3]) | correct(u8) | free(u8) | trim
+
+// A memory, the numbers that it has been given, and what its calls have answered so far.
+data Session { memory: Memory, made: List<Tracked> = [], rng: random.Rng, answers: List<Text> = [] }
+
+fn Session.new(count: Size, layout: Layout) -> Session {
+  Session { memory: Memory.new(count, layout), rng: random.new(count) }
+}
+
+fn Session.index(self, pick: u8) -> Size { Int(pick) % @made.size }
+
+// Takes the step in both the memory and the model.
+fn Session.call(edit self, step: Step) fails Problem {
+  count = @memory.item_count
+  match step {
+    :store(width) => @made.push(store(edit @memory, awkward_values(count, width, edit @rng), width))
+    :constant(value) => @made.push(constant(value, count))
+    :apply(operation, picks) => {
+      (answer, tracked) = apply(edit @memory, operation, picks.map(pick => @made[@index(pick)]))
+      @made.push(tracked)
+      @answers.push("{answer.commands} {answer.activations}")
+    }
+    :correct(pick) => @correct(@index(pick))
+    :free(pick) => {
+      edit tracked = @made[@index(pick)]
+      @memory.free(tracked.numbers)
+      tracked.is_freed = true
+    }
+    :trim => @memory.trim()
+  }
+}
+
+// Some lists are meant to be refused, so this checks the reason and doesn't pass it on.
+fn Session.correct(edit self, index: Size) {
+  edit tracked = @made[index]
+  corrections = awkward_corrections(@memory.item_count, tracked.numbers.width, edit @rng)
+  expected = fault_in(corrections, tracked)
+  @memory.correct(tracked.numbers, corrections) catch reason {
+    expect expected == reason
+    @answers.push("{reason}")
+    return
+  }
+
+  expect expected is none
+  for fix in corrections { tracked.values[fix.position] = fix.value }
+}
 
 // About one in twenty has a position that's just too high, and as many have a bit too many.
 fn awkward_corrections(count: Size, width: Width, edit rng: random.Rng) -> List<Correction> {
@@ -20,27 +65,15 @@ fn awkward_corrections(count: Size, width: Width, edit rng: random.Rng) -> List<
   })
 }
 
-// Goes down the list on a copy that's dropped if the list is refused.
-fn correct(edit memory: Memory, edit tracked: Tracked, corrections: [Correction]) {
-  var values = copy tracked.values
-  for fix in corrections {
-    if fix.position >= values.size {
-      expect memory.correct(tracked.numbers, corrections) fails :no_such_item(position)
-        and position == fix.position
-      return
-    }
-
-    values[fix.position] = fix.value
+fn fault_in(corrections: [Correction], tracked: Tracked) -> Problem? {
+  if tracked.is_constant { return :is_constant }
+  if tracked.is_freed { return :freed }
+  if corrections.first_where(fix => fix.position >= tracked.values.size) is some(fix) {
+    return :no_such_item(fix.position)
   }
 
-  if corrections.first_where(fix => fix.value > largest(tracked.numbers.width)) is some(fix) {
-    expect memory.correct(tracked.numbers, corrections) fails :too_wide(position)
-      and position == fix.position
-    return
-  }
-
-  memory.correct(tracked.numbers, corrections)
-  tracked.values = values
+  too_wide = try corrections.first_where(fix => fix.value > largest(tracked.numbers.width))
+  :too_wide(too_wide.position)
 }
 
 test "no series of calls changes numbers, except as they're corrected or freed" (
@@ -48,64 +81,23 @@ test "no series of calls changes numbers, except as they're corrected or freed" 
   compute_rows: ComputeRows,
   count: u8,
 ) {
-  var memory = Memory.new(count, Layout { columns: 128, rows: 300, compute_rows })
-  var rng = random.new(count)
-  var live: List<Tracked> = [store(edit memory, awkward_values(count, 9, edit rng), 9)]
+  var session = Session.new(count, Layout { columns: 128, rows: 300, compute_rows })
+  session.call(:store(9))
   for step in steps {
     // This keeps room for the widest answer, and for the few values that are saved on the way.
-    while memory.free_row_count() < 64 + 4 { memory.free(live.remove(0).numbers) }
-
-    match step {
-      :store(width) => live.push(store(edit memory, awkward_values(count, width, edit rng), width))
-      :constant(value) => live.push(constant(value, count))
-      :apply(operation, picks) =>
-        live.push(apply(edit memory, operation, picks.map(pick => live[Int(pick) % live.size])).1)
-      :correct(pick) => {
-        edit tracked = live[Int(pick) % live.size]
-        corrections = awkward_corrections(count, tracked.numbers.width, edit rng)
-        if tracked.is_constant {
-          expect memory.correct(tracked.numbers, corrections) fails :is_constant
-        } else {
-          correct(edit memory, edit tracked, corrections)
-        }
-      }
-      :free(pick) => if live.size > 1 { memory.free(live.remove(Int(pick) % live.size).numbers) }
-      :trim => memory.trim()
+    while session.memory.free_row_count() < 64 + 4 {
+      session.memory.free(session.made.remove(0).numbers)
     }
 
-    for tracked in live { expect_intact(memory, tracked) }
+    // No call here may fail, so there are always numbers to pick, and never freed ones.
+    if step is :free(_) and session.made.size == 1 { continue }
+    session.call(step)
+    session.made.retain(tracked => not tracked.is_freed)
+    for tracked in session.made { expect_intact(session.memory, tracked) }
   }
 
-  for tracked in live { memory.free(tracked.numbers) }
-  expect memory.free_row_count() == 300 - 1 - compute_rows
-}
-
-// A memory, all the numbers that it was ever given, and what its calls have answered so far.
-data Session { memory: Memory, made: List<Numbers>, rng: random.Rng, answers: List<Text> = [] }
-
-// The numbers may have been freed.
-fn Session.pick(self, which: u8) -> Numbers { @made[Int(which) % @made.size] }
-
-fn Session.record(edit self, answer: Answer) {
-  @made.push(answer.numbers)
-  @answers.push("{answer.commands} {answer.activations}")
-}
-
-fn Session.call(edit self, step: Step) fails Problem {
-  count = @memory.item_count
-  match step {
-    :store(width) => @made.push(@memory.store(awkward_values(count, width, edit @rng), width))
-    :constant(value) => @made.push(rowmem.constant(value))
-    :apply(operation, picks) => {
-      operands =
-        picks.map(which => Tracked { numbers: @pick(which), values: List.filled(count, 0) })
-      @record(apply(edit @memory, operation, operands).0)
-    }
-    :correct(which) =>
-      @memory.correct(@pick(which), awkward_corrections(count, @pick(which).width, edit @rng))
-    :free(which) => @memory.free(@pick(which))
-    :trim => @memory.trim()
-  }
+  for tracked in session.made { session.memory.free(tracked.numbers) }
+  expect session.memory.free_row_count() == 300 - 1 - compute_rows
 }
 
 fn readings(memory: Memory, numbers: Numbers) -> Text fails Problem {
@@ -114,17 +106,18 @@ fn readings(memory: Memory, numbers: Numbers) -> Text fails Problem {
     + "{memory.total(numbers, numbers)} {extremes.filter_map(found => found)}"
 }
 
-// Makes the calls in a memory whose rows soon run out, and then reads all of the numbers.
+// Makes the calls in a memory whose rows soon run out, and then reads all of the numbers. Those
+// that were freed can still be picked.
 fn answers_to(steps: [Step], compute_rows: ComputeRows, count: Size) -> List<Text> {
-  memory = Memory.new(count, Layout { columns: 64, rows: 100, compute_rows })
-  var session = Session { memory, made: [rowmem.constant(1)], rng: random.new(count) }
+  var session = Session.new(count, Layout { columns: 64, rows: 100, compute_rows })
+  session.call(:constant(1))
   for step in steps {
     session.call(step) catch reason { session.answers.push("{reason}") }
     if step is not :trim { session.answers.push("{session.memory.free_row_count()}") }
   }
 
   session.answers
-    + session.made.map(numbers => readings(session.memory, numbers) catch reason { "{reason}" })
+    + session.made.map(made => readings(session.memory, made.numbers) catch reason { "{reason}" })
 }
 
 test "trims change no later answer, command, count or refusal" (
