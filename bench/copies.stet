@@ -1,15 +1,15 @@
 // Times copies of a memory that has been trimmed, beside those of one that never freed anything.
 // Its argument is the number of items. It fails if they take over twice as long.
 import rowmem { Correction, Memory, Numbers, constant }
+import ./harness { arguments, check, usage }
 import ./stopwatch { Stopwatch }
 
 const rounds = 5
-
-data WrongAnswer { call: Text }
+const wanted: LogLine = "a number of items from 1 up"
 
 fn main() -> u8 {
-  [some(count)] = Env.args().map(arg => Size.of(arg.to_int() else -1)) else return usage()
-  if count == 0 { return usage() }
+  [some(count)] = arguments() else return usage(wanted)
+  if count == 0 { return usage(wanted) }
 
   var watch = Stopwatch {}, memory = Memory.new(count)
   weights = List.filled_by(count, item => u64(item % 30_000))
@@ -20,7 +20,7 @@ fn main() -> u8 {
   for sum in sums { memory.free(sum) }
   free_rows = memory.free_row_count()
   watch.time("trim", () => memory.trim())
-  if memory.free_row_count() != free_rows { fail WrongAnswer { call: "free_row_count" } }
+  check("the count of free rows", memory.free_row_count() == free_rows)
 
   // The two take turns, so that a busy host slows both.
   total = weights.sum(grams => i128(grams))
@@ -47,10 +47,5 @@ fn time_copy(name: Str, memory: Memory, weight: Numbers, total: i128, edit watch
     trial
   })
 
-  if copied.total(weight, constant(1)) != total { fail WrongAnswer { call: "total" } }
-}
-
-fn usage() -> u8 {
-  Log.line("give a number of items from 1 up")
-  2
+  check("a copy's total", copied.total(weight, constant(1)) == total)
 }

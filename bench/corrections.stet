@@ -2,16 +2,19 @@
 // Its arguments are the number of items, their width in bits and the length of each list.
 import random
 import rowmem { Correction, Memory, Width }
+import ./harness { arguments, check, usage }
 import ./stopwatch { Stopwatch }
 
 // Each round has a new list, so that its items aren't already in the host's cache.
 const rounds = 5
 
+const wanted: LogLine =
+  "a number of items from 1 up, a width from 1 to 64 and the length of each list"
+
 fn main() -> u8 {
-  [some(count), some(bits), some(length)] =
-    Env.args().map(arg => Size.of(arg.to_int() else -1)) else return usage()
-  width = Width.of(bits) else return usage()
-  if count == 0 { return usage() }
+  [some(count), some(bits), some(length)] = arguments() else return usage(wanted)
+  width = Width.of(bits) else return usage(wanted)
+  if count == 0 { return usage(wanted) }
 
   var rng = random.new(1), watch = Stopwatch {}, memory = Memory.new(count)
   var values = List.filled_by(count, _ => rng.next() >> (64 - width))
@@ -24,18 +27,10 @@ fn main() -> u8 {
 
     watch.time("correct", () => memory.correct(numbers, corrections))
     for fix in corrections { values[fix.position] = fix.value }
-    if memory.load(numbers) != values {
-      Log.line("an item is wrong")
-      return 1
-    }
+    check("an item", memory.load(numbers) == values)
   }
 
   Console.print("{length.with_commas()} of {count.with_commas()} items corrected, all as listed")
   watch.print_first_and_best()
   0
-}
-
-fn usage() -> u8 {
-  Log.line("give a number of items from 1 up, a width from 1 to 64 and the length of each list")
-  2
 }

@@ -2,15 +2,17 @@
 // Its arguments are the number of items and their width in bits.
 import random
 import rowmem { Memory, Width }
+import ./harness { WrongAnswer, arguments, check, usage }
 import ./stopwatch { Stopwatch }
 
 // The first round pays for the host's page faults, so the best of several is shown too.
 const rounds = 5
 
+const wanted: LogLine = "the number of items, and then a width from 1 to 64"
+
 fn main() -> u8 {
-  [first, second] = Env.args() else return usage()
-  count = Size.of(first.to_int() else -1) else return usage()
-  width = Width.of(second.to_int() else -1) else return usage()
+  [some(count), some(bits)] = arguments() else return usage(wanted)
+  width = Width.of(bits) else return usage(wanted)
 
   var rng = random.new(1), watch = Stopwatch {}, memory = Memory.new(count)
   xs = List.filled_by(count, _ => rng.next() >> (64 - width))
@@ -27,25 +29,15 @@ fn main() -> u8 {
     verdicts = memory.load(less)
     for i in 0..count {
       if sums[i] != (xs[i] +% ys[i]) & mask or verdicts[i] != u64(xs[i] < ys[i]) {
-        Log.line("column {i} is wrong")
-        return 1
+        fail WrongAnswer { what: "column {i}" }
       }
     }
 
-    if u64(found) != verdicts.sum() {
-      Log.line("the count is wrong")
-      return 1
-    }
-
+    check("the count", u64(found) == verdicts.sum())
     for numbers in [a, b, sum, less] { memory.free(numbers) }
   }
 
   Console.print("{count.with_commas()} items of {width} bits, all correct")
   watch.print_first_and_best()
   0
-}
-
-fn usage() -> u8 {
-  Log.line("give the number of items, and then a width from 1 to 64")
-  2
 }

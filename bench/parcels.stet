@@ -4,6 +4,7 @@
 import parallel
 import random
 import rowmem { Comparison, Memory, Numbers, constant }
+import ./harness { arguments, check, usage }
 import ./stopwatch { Stopwatch }
 
 const limits: List<u64> = [500, 1_000, 2_000, 5_000, 10_000, 20_000, 30_000, 31_500]
@@ -17,16 +18,11 @@ data Batch { contents: List<u64>, packaging: List<u64>, declared: List<u64> }
 // it.
 data Findings { counts: List<Int>, activations: Int, gross: List<u64>, is_as_declared: List<u64> }
 
-data WrongAnswer { batch: Int }
-
 fn main() -> u8 {
-  (batches, count) = match Env.args().map(arg => Size.of(arg.to_int() else -1))[..] {
+  (batches, count) = match arguments()[..] {
     [] => (50, 20_000_000)
     [some(batches), some(count)] => (batches, count)
-    else => {
-      Log.line("give the number of batches and the parcels in each, or neither")
-      return 2
-    }
+    else => return usage("the number of batches and the parcels in each, or neither")
   }
 
   var watch = Stopwatch {}, activations = 0, found = 0
@@ -40,7 +36,7 @@ fn main() -> u8 {
   for number in 0..batches {
     batch.draw(number)
     findings = weigh(edit memory, batch, edit watch)
-    if not batch.agrees_with(findings) { fail WrongAnswer { batch: number } }
+    check("batch {number}", batch.agrees_with(findings))
     activations += findings.activations
     found += findings.counts.sum()
   }

@@ -3,20 +3,16 @@
 // and one in 1,000.
 import random
 import rowmem { Extreme, Memory, Numbers, constant }
+import ./harness { arguments, check, usage }
 import ./stopwatch { Stopwatch }
 
 const rounds = 5
 
-data WrongAnswer { call: Text }
-
 fn main() -> u8 {
-  (count, rarity) = match Env.args().map(arg => Size.of(arg.to_int() else -1))[..] {
+  (count, rarity) = match arguments()[..] {
     [] => (20_000_000, 1_000)
     [some(count), some(rarity)] if rarity > 0 => (count, rarity)
-    else => {
-      Log.line("give the number of parcels and how rare a picked one is, or neither")
-      return 2
-    }
+    else => return usage("the number of parcels and how rare a picked one is, or neither")
   }
 
   var rng = random.new(1), watch = Stopwatch {}, memory = Memory.new(count)
@@ -29,10 +25,7 @@ fn main() -> u8 {
   for _ in 0..rounds {
     time_reports(memory, weight, over, edit watch)
     capped = watch.time("choose", () => memory.choose(over, constant(30_000), weight)).numbers
-    if memory.load(capped) != weights.map(grams => min(grams, 30_000)) {
-      fail WrongAnswer { call: "choose" }
-    }
-
+    check("the choice", memory.load(capped) == weights.map(grams => min(grams, 30_000)))
     memory.free(capped)
   }
 
@@ -55,22 +48,14 @@ fn time_reports(memory: Memory, weight: Numbers, over: Numbers, edit watch: Stop
   weights = memory.load(weight)
   lightest = picked.min_by(item => weights[item])
   heaviest = picked.min_by(item => ~weights[item])
-  if watch.time("positions", () => memory.positions(over)) != picked {
-    fail WrongAnswer { call: "positions" }
-  }
-
-  if watch.time("total", () => memory.total(weight, over))
-      != picked.sum(item => i128(weights[item])) {
-    fail WrongAnswer { call: "total" }
-  }
-
-  if watch.time("least", () => memory.least(weight, over)) != at(lightest, weights) {
-    fail WrongAnswer { call: "least" }
-  }
-
-  if watch.time("greatest", () => memory.greatest(weight, over)) != at(heaviest, weights) {
-    fail WrongAnswer { call: "greatest" }
-  }
+  positions = watch.time("positions", () => memory.positions(over))
+  check("the list of positions", positions == picked)
+  total = watch.time("total", () => memory.total(weight, over))
+  check("the total", total == picked.sum(item => i128(weights[item])))
+  least = watch.time("least", () => memory.least(weight, over))
+  check("the least", least == at(lightest, weights))
+  greatest = watch.time("greatest", () => memory.greatest(weight, over))
+  check("the greatest", greatest == at(heaviest, weights))
 }
 
 fn at(item: Size?, weights: [u64]) -> Extreme? {

@@ -36,7 +36,8 @@ stet build bench/reports.stet --no-avx512 -o tmp/full_size_reports_avx2
 tmp/full_size_reports_avx2 3000001 1000
 
 # Copies of a memory that was trimmed after seven 64-bit answers had been freed. This is last
-# because it compares times, and by now the other script has finished.
+# because it compares times. test/readme.sh starts at the same time as this script, and is much
+# shorter, so by now it's no longer competing for the cores.
 stet build bench/copies.stet -o tmp/full_size_copies
 tmp/full_size_copies 20000000 > tmp/full_size_copies.txt
 grep -x "491 rows are free, and each copy's total is 299890000000" tmp/full_size_copies.txt
