@@ -8,7 +8,7 @@
 5. Every call sees the numbers that I stored, with any corrections that I've made since. A value that doesn't fit is refused, and never cut short.
 6. A correction changes only the items that I list, in the numbers and the memory that I name. It never reaches an earlier answer, or another copy of the memory.
 7. An answer's commands, run on a bare machine, give the numbers and the counts that it had when it was first worked out.
-8. A memory never refuses its own unfreed numbers as another's, and never answers from, or frees, any numbers but the ones that I named. If that rests on chance, the chance of mistaking a given `Numbers` is at most 1 in 2 to the power of 60.
+8. A memory never refuses its own unfreed numbers as another's, and never answers from, or frees, any numbers but the ones that I named. If the second part rests on chance, the chance of mistaking a given `Numbers` is at most 1 in 2 to the power of 60.
 9. A report covers every item that its test picks, exactly once, and nothing else.
 10. Answers, commands, activation counts and refusals are the same on every run, whether or not the memory or any copy of it was trimmed.
 11. A memory doesn't grow with how many numbers it has freed, and after a trim it keeps none of the host's memory for their rows.

@@ -1,15 +1,17 @@
 # rowmem
-A simulated memory that computes inside its own rows, so that millions of numbers can be added and compared without being read out. Its only instructions copy a row, invert a row, and overwrite three rows with their bitwise majority.
+rowmem is a Stet package that simulates a memory which computes inside its own rows, so that millions of numbers can be added and compared without being read out. The memory's only instructions copy a row, invert a row, and overwrite three rows with their bitwise majority.
 
-Each item, such as a parcel, gets one column, and its numbers go down that column with a bit in each row. The package turns an operation into binary row commands, finds room for it in the few rows where a majority is allowed, runs the commands on the host's 64-bit words, and returns the answer with its activation counts.
+Each item, such as a parcel, gets one column, and its numbers go down that column with a bit in each row. The package turns an operation into binary row commands and runs them on your computer, which is called the *host*. It returns the answer with a count of *activations*, or rows opened: two for a copy or an inversion, and three for a majority.
 
-## Use it
+## Add and compare weights
 Add this folder to a program with `stet add DIR local/rowmem`. Then grant it random numbers, below the entry that this adds to package.stet:
 
 ```
 package local/rowmem sha384:…
   may use Random
 ```
+
+Put this in src/main.stet, and run it with `stet run`:
 
 ```stet
 import local/rowmem { Memory, constant }
@@ -28,35 +30,32 @@ fn main() {
 }
 ```
 
+For five million parcels, run `stet build demo/main.stet -o tmp/demo && tmp/demo` in this folder.
+
+## The calls
+Numbers are unsigned, and have a *width* of 1 to 64 bits. Any numbers can serve as a *test*, which picks each item whose number isn't zero, so `constant(1)` picks them all. Positions count from 0.
+
 | Call | What it does |
 |-|-|
 | `Memory.new(item_count, layout)` | Makes a memory with a column for each item. The layout is optional. |
-| `store(values, width)` | Stores one unsigned number for each item, in 1 to 64 bits. It refuses a value that doesn't fit. |
-| `correct(numbers, corrections)` | Gives each listed item a new value, where the numbers lie. A `Correction` has a `position` and a `value`. |
+| `store(values, width)` | Stores one number for each item. It refuses a value that doesn't fit. |
 | `constant(value)` | Stands for the same number in every column, and takes no rows. |
-| `add(a, b, width)`, `subtract(a, b, width)` | Work modulo 2 to the power of `width`, which is from 1 to 64. |
+| `add(a, b, width)`, `subtract(a, b, width)` | Work modulo 2 to the power of `width`. |
 | `compare(a, comparison, b)` | Gives 1 or 0 for `:less`, `:at_most`, `:equal`, `:not_equal`, `:at_least` or `:greater`. |
 | `both(a, b)`, `either(a, b)`, `opposite(test)` | Give 1 for each item that both tests pick, that at least one picks, or that the test doesn't pick, and else 0. |
 | `choose(test, a, b)` | Gives each picked item its number from `a`, and the others theirs from `b`. It's as wide as the wider of `a` and `b`. |
-| `positions(test)` | Lists the picked items, counted from 0, in rising order. |
+| `positions(test)` | Lists the picked items, in rising order. |
 | `total(numbers, test)` | Adds up the picked items' numbers exactly, as an `i128`. |
 | `least(numbers, test)`, `greatest(numbers, test)` | Give an `Extreme`, with a `value` and the lowest picked `position` that has it, or none if nothing is picked. |
 | `load(numbers)`, `count(numbers)` | Read the numbers out, or only count those that aren't zero. |
+| `correct(numbers, corrections)` | Gives each listed item a new value. |
 | `free(numbers)`, `free_row_count()` | Give rows back, and say how many are free. |
-| `trim()` | Gives up the host's memory that's being kept for freed rows. It's never refused, and counts no activations. |
+| `trim()` | Gives up the host's memory that's being kept for freed rows. |
 
-An operation returns an `Answer`, with its `numbers`, its `activations` and the binary `commands` that ran. Operands may have different widths. Answers take up rows until you free them, and a call that finds too few fails with `:out_of_rows`.
+The calls from `add` to `choose` are *operations*, and their operands may have different widths. Each returns an `Answer`, with its `numbers`, its `activations` and the binary `commands` that ran. No other call runs commands or counts activations, and only `store` and the operations need free rows.
 
-A memory only accepts constants and its own `Numbers`. Every call, even `free`, refuses another memory's with `:other_memory`, and its own freed ones with `:freed`. If several operands are at fault, the first gives the reason, and either reason comes before `:out_of_rows`.
-
-A copy of a memory and its original both know the numbers that were made before they parted, and freeing those in one leaves them in the other. Numbers made afterward are refused by the one that didn't make them, with either reason.
-
-Numbers are told apart by random tags, so **the chance that a memory mistakes a given `Numbers` is at most 1 in 2 to the power of 62**, however often it's asked. The tags have no effect on answers, commands or activation counts. A fake `Random` that repeats itself, such as two with the same seed, gives equal tags. The calls that draw tags (`Memory.new`, `store` and the operations) aren't pure, so to run several memories at once, use `cores.map` and not `parallel.map`.
-
-demo/main.stet checks five million parcels. Run it with `stet build demo/main.stet -o tmp/demo && tmp/demo`.
-
-## Pick out parcels
-Any numbers can serve as a *test*, which picks each item whose number isn't zero. So `constant(1)` picks them all. This lists the overweight parcels, and bills each parcel by the greater of its two weights:
+### Pick out parcels
+`positions`, `total`, `least` and `greatest` are *reports*. This lists the overweight parcels, and bills each parcel by the greater of its two weights:
 
 ```stet
 import local/rowmem { Memory, constant }
@@ -75,10 +74,8 @@ fn main() {
 }
 ```
 
-`both`, `either`, `opposite` and `choose` are operations, like `add`, and may need up to three free rows beyond their answer's while they run. `positions`, `total`, `least` and `greatest` are *reports*. Like `count`, they're the host's own reads, so they change nothing, count no activations and work when no row is free.
-
-## Correct a few parcels
-`correct` changes stored or computed numbers where they lie, so you go on using the same `Numbers`:
+### Correct a few parcels
+`correct` changes stored or computed numbers where they lie, so you go on using the same `Numbers`. If a position comes twice, the later value stands. Earlier answers aren't worked out again, and an answer's `commands` and `activations` still describe how it was first made.
 
 ```stet
 import local/rowmem { Correction, Memory, constant }
@@ -97,17 +94,8 @@ fn main() {
 }
 ```
 
-Positions count from 0, and if one comes twice, the later value stands. Earlier answers stay as they were, and so do the numbers in a copy of the memory or in its original. An answer's `commands` and `activations` still describe how it was first worked out. Like `store`, it's the host's own write, so it counts no activations. It works when no row is free.
-
-**A list that's refused corrects no item,** not even those before the fault. The reason is the first of these that applies:
-1. `:is_constant`, `:freed` or `:other_memory`, even for an empty list.
-2. `:no_such_item`, with the first position in the list that's past the last item.
-3. `:too_wide`, with the item's position for the first value that doesn't fit the numbers' width.
-
-## The memory
-It's divided into sections, which by default have 512 rows of 65,536 columns. In each, row 0 always holds zeros, rows 1 to 5 are the compute rows, and the rest hold data. A `Layout` sets `columns`, `rows` and `compute_rows`. A command can name 1,024 sections of 1,024 rows, so the default layout has room for 67,108,864 items, and wider rows have more.
-
-You can also write your own commands for a bare machine. Their binary form is at the top of commands.stet.
+### Write your own commands
+A bare `Machine` runs the commands that you give it. Their binary form is at the top of commands.stet.
 
 ```stet
 import local/rowmem/commands { Command, Row }
@@ -128,83 +116,98 @@ fn main() {
 }
 ```
 
+## Limits and refusals
+**The memory is divided into sections,** which by default have 512 rows of 65,536 columns. In each, row 0 always holds zeros, rows 1 to 5 are the compute rows, where a majority is allowed, and the rest hold data. A `Layout` sets `columns`, `rows` and `compute_rows`. A command can name 1,024 sections of 1,024 rows, so the default layout has room for 67,108,864 items, and wider rows have more.
+
+**Numbers take a row for each bit until you free them,** and a call that finds too few rows fails with `:out_of_rows`. While it runs, `choose` may need up to three free rows beyond its answer's. The other operations may need up to two, or none if there are at least five compute rows.
+
+**A memory only accepts constants and its own `Numbers`.** Every call, even `free`, refuses another memory's with `:other_memory`, and its own freed ones with `:freed`. The first operand at fault gives the reason, even if the test means that it wouldn't be needed, and either reason comes before `:out_of_rows`.
+
+**A list of corrections that's refused corrects no item,** not even those before the fault. The reason is the first of these that applies:
+1. `:is_constant`, `:freed` or `:other_memory`, even for an empty list.
+2. `:no_such_item`, with the first position in the list that's past the last item.
+3. `:too_wide`, with the item's position for the first value that doesn't fit the numbers' width.
+
+**Some mistakes panic, and aren't refused.** An argument that's outside its type, such as a negative position, a width of 65 or a `Layout` of 100 columns, panics in your own code, so check those that come from input. A `Machine`'s `read_row` and `write_row` panic on a row that doesn't exist, and `write_row` also on the row of zeros or words of the wrong length.
+
+**A copy of a memory is a memory of its own.** It and its original both know the numbers that were made before they parted, and freeing, correcting or trimming in one leaves the other alone. Numbers made afterward are refused by the one that didn't make them, with `:freed` or `:other_memory`.
+
+**Numbers are told apart by random tags,** so the chance that a memory mistakes a given `Numbers` is at most 1 in 2 to the power of 62, however often it's asked. The tags have no effect on answers, commands or counts. A fake `Random` that repeats itself, such as two with the same seed, gives equal tags. `Memory.new`, `store` and the operations draw tags, and so aren't pure: to run several memories at once, use `cores.map` and not `parallel.map`.
+
 ## The host's memory
-A row takes 512 bytes of the host's memory for every 4,096 items. That's one bit for each item, but the count is rounded up to a multiple of 4,096, whatever the layout. So **a row takes at least 512 bytes**, unless the memory has no items. A 15-bit number for each of 20 million items takes 38 MB, and for each of three items 7,680 bytes. Ten thousand such small memories need 77 MB for their rows, and about 95 MB in all.
+<!-- A test in rowmem.tests reads the next sentence. Keep its first three words, and its two figures in this order. -->
+A row takes 512 bytes of the host's memory for every 4,096 items. The count is rounded up, whatever the layout, so **a row takes at least 512 bytes** unless the memory has no items. A 15-bit number for each of 20 million items takes 38 MB, and for each of three items 7,680 bytes. Ten thousand such small memories need about 95 MB in all. Apart from the list of positions, a report needs a few bytes for every 65,536 items.
 
-Freed rows are kept for later numbers of the same width, but between calls a `Memory` never holds more than twice the rows that were once in use together. **A copy of a memory includes the kept rows,** and takes that much more time and space, until you call `trim`. After that, the memory and any copy made of it cost what the numbers in use cost. A trim leaves other copies alone, and later calls give the same answers, commands, counts and refusals as they would have without it. New numbers then have to get their rows from the host again, which is slower, and rows that you free afterward are kept as before.
+Freed rows are kept for later numbers of the same width, but between calls a memory never holds more than twice the rows that were once in use together. **A copy of a memory includes the kept rows,** and takes that much more time and space, until you call `trim`. After a trim, a copy takes at most twice as long as one of a memory that has only ever held the same numbers, going by the best of five. New numbers then have to get their rows from the host again, which is slower, and rows that you free afterward are kept as before.
 
-What a trim gives up is free for the whole program to use. Stet's runtime decides when it goes back to the operating system, so the program's size may not fall at once. In our runs it did for numbers of 35 MB or more, and for smaller ones it had after a pause of three seconds.
+**The program's size may not fall at once after a trim,** though the whole program can use what was given up. Stet's runtime decides when that goes back to the operating system. In our runs it did so at once for numbers of 35 MB or more, and for smaller ones after a pause of three seconds.
 
 ## Speed
 With the default layout, each bit takes 10 commands in each section to add, and 3 to compare (6 for `:equal` and `:not_equal`). With one-bit tests, `both`, `either` and `opposite` take at most 5 commands, and `choose` at most 12 for each bit.
 
-A `Memory` gives every section the same commands, so it decodes them once. It follows each copy and inversion to see where a majority's inputs came from, and then runs every majority on all of the host's cores, reading those inputs where they lie. The compute rows never leave the host's registers and cache. A bare `Machine` carries out each command on its own rows, and gives the same answers and counts.
+A `Memory` only carries out the majorities, on all of the host's cores, and reads their inputs from wherever the copies and inversions would have taken them. A bare `Machine` moves every word, and gives the same answers and counts.
 
-These are the best of five rounds of bench/main.stet for ten million items, on four cores of an AMD EPYC. The first use of a row can take twice as long or more.
+These times are from four cores of an AMD EPYC. The table has the best of five rounds of bench/main.stet for ten million items, and the first use of a row can take twice as long or more.
 
 | Width | `store` | `add` | `compare` | `count` | `load` |
 |-|-:|-:|-:|-:|-:|
 | 16 bits | 1.3 ms | 0.9 ms | 0.3 ms | 0.02 ms | 2 ms |
 | 64 bits | 3.5 ms | 3.5 ms | 2 ms | 0.05 ms | 4 ms |
 
-bench/parcels.stet stores, weighs and reads out 50 batches of 20 million parcels, and spends about 1.1 s in the package. Seven tenths of that is `store` and `load`, which wait for the host's memory.
-
-The reports work on the rows where they lie. Apart from the list of positions, they need a few bytes of the host's memory for every 65,536 items. In bench/reports.stet, with 20 million 15-bit weights and one in a thousand picked, each report takes 0.3 to 0.5 ms, where reading out the test and scanning it takes 8 ms.
-
-In bench/corrections.stet, correcting 100 of 20 million 15-bit weights takes 0.03 ms, as it does among 67 million, and correcting a million takes about 80 ms. To replace most of the items, `store` is faster.
-
-In bench/copies.stet, copying a memory of 20 million 15-bit weights takes about 6 ms. Once seven 64-bit answers have been made and freed, it would take over 200 ms, but after a trim of about 5 ms it takes 6 ms again.
+The other benchmarks have 20 million parcels with 15-bit weights:
+- Weighing 50 such batches takes about 1.1 s, mostly in `store` and `load` (bench/parcels.stet).
+- With one parcel in a thousand picked, a report takes 0.3 to 0.5 ms, where reading out the test and scanning it takes 8 ms (bench/reports.stet).
+- The time of `correct` goes by the length of its list, and not by the number of items. It takes 0.03 ms for 100 and about 80 ms for a million, so to replace most of the items, `store` is faster (bench/corrections.stet).
+- A copy takes about 6 ms. Once seven 64-bit answers have been made and freed it takes over 200 ms, until a trim of about 5 ms (bench/copies.stet).
 
 ## What's proved
-Whenever an operation gives an answer, that answer is proved right. That it gives one whenever there's room is only tested.
+Whenever the memory gives an answer, that answer is proved to be the one that ordinary arithmetic or logic gives, for any items, widths and layout. Computing never harms the numbers that you've stored, and a call that's refused changes none of them. A command that combines rows from different sections is always refused. That an operation does give an answer whenever there's room is only tested.
 
-For a `Memory` that's given its own `Numbers`, with any items, widths and layout:
-- Every item's sum, difference or comparison is the one that ordinary arithmetic gives. That's proved all the way from the values that you store to those that you load.
-- Every item's answer from `both`, `either`, `opposite` or `choose` is the one that ordinary logic gives, for tests of any width. The first three have one bit, and a choice is as wide as the wider of `a` and `b`.
-- `positions` lists every picked item once, in rising order, and nothing else. `total` is the exact sum of the picked items' numbers. `least` and `greatest` give the least or greatest of those numbers, at the lowest picked position that has it, and give none exactly when nothing is picked. A report is never refused unless its numbers or its test were freed, and it can't change the memory.
-- `load` returns the numbers that were stored, with any corrections since, and `count` is the number of items whose number isn't zero.
-- `store` succeeds exactly when it has one value for each item, each fits the width, and enough rows are free. `:too_wide` names the first value that doesn't fit.
-- `correct` gives each listed item the last value that's listed for it, and every later call works from those values. It changes no other item and no other numbers, and it takes, moves and frees no rows.
-- `correct` succeeds exactly when the numbers aren't a constant or freed, each position is an item's, and each value fits the width. Otherwise it gives the reason and the position that are listed under "Correct a few parcels".
-- `correct` allocates none of the host's memory.
-- No other call changes stored numbers, except that `free` takes away the ones that it's given. Those are refused with `:freed` from then on, whatever takes their rows.
-- A memory never refuses its own numbers as another memory's.
-- A refused operation, `correct` or `free` changes nothing, and a refused `store` leaves all stored numbers and free rows as they were.
-- The layout allows all of an answer's `commands`, and its `activations` count their copies, inversions and majorities.
-- No majority destroys a row that's still needed. Run one by one on the rows as they were at the time, an answer's commands would leave that answer in its rows and change no other stored row.
-- Each `store` or answer gets one free row for each bit, and keeps no others. No row is given to two `Numbers` at once, and none is given a compute row or the row of zeros.
-- Between calls, a memory keeps the host's memory for at most twice as many rows as it has ever had in use at once. A refused call never leaves it keeping more than before.
-- After `trim`, a memory keeps the host's memory for no rows but those of the numbers that it holds. A trim is never refused, and changes no numbers, no rows that they lie in and no count of free rows. Freed numbers and another memory's are refused as before.
-- The call that follows a trim gives the numbers or the report that it would have without it, and succeeds exactly when it would have. An operation runs the same commands, with the same counts.
-- No call panics once it has its arguments. The proof leaves out two helpers whose counters aren't proved to fit: `Memory.keep`, which records new numbers, and `Activations.times`. An argument that's outside its type, such as a negative position, a width of 65 or a `Layout` of 100 columns, isn't refused: it panics in your own code, so check those that come from input.
+In detail, for a `Memory` that's given its own `Numbers`:
+- **Answers.** The operations, the reports, `load` and `count` give just what the table of calls says, all the way from the values that you store and correct. A call that only reads is never refused unless its numbers or its test were freed.
+- **Commands.** The layout allows all of an answer's `commands`, and its `activations` count their copies, inversions and majorities. Run one by one, they would leave that answer in its rows and change no other stored row, so no majority destroys a row that's still needed.
+- **Storing.** `store` succeeds exactly when it has one value for each item, each fits the width, and enough rows are free. `:too_wide` names the first value that doesn't fit.
+- **Correcting.** `correct` gives each listed item its last listed value, and changes nothing else. It's refused exactly for the reasons listed above, and allocates none of the host's memory.
+- **Keeping.** No other call changes stored numbers, except that `free` takes away the ones that it's given. Those are refused with `:freed` from then on, whatever takes their rows. A memory never refuses its own numbers as another's.
+- **Rows.** Each `store` or answer gets one free data row for each bit, and no row is given to two `Numbers` at once. A refused call takes no rows.
+- **The host's memory.** A memory keeps to the limit of twice the rows, and a refused call never leaves it holding more than before.
+- **Trimming.** A trim is never refused, keeps no freed rows, and changes no numbers and no count of free rows. The next call gives the same answer, commands and counts as without it, and succeeds exactly when it would have.
+- **Panics.** No call panics once it has its arguments. This leaves out two helpers whose counters aren't proved to fit, `Memory.keep` and `Activations.times`.
 
 For `Numbers` that may be another memory's:
-- If two memories have different tags, each refuses the other's numbers with `:other_memory`, whatever their sizes, layouts and values, and whether or not the numbers were freed.
-- A memory, even a copy, can only mistake one `Numbers` for another if two random tags were equal. Each new memory, `store` and answer draws its own tag, from 2 to the power of 62 values. That the draws are fair is assumed.
-- `:other_memory` and `:freed` come ahead of `:out_of_rows`, and of any fault in a list of corrections. The first operand that's at fault gives the reason, even if the test means that it wouldn't be needed. These refusals change nothing either.
+- Two memories with different tags refuse each other's numbers with `:other_memory`, even freed ones. Faults in operands are reported in the order given above.
+- A memory, even a copy, can only mistake one `Numbers` for another if two random tags were equal. Each new memory, `store` and answer draws its own.
 
 For a bare `Machine`:
-- It accepts a batch exactly when the layout allows every command in it, and never one that combines rows from different sections. A refused batch changes nothing, and no batch makes it panic.
-- After a batch, each cell holds what its section's commands leave there when they're run one by one. A majority leaves all three rows holding the majority of each column, a row that no command overwrites doesn't change, and the row of zeros stays zeros.
-- `read_row` returns what a row holds, and `write_row` sets that row and no other. Both panic on a row that doesn't exist, and `write_row` also on the row of zeros or words of the wrong length.
-- The counts of copies, inversions and majorities are those of the commands in the batch.
+- It accepts a batch exactly when the layout allows every command in it. A refused batch changes nothing, and no batch makes it panic.
+- After a batch, each cell holds what its section's commands leave there when they're run one by one, and the counts are those of the commands. A majority leaves all three rows holding the majority of each column, a row that no command overwrites doesn't change, and the row of zeros stays zeros.
+- `read_row` returns what a row holds, and `write_row` sets that row and no other.
 - Decoding a command undoes encoding it, and no other word decodes to that command.
 
-What a command means is defined once, by `cell_after` in column.stet, for a `Memory` and a `Machine` alike. The proofs are about the source, and about calls that return. They assume that a parallel loop gives a plain loop's result and that the provider of `Random` doesn't panic, and they don't cover running out of the host's memory. No rule holds merely because the code checks its own answer at run time.
-
-The first `stet prove` of a program that imports the package proves some of these claims again, which takes about 40 s on four cores.
+The proofs are about the source, and about calls that return. They assume that a parallel loop gives a plain loop's result, and that the provider of `Random` is fair and doesn't panic. They don't cover running out of the host's memory. No rule holds merely because the code checks its own answer at run time. The first `stet prove` of a program that imports the package proves some of the claims again, which takes about a minute on four cores.
 
 ## What's only tested
-- That an operation succeeds when there's room. `choose` needs at most three free rows beyond its answer's. The others need at most two, or none if there are five compute rows.
-- Which reason a `Memory` gives for a refusal, apart from `:freed`, `:other_memory` and the reasons of `correct`.
-- Which reason and position a `Machine` gives for a refused batch, even when the reason is `:different_sections`.
-- That a whole series of calls after a trim has the same commands, counts and refusals as without it. The proof compares only the next call, though every later answer is proved right.
-- That a trim also gives up the room that recorded the freed numbers, and that a copy then takes no more bytes than if nothing had been freed, and at most twice the time.
-- The size of a row in bytes, and the texts of the refusals.
-- That correcting or trimming a copy of a memory leaves its original alone, and the other way round. That rests on Stet's rule that a copy is a value of its own, and has no claim.
-- Which bits of a word hold each part of a command, that `rows()` counts two activations for a copy or an inversion and three for a majority, and the numbers of commands under Speed.
-- The optimized build, with its vector code and threads, on every column of a sum, a comparison and a choice of 67,108,864 items, and on each report of that many and corrections among them.
+- The number of free rows that's enough for an operation.
+- Which reason `Memory.new` gives for a refusal, which of its reasons `store` gives, and which reason and position a `Machine` gives, even for `:different_sections`.
+- That a whole series of calls after a trim has the same commands, counts and refusals as without it.
+- That a trim also gives up the room that recorded the freed numbers, so that a copy pays no bytes for them, and the limit on a copy's time.
+- That a copy and its original leave each other alone, which rests on Stet's rule that a copy is a value of its own.
+- The size of a row in bytes, the texts of the refusals, and which bits of a word hold each part of a command.
+- How many activations each command counts for, and the numbers of commands under Speed.
+- The optimized build, with its vector code and threads, on up to 67,108,864 items.
 
-The reports' times and their use of the host's memory were only measured, and so was that the time of `correct` goes by the length of its list.
+The other times, and the reports' use of the host's memory, were only measured. The tests also compare the package with plain models that use none of the claims' definitions, and so guard against a slip in those.
 
-The tests also compare the whole package with plain arithmetic and logic, the reports with scans of lists, a `Memory` with a bare `Machine`, that with a version that works a cell at a time, and several memories and their copies with a record of who holds what. They use none of the claims' definitions, so they guard against a slip in those.
+## Where things are
+| Path | What's there |
+|-|-|
+| rowmem.stet | `Memory`, with its calls and their claims. The terms that those use are in definitions.stet. |
+| commands.stet, layout.stet, machine.stet | The commands, which of them a layout allows, and the bare `Machine`. |
+| column.stet | `cell_after`, which defines what a command means, for a `Memory` and a `Machine` alike. |
+| compile/ | Turns an operation into a circuit of majorities, and fits that into the compute rows. Start at plan.stet. |
+| host/ | Holds the rows (block.stet), turns commands into steps (translate.stet), runs those (routine.stet) and makes the reports (reports.stet). |
+| Each proofs/ folder | Lemmas. proofs/found/ holds what the prover has saved. |
+| tests/ | Tests of the package as a user sees it. Most share the plain model in model.tests, or the parcels in samples.tests. |
+| test/, bench/ | Scripts that run this page's examples and the largest inputs, and the benchmarks. |
+
+To check a change, run `stet prove --thorough`, and then `stet test --thorough --scripts`. NOTES.md lists the rules that must always hold.

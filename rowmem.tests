@@ -221,6 +221,7 @@ test "a row takes as much of the host's memory as README.md says" {
     lines.clear()
   })
 
-  expect row_size_in_readme() is some((bytes, items))
-    and taken == width * bytes * count.ceil_div(items)
+  (bytes, items) = row_size_in_readme()
+    else panic("README.md needs a sentence like 'A row takes B bytes for every N items.'")
+  expect taken == width * bytes * count.ceil_div(items)
 }
