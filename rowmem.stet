@@ -577,6 +577,9 @@ fn Memory.compute(
   proof block_holds_plan(old self, a, b, c, first, second, third, tiles, made, work.steps, cells)
   proof plan_gives_answer(old self, a, b, c, first, second, third, made, operation, cells)
   numbers = @keep(made.answer_rows, cells)
+
+  // Without this step, the next one takes a long search.
+  prove numbers.source is :stored(id) and @stored.has(id)
   proof if numbers.source is :stored(id) { commands_give_rows(old self, self, made, id) }
 
   Answer {
