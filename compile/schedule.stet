@@ -71,6 +71,8 @@ pub fn schedule(
   prove scheduler.is_for(job, spare_rows, outputs)
   for done, output in outputs {
     invariant scheduler.is_for(job, spare_rows, outputs)
+
+    // No gate has run yet.
     invariant scheduler.is_ready(outputs, 0)
 
     // The outputs that need no gate are delivered first.
@@ -213,6 +215,7 @@ fn Scheduler.run_gate(edit self, index: Size, gate: Gate) -> RowIndex? {
   rows = @choose_rows(gate)
   spec reads_left = @reads_left
   for done, row in rows {
+    // Rescuing a value disturbs no output, and uses up none of its reads.
     invariant @keeps_outputs(old self) and @reads_left == reads_left
     invariant @keeps_needed(index, rows, rows[done..])
     invariant every i in 0..3 { @can_fetch(gate[i], rows[i]) }
@@ -223,6 +226,8 @@ fn Scheduler.run_gate(edit self, index: Size, gate: Gate) -> RowIndex? {
   for i, input in gate {
     invariant @keeps_needed(index, rows, [])
     invariant every k in i..3 { @can_fetch(gate[k], rows[k]) }
+
+    // The inputs that have been fetched are still in their rows.
     invariant every k in 0..i {
       @listing.signals[rows[k]] == gate[k] and @held[rows[k]] is none
     }
